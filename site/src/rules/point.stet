@@ -1,0 +1,16 @@
+// A position or a direction in the sea, with y pointing down as it does on a canvas.
+pub data Point { x: F64 = 0.0, y: F64 = 0.0 }
+pub Point is vector
+
+pub fn Point.new(x: F64, y: F64) -> Point { Point { x, y } }
+
+pub fn Point.length(self) -> F64 { (@x * @x + @y * @y).sqrt() }
+pub fn Point.distance_to(self, other: Point) -> F64 { (other - self).length() }
+
+// The point that is this share of the way to another.
+pub fn Point.toward(self, other: Point, share: F64) -> Point { self + (other - self) * share }
+
+pub table Way | step: Int {
+  left        | -1
+  right       | 1
+}

@@ -1,0 +1,128 @@
+// The crab's one length of yarn. Part of it is a strand that has been worked into the reef, and the
+// rest is on the ball. The strand is the only record of which rows each ledge has.
+import ./point { Point, Way }
+
+// One chain stitch, which the crab trails wherever it goes without crocheting a row.
+pub data Link { from: Point, to: Point }
+
+// One pass along a ledge. The ledge's first row is number 1, and a row buckles once it's all made.
+pub data Row { ledge: Int, number: Int, way: Way, stitches: Int, made: Int }
+  where 1 <= made <= stitches
+
+pub type Piece = chain(Link) | row(Row)
+
+pub fn stitches_in(piece: Piece) -> Int {
+  match piece {
+    :chain(_) => 1
+    :row(row) => row.made
+  }
+}
+
+// The ledge that this piece has buckled, if it's a finished row.
+pub fn buckled_ledge(piece: Piece) -> Int? {
+  if piece is :row(row) and row.made == row.stitches { row.ledge } else { none }
+}
+
+// How many stitches a row has, on a ledge whose pins are `span` stitches apart. The first row gains
+// two stitches, the second three more, and so on.
+pub fn row_size(span: Int, number: Int) -> Int { span + number * (number + 3) / 2 }
+
+pub proof fn each_row_has_more_stitches_than_the_last(span: u16, number: u16) {
+  claim row_size(span, 0) == span
+  claim row_size(span, Int(number) + 1) > row_size(span, number)
+}
+
+pub type Yarn { pub readonly length: Int, pub readonly ball: Int, pub readonly strand: List<Piece> }
+  // Yarn in the reef plus yarn on the ball always adds up to the same length.
+  claim @strand.sum(stitches_in) + @ball == @length
+  // The crab never works with yarn that it doesn't have.
+  claim @ball >= 0
+
+pub fn Yarn.new(length: Size) -> Yarn {
+  claim result.length == length and result.ball == length
+
+  Yarn { length, ball: length, strand: [] }
+}
+
+pub fn Yarn.in_reef(self) -> Int {
+  claim result + @ball == @length
+
+  @strand.sum(stitches_in)
+}
+
+// How many finished rows a ledge has.
+pub fn Yarn.rows_on(self, ledge: Int) -> Int {
+  @strand.count(piece => buckled_ledge(piece) == ledge)
+}
+
+// The unfinished row at the end of the strand.
+pub fn Yarn.working_row(self) -> Row? {
+  if @strand.last() is some(:row(row)) and row.made < row.stitches { row } else { none }
+}
+
+pub fn Yarn.chain(edit self, link: Link) {
+  require @ball > 0
+  claim @length == old @length and @ball == old @ball - 1
+  claim every ledge: Int { @rows_on(ledge) == (old self).rows_on(ledge) }
+
+  @strand.push(:chain(link))
+  @ball -= 1
+}
+
+// Makes the first stitch of a ledge's next row.
+pub fn Yarn.begin_row(edit self, ledge: Int, span: Size, way: Way) {
+  require @ball > 0
+  claim @length == old @length and @ball == old @ball - 1
+  claim every other: Int { @rows_on(other) == (old self).rows_on(other) }
+
+  number = @rows_on(ledge) + 1
+  @strand.push(:row(Row { ledge, number, way, stitches: row_size(span, number), made: 1 }))
+  @ball -= 1
+}
+
+// Adds a stitch to the working row. Its last stitch gives its ledge one more row.
+pub fn Yarn.crochet(edit self) {
+  require @ball > 0
+  claim @length == old @length and @ball == old @ball - 1
+  claim old @working_row() is some(row) and every ledge: Int {
+    is_finished = ledge == row.ledge and row.made + 1 == row.stitches
+    @rows_on(ledge) == (old self).rows_on(ledge) + if is_finished { 1 } else { 0 }
+  }
+
+  working = @working_row() else panic("there's no row to add to")
+  @strand.pop()
+  @strand.push(:row(Row { ..working, made: working.made + 1 }))
+  @ball -= 1
+}
+
+// Winds the last stitch back onto the ball. A finished row is left alone, as only a tug undoes it.
+pub fn Yarn.unpick(edit self) {
+  claim @length == old @length
+  claim every ledge: Int { @rows_on(ledge) == (old self).rows_on(ledge) }
+
+  last = @strand.last() else return
+  if buckled_ledge(last) is not none { return }
+  @strand.pop()
+  if last is :row(row) and row.made > 1 { @strand.push(:row(Row { ..row, made: row.made - 1 })) }
+  @ball += 1
+}
+
+// Where in the strand the latest rows begin, if they're on this ledge. Yarn only unravels from its
+// end, so a row on another ledge locks in all that came before it.
+pub fn Yarn.latest_rows_start(self, ledge: Int) -> Int? {
+  last_elsewhere = @strand.find_last_where(piece => (buckled_ledge(piece) else ledge) != ledge)
+  unlocked = (last_elsewhere else -1) + 1
+  unlocked + try @strand[unlocked..].find_where(piece => buckled_ledge(piece) == ledge)
+}
+
+// Rips out the latest rows, if they're on this ledge, with whatever was trailed after them.
+pub fn Yarn.rip(edit self, ledge: Int) {
+  claim @length == old @length
+  claim @rows_on(ledge) <= (old self).rows_on(ledge)
+  claim every other: Int {
+    other == ledge or @rows_on(other) == (old self).rows_on(other)
+  }
+
+  start = @latest_rows_start(ledge) else return
+  @ball += @strand.split_off(start).sum(stitches_in)
+}

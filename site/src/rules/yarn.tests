@@ -1,0 +1,54 @@
+const link = Link { from: Point(0.0, 0.0), to: Point(16.0, 0.0) }
+
+// Crochets a whole row on a ledge that spans ten stitches.
+fn add_row(edit yarn: Yarn, ledge: Int) {
+  yarn.begin_row(ledge, 10, :right)
+  while yarn.working_row() is not none { yarn.crochet() }
+}
+
+test row_size {
+  10, 0 => 10
+  10, 1 => 12
+  10, 2 => 15
+  10, 3 => 19
+}
+
+test "a row counts once its last stitch is made" {
+  var yarn = Yarn(100)
+  yarn.begin_row(0, 10, :right)
+  for _ in 0..10 { yarn.crochet() }
+  expect (yarn.rows_on(0), yarn.in_reef(), yarn.ball) == (0, 11, 89)
+  yarn.crochet()
+  expect (yarn.rows_on(0), yarn.in_reef(), yarn.ball) == (1, 12, 88)
+}
+
+test "unpicking takes back a working row and a chain, and stops at a finished row" {
+  var yarn = Yarn(100)
+  add_row(edit yarn, 0)
+  yarn.chain(link)
+  yarn.begin_row(1, 10, :left)
+  yarn.crochet()
+  for ball in [86, 87, 88, 88] {
+    yarn.unpick()
+    expect yarn.ball == ball
+  }
+}
+
+test "a rip takes the latest rows and what was trailed after them, but not the way there" {
+  var yarn = Yarn(100)
+  yarn.chain(link)
+  add_row(edit yarn, 0)
+  add_row(edit yarn, 0)
+  yarn.chain(link)
+  yarn.rip(0)
+  expect yarn.strand == [Piece.chain(link)] and yarn.ball == 99
+}
+
+test "a row on another ledge locks in the rows before it" {
+  var yarn = Yarn(100)
+  for ledge in [0, 1, 0, 0] { add_row(edit yarn, ledge) }
+  expect yarn.latest_rows_start(1) is none
+  yarn.rip(0)
+  expect (yarn.rows_on(0), yarn.rows_on(1), yarn.ball) == (1, 1, 76)
+  expect yarn.latest_rows_start(0) is none
+}
