@@ -10,6 +10,16 @@ pub fn Point.distance_to(self, other: Point) -> F64 { (other - self).length() }
 // The point that is this share of the way to another.
 pub fn Point.toward(self, other: Point, share: F64) -> Point { self + (other - self) * share }
 
+// The same direction with a length of one. Zero has no direction, and stays zero.
+pub fn Point.unit(self) -> Point {
+  if @length() == 0.0 { self } else { self / @length() }
+}
+
+// A quarter turn, which takes a direction along the ground from left to right to the one that's up.
+pub fn Point.upright(self) -> Point { Point(@y, -@x) }
+
+pub fn Point.dot(self, other: Point) -> F64 { @x * other.x + @y * other.y }
+
 pub table Way | step: Int {
   left        | -1
   right       | 1
