@@ -24,3 +24,7 @@ pub table Way | step: Int {
   left        | -1
   right       | 1
 }
+
+pub fn Way.opposite(self) -> Way {
+  if self == :left { :right } else { :left }
+}

@@ -1,0 +1,73 @@
+// The crab and what it can do. It knows nothing of time or the bleach, so the folds that it makes
+// depend only on the steps that it takes.
+import ./point { Point, Way }
+import ./reef { Fold, Reef, Spot }
+import ./yarn { Link, Yarn }
+
+pub type Crab {
+  pub readonly yarn: Yarn,
+  pub readonly spot: Spot = Spot { ledge: 0, at: 0 },
+  pub readonly facing: Way = :right,
+}
+
+// A crab starts at the left end of the first ledge.
+pub fn Crab.new(yarn_length: Size) -> Crab {
+  claim result.yarn.length == yarn_length
+
+  Crab { yarn: Yarn(yarn_length) }
+}
+
+pub fn Crab.position(self, reef: Reef) -> Point { reef.point(@yarn, @spot) }
+
+// The fold that the row in hand will make, or that a new row would make where the crab stands.
+pub fn Crab.hint(self, reef: Reef) -> Fold? {
+  if @yarn.working_row() is some(row) { return @next_fold(row.ledge) }
+  if reef.is_fabric(@spot.ledge) { @next_fold(@spot.ledge) } else { none }
+}
+
+fn Crab.next_fold(self, ledge: Int) -> Fold { Fold { ledge, rows: @yarn.rows_on(ledge) + 1 } }
+
+// Takes a step, unless there's no more ground that way or no yarn for it.
+pub fn Crab.walk(edit self, reef: Reef, way: Way) {
+  claim @yarn.length == old @yarn.length
+
+  // A step leaves each ledge as it was, or gives it the fold that was hinted at.
+  claim every ledge: Int {
+    rows = @yarn.rows_on(ledge)
+    rows == (old @yarn).rows_on(ledge) or old @hint(reef) == Fold { ledge, rows }
+  }
+
+  @facing = way
+  from = reef.step_start(@yarn, @spot, way) else return
+  to = Spot { ledge: from.ledge, at: from.at + way.step }
+  reaches_end = to == reef.end(@yarn, to.ledge, way)
+  if not work_step(edit @yarn, reef, from, to, way) { return }
+
+  // A finished row makes the ledge more steps long, so its end has to be looked up again.
+  @spot = if reaches_end { reef.end(@yarn, to.ledge, way) } else { to }
+}
+
+// Makes or unpicks the one stitch that goes with a step. Returns false if the ball is empty.
+fn work_step(edit yarn: Yarn, reef: Reef, from: Spot, to: Spot, way: Way) -> Bool {
+  link = Link { from: reef.point(yarn, from), to: reef.point(yarn, to) }
+  leaves_pin = reef.is_fabric(from.ledge) and from == reef.end(yarn, from.ledge, way.opposite())
+  if leaves_pin and yarn.ball > 0 {
+    yarn.begin_row(from.ledge, reef.ledges[from.ledge].span, way)
+  } else if retraces(yarn, link, way) {
+    yarn.unpick()
+  } else if yarn.ball == 0 {
+    return false
+  } else if yarn.working_row() is none {
+    yarn.chain(link)
+  } else {
+    yarn.crochet()
+  }
+
+  true
+}
+
+// Whether a step goes back over the last stitch.
+fn retraces(yarn: Yarn, link: Link, way: Way) -> Bool {
+  if yarn.working_row() is some(row) { return row.way != way }
+  yarn.strand.last() is some(:chain(last)) and last == Link { from: link.to, to: link.from }
+}

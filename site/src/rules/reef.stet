@@ -1,0 +1,62 @@
+// A level's ledges, with every fold that they could take worked out in advance. Which fold a ledge
+// has now depends on the rows in the yarn, so the yarn is passed to most of what's here.
+import ./curve { Curve }
+import ./ledge { Ledge }
+import ./point { Point, Way }
+import ./yarn { Yarn, row_size }
+
+// A place to stand, which is `at` steps from a ledge's left end.
+pub data Spot { ledge: Int, at: Int }
+
+// Names the shape that a ledge has with this many rows.
+pub data Fold { ledge: Int, rows: Int }
+
+pub type Reef { pub readonly ledges: List<Ledge>, shapes: List<List<Curve>> }
+
+pub fn Reef.new(ledges: [Ledge], yarn_length: Int) -> Reef {
+  Reef { ledges, shapes: ledges.map(ledge => shapes_of(ledge, yarn_length)) }
+}
+
+// The last of these is one that the yarn can't finish, which is only ever a hint.
+fn shapes_of(ledge: Ledge, yarn_length: Int) -> List<Curve> {
+  var shapes: List<Curve> = [ledge.fold(0)], spent = 0
+  while ledge.ground != :rock and spent <= yarn_length {
+    spent += row_size(ledge.span, shapes.size)
+    shapes.push(ledge.fold(shapes.size))
+  }
+
+  shapes
+}
+
+pub fn Reef.shape(self, fold: Fold) -> read Curve { @shapes[fold.ledge][fold.rows] }
+
+pub fn Reef.surface(self, yarn: Yarn, ledge: Int) -> read Curve {
+  @shape(Fold { ledge, rows: yarn.rows_on(ledge) })
+}
+
+pub fn Reef.is_fabric(self, ledge: Int) -> Bool { @ledges[ledge].ground != :rock }
+
+// How many steps it takes to cross a ledge. On fabric, that's one for each stitch of the next row.
+pub fn Reef.steps(self, yarn: Yarn, ledge: Int) -> Int {
+  row_size(@ledges[ledge].span, if @is_fabric(ledge) { yarn.rows_on(ledge) + 1 } else { 0 })
+}
+
+pub fn Reef.end(self, yarn: Yarn, ledge: Int, way: Way) -> Spot {
+  Spot { ledge, at: if way == :left { 0 } else { @steps(yarn, ledge) } }
+}
+
+fn Reef.share(self, yarn: Yarn, spot: Spot) -> F64 { F64(spot.at) / F64(@steps(yarn, spot.ledge)) }
+
+pub fn Reef.point(self, yarn: Yarn, spot: Spot) -> Point {
+  @surface(yarn, spot.ledge).at(@share(yarn, spot))
+}
+
+// Where a step starts from. At a ledge's end that's the ledge which joins it, if there is one.
+pub fn Reef.step_start(self, yarn: Yarn, spot: Spot, way: Way) -> Spot? {
+  if spot != @end(yarn, spot.ledge, way) { return spot }
+  @end(yarn, try @neighbor(spot.ledge, way), way.opposite())
+}
+
+fn Reef.neighbor(self, ledge: Int, way: Way) -> Int? {
+  @ledges.find_where(other => other.end(way.opposite()) == @ledges[ledge].end(way))
+}
