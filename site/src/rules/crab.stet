@@ -1,13 +1,17 @@
 // The crab and what it can do. It knows nothing of time or the bleach, so the folds that it makes
 // depend only on the steps that it takes.
+import ./flight { Flight, Move }
 import ./point { Point, Way }
 import ./reef { Fold, Reef, Spot }
 import ./yarn { Link, Yarn }
 
+// While it's in flight, `spot` is where it took off, and `flown` is how far along the path it is.
 pub type Crab {
   pub readonly yarn: Yarn,
   pub readonly spot: Spot = Spot { ledge: 0, at: 0 },
   pub readonly facing: Way = :right,
+  pub readonly flight: Flight? = none,
+  pub readonly flown: Int = 0,
 }
 
 // A crab starts at the left end of the first ledge.
@@ -17,10 +21,13 @@ pub fn Crab.new(yarn_length: Size) -> Crab {
   Crab { yarn: Yarn(yarn_length) }
 }
 
-pub fn Crab.position(self, reef: Reef) -> Point { reef.point(@yarn, @spot) }
+pub fn Crab.position(self, reef: Reef) -> Point {
+  if @flight is some(under_way) { under_way.path[@flown] } else { reef.point(@yarn, @spot) }
+}
 
 // The fold that the row in hand will make, or that a new row would make where the crab stands.
 pub fn Crab.hint(self, reef: Reef) -> Fold? {
+  if @flight is not none { return none }
   if @yarn.working_row() is some(row) { return @next_fold(row.ledge) }
   if reef.is_fabric(@spot.ledge) { @next_fold(@spot.ledge) } else { none }
 }
@@ -37,6 +44,10 @@ pub fn Crab.walk(edit self, reef: Reef, way: Way) {
     rows == (old @yarn).rows_on(ledge) or old @hint(reef) == Fold { ledge, rows }
   }
 
+  // Walking never takes the crab off the ground.
+  claim identical(@flight, old @flight)
+
+  if @flight is not none { return }
   @facing = way
   from = reef.step_start(@yarn, @spot, way) else return
   to = Spot { ledge: from.ledge, at: from.at + way.step }
@@ -70,4 +81,53 @@ fn work_step(edit yarn: Yarn, reef: Reef, from: Spot, to: Spot, way: Way) -> Boo
 fn retraces(yarn: Yarn, link: Link, way: Way) -> Bool {
   if yarn.working_row() is some(row) { return row.way != way }
   yarn.strand.last() is some(:chain(last)) and last == Link { from: link.to, to: link.from }
+}
+
+// Where a move would take the crab, if it can be made from here.
+pub fn Crab.plan(self, reef: Reef, move: Move) -> Flight? {
+  // Only a tug can miss the reef.
+  claim if result is some(planned) and planned.landing is none { move == :tug }
+
+  if @flight is not none { return none }
+  match move {
+    :tug => flight.tug(reef, @yarn, @spot, @facing)
+    :hook if @yarn.ball > 0 => flight.hook(reef, @yarn, @spot)
+    :drop if @yarn.ball > 0 => flight.drop(reef, @yarn, @spot)
+    else => none
+  }
+}
+
+pub fn Crab.launch(edit self, reef: Reef, move: Move) {
+  claim @yarn.length == old @yarn.length
+  claim every ledge: Int { @yarn.rows_on(ledge) <= (old @yarn).rows_on(ledge) }
+
+  // The crab takes the flight that was planned, and if there's none, nothing happens.
+  claim match old @plan(reef, move) {
+    some(planned) => identical(@flight, some(planned))
+    none => identical(self, old self)
+  }
+
+  planned = @plan(reef, move) else return
+  if move == :tug { @yarn.rip(@spot.ledge) }
+  @flight = planned
+  @flown = 0
+}
+
+// Carries a flight on by a stitch. If the ball runs out on the way, the yarn stretches.
+pub fn Crab.fly(edit self) {
+  claim @yarn.length == old @yarn.length
+  claim every ledge: Int { @yarn.rows_on(ledge) == (old @yarn).rows_on(ledge) }
+
+  under_way = @flight else return
+  to = under_way.path.get(@flown + 1) else return
+  if @yarn.ball > 0 { @yarn.chain(Link { from: under_way.path[@flown], to }) }
+  @flown += 1
+  if @flown == under_way.path.size - 1 and under_way.landing is some(landing) {
+    @spot = landing
+    @flight = none
+  }
+}
+
+pub fn Crab.has_sunk(self) -> Bool {
+  @flight is some(under_way) and @flown == under_way.path.size - 1
 }

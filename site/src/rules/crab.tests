@@ -1,9 +1,12 @@
 import ./ledge { Ledge }
 
 // Four stitches of rock, and then ten of fabric, whose rows have 12, 15, 19 and 24 stitches.
+// There's a shelf over the fabric, and a rock across a gap from it.
 const ledges: List<Ledge> = [
   Ledge { left: Point(0.0, 500.0), span: 4, ground: :rock },
   Ledge { left: Point(64.0, 500.0), span: 10, ground: :fabric(:hump, :right) },
+  Ledge { left: Point(144.0, 360.0), span: 10, ground: :rock },
+  Ledge { left: Point(520.0, 500.0), span: 10, ground: :rock },
 ]
 
 const sample = Reef(ledges, 200)
@@ -71,4 +74,49 @@ test "pacing matches a plain count of the steps" (walks: List<i8>) {
   expect crab.yarn.rows_on(1) == rows
   loose = if rows == 0 { at } else if rows % 2 == 0 { at.abs() } else { size - at }
   expect crab.yarn.in_reef() == 4 + finished + loose
+}
+
+fn moved(take crab: Crab, move: Move) -> Crab {
+  crab.launch(sample, move)
+  while crab.flight is not none and not crab.has_sunk() { crab.fly() }
+  crab
+}
+
+test "the shelf is out of reach from two rows, and is hooked from three" {
+  expect after([16, -15, 9]).plan(sample, :hook) is none
+  crab = moved(after([16, -15, 19, -12]), :hook)
+  expect crab.position(sample) == Point(144.0, 360.0) and crab.yarn.rows_on(1) == 3
+}
+
+test "a tug snaps the fold straight, and flings the crab further for each row" {
+  expect moved(after([16]), :tug).has_sunk()
+  var crab = after([16, -15, 19])
+  crab.launch(sample, :tug)
+  expect (crab.yarn.rows_on(1), crab.yarn.ball) == (0, 196)
+  expect moved(crab, :tug).spot.ledge == 3
+}
+
+test "a fling goes the way that the crab faces" {
+  crab = moved(after([16, -1]), :tug)
+  expect crab.flight is none and crab.position(sample).x < 100.0
+}
+
+test "there's nothing to tug before a row is finished, or from the rock beside one" {
+  crab = each(after([15]), after([16, -17]))
+  expect moved(crab, :tug) == crab
+}
+
+test "the crab only drops where there's ground beneath it" {
+  var crab = moved(after([16, -15, 19, -12]), :hook)
+  expect moved(crab, :drop).spot.ledge == 1
+  for _ in 0..8 { crab.walk(sample, :right) }
+  expect crab.plan(sample, :drop) is none
+}
+
+test "after dropping onto a fold, the crab has to reach a pin before it can start a row" {
+  var crab = moved(moved(after([16, -15, 19, -12]), :hook), :drop)
+  for _ in 0..30 { crab.walk(sample, :right) }
+  expect crab.yarn.rows_on(1) == 3
+  for _ in 0..24 { crab.walk(sample, :left) }
+  expect crab.yarn.rows_on(1) == 4
 }

@@ -60,3 +60,21 @@ pub fn Reef.step_start(self, yarn: Yarn, spot: Spot, way: Way) -> Spot? {
 fn Reef.neighbor(self, ledge: Int, way: Way) -> Int? {
   @ledges.find_where(other => other.end(way.opposite()) == @ledges[ledge].end(way))
 }
+
+pub fn Reef.are_joined(self, ledge: Int, other: Int) -> Bool {
+  Way.all.any(way => @neighbor(ledge, way) == other)
+}
+
+pub fn Reef.spots(self, yarn: Yarn, ledge: Int) -> List<Spot> {
+  List.filled_by(@steps(yarn, ledge) + 1, at => Spot { ledge, at })
+}
+
+// The spot where a straight move comes down on a ledge, if it does.
+pub fn Reef.landing(self, yarn: Yarn, from: Point, to: Point) -> Spot? {
+  for ledge in 0..@ledges.size {
+    hit = @surface(yarn, ledge).landing(from, to) else continue
+    return @spots(yarn, ledge).min_by(spot => @point(yarn, spot).distance_to(hit))
+  }
+
+  none
+}
