@@ -1,0 +1,95 @@
+// One try at a level: the crab, the bleach that follows it, and how the try ends. Time goes in
+// beats, and the crab can do one thing on each.
+import ./crab { Crab }
+import ./flight { Move }
+import ./level { Level }
+import ./point { Point, Way }
+import ./reef { Reef }
+
+pub const beats_per_second = 12
+pub const cool_water_radius = 44.0
+
+pub type Command = rest | walk(Way) | launch(Move)
+pub type Outcome = cooled | bleached | sunk
+
+pub type Game {
+  pub readonly level: Frozen<Level>,
+  pub readonly reef: Frozen<Reef>,
+  pub readonly crab: Crab,
+  pub readonly beats: Int = 0,
+  pub readonly outcome: Outcome? = none,
+  // How far up the strand the bleach is, in stitches times `beats_per_second`.
+  bleach: Int = 0,
+}
+  // The length that the reef and the ball add up to is the one that the level provides.
+  claim @crab.yarn.length == @level.yarn
+  // The bleach is always somewhere on the strand.
+  claim 0 <= @bleach <= (@crab.yarn.length - @crab.yarn.ball) * beats_per_second
+
+pub fn Game.new(level: Level) -> Game {
+  reef = Reef(level.ledges, level.yarn)
+  var crab = Crab(level.yarn)
+  for _ in 0..level.head_start { crab.walk(reef, :right) }
+  Game { level: Frozen.of(level), reef: Frozen.of(reef), crab }
+}
+
+pub fn Game.position(self) -> Point { @crab.position(@reef) }
+
+// How many stitches are white, counting from the start of the strand.
+pub fn Game.bleached(self) -> Int { @bleach / beats_per_second }
+
+// How many bright stitches lie between the bleach and the crab.
+pub fn Game.lead(self) -> Int {
+  claim result >= 0
+
+  @crab.yarn.in_reef() - @bleached()
+}
+
+pub fn Game.beat(edit self, command: Command) {
+  claim identical(@level, old @level)
+
+  // No fold forms but the one that was hinted at before the beat.
+  claim every ledge: Int {
+    rows = @crab.yarn.rows_on(ledge)
+    rows <= (old @crab).yarn.rows_on(ledge) or old @crab.hint(@reef) == reef.Fold { ledge, rows }
+  }
+
+  // Time alone changes nothing about a crab that's on the ground, or the folds that it has made.
+  claim if command == :rest and old @crab.flight is none { identical(@crab, old @crab) }
+
+  // A try that has ended stays as it ended.
+  claim if old @outcome is not none { identical(self, old self) }
+
+  // The bleach waits for the crab's first move, so there's time to look at the level.
+  if @outcome is not none or (@beats == 0 and command == :rest) { return }
+  @beats += 1
+  match command {
+    :rest => {}
+    :walk(way) => @crab.walk(@reef, way)
+    :launch(move) => @crab.launch(@reef, move)
+  }
+
+  // Ripping out white stitches shakes them clean, but leaves the bleach on the crab's heels.
+  @bleach = min(@bleach, @crab.yarn.in_reef() * beats_per_second)
+  @travel()
+  if @outcome is none { @creep() }
+}
+
+// A flight goes a stitch at a time, so that the crab can't pass through anything untouched.
+fn Game.travel(edit self) {
+  for _ in 0..(@crab.flight?.move.pace else 1) {
+    @crab.fly()
+    @outcome = @touched()
+    if @outcome is not none { return }
+  }
+}
+
+fn Game.touched(self) -> Outcome? {
+  if @position().distance_to(@level.cool_water) < cool_water_radius { return :cooled }
+  if @crab.has_sunk() { :sunk } else { none }
+}
+
+fn Game.creep(edit self) {
+  @bleach = min(@bleach + @level.bleach_speed, @crab.yarn.in_reef() * beats_per_second)
+  if @lead() == 0 { @outcome = :bleached }
+}

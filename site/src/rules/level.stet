@@ -1,0 +1,21 @@
+// What a level is made of. The sea is 1280 wide, and its floor is at y = 720.
+import ./flight { Move }
+import ./ledge { Ledge }
+import ./point { Point }
+
+// Part of a way through a level. Walks count steps, `pace` counts rows, and `wait` counts beats.
+pub type Leg = left(Int) | right(Int) | pace(Int) | make(Move) | wait(Int)
+
+pub data Level {
+  name: Text,
+  tip: Text,
+  yarn: Size,
+  // How many stitches the bleach takes in a second.
+  bleach_speed: Size,
+  // How many steps along the first ledge the crab has come before the level starts.
+  head_start: Size,
+  ledges: List<Ledge>,
+  cool_water: Point,
+  // One way to finish the level.
+  route: List<Leg>,
+}
