@@ -1,0 +1,51 @@
+// Fits the sea into the window. A small window, or a tall level, shows the part round the crab.
+import ./rules/point { Point }
+
+const sea_width = 1280.0
+const sea_floor = 630.0
+const usual_depth = 540.0
+
+// Any smaller than this, and the stitches can't be told apart.
+const least_scale = 0.6
+
+// `corner` is the point in the sea that's at the top left of the window.
+pub data Camera { corner: Point, scale: F64, window: Point }
+
+pub fn Camera.new(window: Point, sea_top: F64, focus: Point) -> Camera {
+  // These leave room for the bars that style.css puts over the canvas.
+  (above, below) = if window.x <= 720.0 {
+    (110.0, 180.0)
+  } else {
+    (60.0, min(110.0, window.y / 5.0))
+  }
+
+  height = window.y - above - below
+  scale = max(least_scale, min(window.x / sea_width, height / usual_depth))
+  (across, down) = (window.x / scale, height / scale)
+  spare = sea_width - across
+  left = if spare <= 0.0 { spare / 2.0 } else { (focus.x - across / 2.0).clamp(0.0, spare) }
+  lowest = sea_floor - down
+  top = if lowest <= sea_top {
+    lowest + (sea_top - lowest) / 3.0
+  } else {
+    (focus.y - down * 0.7).clamp(sea_top, lowest)
+  }
+
+  // A crab that crochets its way out of the top of the level stays in sight.
+  Camera { corner: Point(left, min(top, focus.y - 60.0) - above / scale), scale, window }
+}
+
+pub fn Camera.size(self) -> Point { @window / @scale }
+pub fn Camera.on_screen(self, point: Point) -> Point { (point - @corner) * @scale }
+
+test "a laptop shows the whole width, wherever the crab is" {
+  camera = Camera(Point(1280, 710), 90, Point(each(0.0, 1280.0), 560))
+  expect camera.scale == 1.0 and camera.on_screen(Point(0, 90)) == Point(0, 60)
+}
+
+test "the crab is always in the window, clear of the bars" {
+  window = each(Point(390, 800), Point(844, 390), Point(1920, 950))
+  crab = Point(each(0.0, 600.0, 1280.0), each(-700.0, 200.0, 600.0))
+  seen = Camera(window, each(90.0, -500.0), crab).on_screen(crab)
+  expect 0.0 <= seen.x <= window.x + 0.01 and 60.0 < seen.y < window.y - 70.0
+}

@@ -1,0 +1,41 @@
+// Paints a whole frame, from back to front.
+import browser
+import ../camera { Camera }
+import ../rules/game { Game }
+import ../rules/point { Point }
+import ./ledges
+import ./pen { Pen }
+import ./sea
+
+pub fn paint(canvas: HTMLCanvasElement, game: Game, seconds: F64) {
+  (width, height) = Window.size()
+  camera = Camera(Point(F64(width), F64(height)), 90, game.position())
+  pen = pen_for(canvas, camera) else return
+  sea.backdrop(pen, camera, game.level.cool_water, seconds)
+  for ledge in game.level.ledges { ledges.support(pen, ledge) }
+  sea.floor(pen, camera)
+  for ledge in game.level.ledges {
+    if ledge.ground == :rock { ledges.rock(pen, ledge, seconds) }
+  }
+
+  for ledge in game.level.ledges {
+    if ledge.ground != :rock { ledges.cord(pen, ledge) }
+  }
+
+  sea.cool_water(pen, game.level.cool_water, seconds)
+}
+
+// Sizes the canvas to the window, and returns a pen that draws in the sea's own units.
+fn pen_for(canvas: HTMLCanvasElement, camera: Camera) -> Pen? {
+  density = min(window.device_pixel_ratio, 2.0)
+  width = (camera.window.x * density).to_int_clamped(1, 8192)
+  height = (camera.window.y * density).to_int_clamped(1, 8192)
+  if canvas.width != width { canvas.width = width }
+  if canvas.height != height { canvas.height = height }
+  context = try canvas.get_context("2d")
+  (scale, origin) = (camera.scale * density, camera.on_screen(Point {}) * density)
+  context.set_transform(scale, 0, 0, scale, origin.x, origin.y)
+  context.line_cap = :round
+  context.line_join = :round
+  Pen { context }
+}
