@@ -1,20 +1,37 @@
 // Too Much Floor: a platform game about a crab who can't jump.
 import browser
+import ./controls { command_for_key }
 import ./paint/picture
-import ./rules/game { Game }
-import ./rules/levels
-
-var game = Game(levels.all[0])
+import ./session
 
 fn animate(canvas: HTMLCanvasElement) {
   loop {
-    now = await Window.next_frame()
-    picture.paint(canvas, @game, now / 1000.0)
+    _ = await Window.next_frame()
+    picture.paint(canvas, session.game, session.scene)
   }
 }
 
+fn key_down(event: KeyEvent) {
+  if event.ctrl or event.meta or event.alt { return }
+  command = command_for_key(event.code) else return
+  event.prevent_default()
+  if not event.repeat { session.press(event.code, command) }
+}
+
+fn whereabouts() -> Text {
+  crab = session.game.crab
+  if crab.flight is not none { return "in open water" }
+  if not session.game.reef.is_fabric(crab.spot.ledge) { return "on a rock" }
+  "on a ledge with {crab.yarn.rows_on(crab.spot.ledge).with_noun("row")}"
+}
+
 view Page() {
-  <main class="dark">
-    <canvas id="sea" role="img" aria-label="The reef" on.mount={await animate(element)}></canvas>
+  <main class="dark" on.keydown={key_down(event)} on.keyup={session.release(event.code)}>
+    <canvas
+      id="sea"
+      role="img"
+      aria-label="The crab is {whereabouts()}"
+      on.mount={await animate(element)}
+    ></canvas>
   </main>
 }

@@ -3,13 +3,16 @@ import browser
 import ../camera { Camera }
 import ../rules/game { Game }
 import ../rules/point { Point }
+import ../scene { Scene }
+import ./crab
 import ./ledges
 import ./pen { Pen }
 import ./sea
 
-pub fn paint(canvas: HTMLCanvasElement, game: Game, seconds: F64) {
+pub fn paint(canvas: HTMLCanvasElement, game: Game, scene: Scene) {
+  seconds = scene.seconds
   (width, height) = Window.size()
-  camera = Camera(Point(F64(width), F64(height)), 90, game.position())
+  camera = Camera(Point(F64(width), F64(height)), 90, scene.focus)
   pen = pen_for(canvas, camera) else return
   sea.backdrop(pen, camera, game.level.cool_water, seconds)
   for ledge in game.level.ledges { ledges.support(pen, ledge) }
@@ -23,6 +26,7 @@ pub fn paint(canvas: HTMLCanvasElement, game: Game, seconds: F64) {
   }
 
   sea.cool_water(pen, game.level.cool_water, seconds)
+  crab.paint(pen, game, scene)
 }
 
 // Sizes the canvas to the window, and returns a pen that draws in the sea's own units.

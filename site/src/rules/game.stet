@@ -45,6 +45,9 @@ pub fn Game.lead(self) -> Int {
   @crab.yarn.in_reef() - @bleached()
 }
 
+// Whether the bleach would catch a crab that stood still for four seconds.
+pub fn Game.is_close_call(self) -> Bool { @beats > 0 and @lead() <= 4 * @level.bleach_speed }
+
 pub fn Game.beat(edit self, command: Command) {
   claim identical(@level, old @level)
 

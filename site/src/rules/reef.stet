@@ -51,6 +51,13 @@ pub fn Reef.point(self, yarn: Yarn, spot: Spot) -> Point {
   @surface(yarn, spot.ledge).at(@share(yarn, spot))
 }
 
+// Which way is up for a crab that's clinging to this spot. On a pin, it stands level.
+pub fn Reef.up(self, yarn: Yarn, spot: Spot) -> Point {
+  steps = @steps(yarn, spot.ledge)
+  if spot.at == 0 or spot.at == steps { return Point(0, -1) }
+  @surface(yarn, spot.ledge).up_at(@share(yarn, spot), 1.6 / F64(steps))
+}
+
 // Where a step starts from. At a ledge's end that's the ledge which joins it, if there is one.
 pub fn Reef.step_start(self, yarn: Yarn, spot: Spot, way: Way) -> Spot? {
   if spot != @end(yarn, spot.ledge, way) { return spot }
