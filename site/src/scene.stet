@@ -1,5 +1,6 @@
 // What moves smoothly between the game's beats. Nothing here has any effect on the rules.
 import math { pi, tau }
+import ./mosaic { Tile }
 import ./rules/game { Game, beats_per_second }
 import ./rules/point { Point }
 
@@ -9,13 +10,15 @@ pub type Scene {
   pub readonly tilt: F64 = 0.0,
   // What the camera follows.
   pub readonly focus: Point,
+  pub readonly tiles: List<Tile>,
   from: Point,
   to: Point,
   last_beat: F64 = 0.0,
 }
 
 pub fn Scene.new(game: Game) -> Scene {
-  Scene { focus: game.position(), from: game.position(), to: game.position() }
+  at = game.position()
+  Scene { focus: at, from: at, to: at, tiles: mosaic.tiles(game.reef, game.crab.yarn) }
 }
 
 // Where the crab is drawn, on its way to where the last beat put it.
@@ -30,6 +33,7 @@ pub fn Scene.follow(edit self, game: Game, late: F64) {
   @from = @to
   @to = game.position()
   @last_beat = @seconds - late
+  if @is_moving() { @tiles = mosaic.tiles(game.reef, game.crab.yarn) }
 }
 
 pub fn Scene.advance(edit self, game: Game, seconds: F64) {

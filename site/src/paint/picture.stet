@@ -8,6 +8,7 @@ import ./crab
 import ./ledges
 import ./pen { Pen }
 import ./sea
+import ./stitches
 
 pub fn paint(canvas: HTMLCanvasElement, game: Game, scene: Scene) {
   seconds = scene.seconds
@@ -21,6 +22,7 @@ pub fn paint(canvas: HTMLCanvasElement, game: Game, scene: Scene) {
     if ledge.ground == :rock { ledges.rock(pen, ledge, seconds) }
   }
 
+  stitches.paint(pen, game, scene)
   for ledge in game.level.ledges {
     if ledge.ground != :rock { ledges.cord(pen, ledge) }
   }

@@ -40,6 +40,18 @@ pub fn Curve.cut_evenly(self, segments: Int) -> Curve {
   Curve { points }
 }
 
+pub fn Curve.nearest_to(self, target: Point) -> Point {
+  var nearest = @points[0]
+  for i in 0..@segments() {
+    along = @points[i + 1] - @points[i]
+    share = ((target - @points[i]).dot(along) / along.dot(along)).clamp(0.0, 1.0)
+    candidate = @points[i] + along * share
+    if candidate.distance_to(target) < nearest.distance_to(target) { nearest = candidate }
+  }
+
+  nearest
+}
+
 // Where a straight move comes down on the curve. A move that passes through from below misses.
 pub fn Curve.landing(self, from: Point, to: Point) -> Point? {
   var hits = List<Point>()

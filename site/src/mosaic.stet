@@ -1,0 +1,65 @@
+// Lays out the strand as tiles, in the order that the bleach will reach them.
+import ./rules/point { Point }
+import ./rules/reef { Fold, Reef }
+import ./rules/yarn { Link, Row, Yarn, stitches_in }
+
+const least_depth = 9.0
+
+// One side of a tile.
+pub data Post { foot: Point, head: Point }
+
+// `row` is the number of the tile's row, or 0 for a chain stitch.
+pub data Tile { first: Post, second: Post, row: Int }
+
+pub fn Tile.center(self) -> Point {
+  (@first.foot + @first.head + @second.foot + @second.head) / 4.0
+}
+
+pub fn tiles(reef: Reef, yarn: Yarn) -> List<Tile> {
+  // There's a tile for each stitch in the reef.
+  claim result.size == yarn.length - yarn.ball
+
+  var laid = List<Tile>()
+  for done, piece in yarn.strand {
+    invariant laid.size == yarn.strand[..done].sum(stitches_in)
+
+    match piece {
+      :chain(link) => laid.push(chain_tile(link))
+      :row(row) => laid.append(row_tiles(reef, row))
+    }
+  }
+
+  laid
+}
+
+fn chain_tile(link: Link) -> Tile {
+  half = (link.to - link.from).unit().upright() * least_depth / 2.0
+  first = Post { foot: link.from - half, head: link.from + half }
+  Tile { first, second: Post { foot: link.to - half, head: link.to + half }, row: 0 }
+}
+
+fn row_tiles(reef: Reef, row: Row) -> List<Tile> {
+  posts = List.filled_by(row.made + 1, i => post(reef, row, i))
+  List.filled_by(row.made, i => Tile { first: posts[i], second: posts[i + 1], row: row.number })
+}
+
+// The post that is this many stitches from where a row began.
+fn post(reef: Reef, row: Row, stitches: Int) -> Post {
+  spacing = 1.0 / F64(row.stitches)
+  share = F64(if row.way == :right { stitches } else { row.stitches - stitches }) * spacing
+  below = reef.shape(Fold { ledge: row.ledge, rows: row.number - 1 })
+
+  // Until the row is finished, its stitches are crowded onto the fold below.
+  if row.made < row.stitches {
+    half = below.up_at(share, spacing) * least_depth * 0.7
+    return Post { foot: below.at(share) - half, head: below.at(share) + half }
+  }
+
+  fold = reef.shape(Fold { ledge: row.ledge, rows: row.number })
+  head = fold.at(share)
+  foot = below.nearest_to(head)
+
+  // Rows crowd together near the pins, where a tile is widened so that it can still be seen.
+  padding = fold.up_at(share, spacing) * max(0.0, least_depth - head.distance_to(foot)) / 2.0
+  Post { foot: foot - padding, head: head + padding }
+}
