@@ -23,3 +23,17 @@ canvas {
   height: 100%;
   outline: none;
 }
+
+main > header {
+  display: grid;
+  grid-template-columns: 1fr minmax(20rem, 28rem) 1fr;
+  align-items: center;
+  gap: 8px 20px;
+  padding: 12px 20px;
+}
+
+main > header h1 {
+  margin: 0;
+  font-size: 1.35rem;
+  white-space: nowrap;
+}

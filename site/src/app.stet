@@ -1,13 +1,14 @@
 // Too Much Floor: a platform game about a crab who can't jump.
 import browser
 import ./controls { command_for_key }
+import ./gauge { Gauge }
 import ./paint/picture
 import ./session
 
 fn animate(canvas: HTMLCanvasElement) {
   loop {
     _ = await Window.next_frame()
-    picture.paint(canvas, session.game, session.scene)
+    picture.paint(canvas, session.game, session.scene, session.plans)
   }
 }
 
@@ -33,5 +34,9 @@ view Page() {
       aria-label="The crab is {whereabouts()}"
       on.mount={await animate(element)}
     ></canvas>
+    <header>
+      <h1>{session.game.level.name}</h1>
+      <Gauge game={session.game}/>
+    </header>
   </main>
 }

@@ -1,4 +1,5 @@
 import test_tabs { css, open_tab, role, wait }
+import ./playing { hold, lead, open_game, yarn_sum }
 
 with test_tabs
 
@@ -17,4 +18,16 @@ test "holding an arrow walks the crab, and each pass adds a row" {
   tab.key_down("right")
   wait(3s)
   expect tab.is_visible(role(:img, "The crab is on a ledge with 1 row"))
+}
+
+test "the gauge shows the yarn in the reef, the yarn on the ball, and the bleach" {
+  tab = open_game()
+  expect yarn_sum(tab) == "20 in reef + 200 on ball = 220" and lead(tab) == "Bleach 20 behind"
+
+  // It's 8 steps to the pin and 16 across, and then the crab stands at the edge for a second.
+  hold(tab, "right", 3s)
+  expect yarn_sum(tab) == "44 in reef + 176 on ball = 220" and lead(tab) == "Bleach 41 behind"
+  whole = tab.bounding_box(css(".bar")).width
+  parts = tab.bounding_boxes(css(".bar div")).map(part => (part.width / whole * 220.0).round())
+  expect parts == [3.0, 41.0, 176.0]
 }

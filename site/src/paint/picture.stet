@@ -1,16 +1,18 @@
 // Paints a whole frame, from back to front.
 import browser
 import ../camera { Camera }
+import ../rules/flight { Flight }
 import ../rules/game { Game }
 import ../rules/point { Point }
 import ../scene { Scene }
 import ./crab
+import ./hints
 import ./ledges
 import ./pen { Pen }
 import ./sea
 import ./stitches
 
-pub fn paint(canvas: HTMLCanvasElement, game: Game, scene: Scene) {
+pub fn paint(canvas: HTMLCanvasElement, game: Game, scene: Scene, plans: [Flight]) {
   seconds = scene.seconds
   (width, height) = Window.size()
   camera = Camera(Point(F64(width), F64(height)), 90, scene.focus)
@@ -22,12 +24,14 @@ pub fn paint(canvas: HTMLCanvasElement, game: Game, scene: Scene) {
     if ledge.ground == :rock { ledges.rock(pen, ledge, seconds) }
   }
 
+  hints.fold(pen, game)
   stitches.paint(pen, game, scene)
   for ledge in game.level.ledges {
     if ledge.ground != :rock { ledges.cord(pen, ledge) }
   }
 
   sea.cool_water(pen, game.level.cool_water, seconds)
+  for plan in plans { hints.flight(pen, plan, scene) }
   crab.paint(pen, game, scene)
 }
 

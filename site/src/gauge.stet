@@ -1,0 +1,20 @@
+// The whole length of yarn as one bar: white, then bright in the reef, then what's on the ball.
+import ./rules/game { Game }
+
+pub view Gauge(game: Game) {
+  yarn = game.crab.yarn
+
+  <section class="gauge" aria-label="Yarn">
+    <div class="bar" aria-hidden="true">
+      <div class="white" style.flex-grow="{game.bleached()}"></div>
+      <div class="bright" style.flex-grow="{game.lead()}"></div>
+      <div class="ball" style.flex-grow="{yarn.ball}"></div>
+    </div>
+    <p class="lead" class.close={game.is_close_call()}>
+      "Bleach " <b>"{game.lead()}"</b> " behind"
+    </p>
+    <p class="sum">
+      <b>"{yarn.in_reef()}"</b> " in reef + " <b>"{yarn.ball}"</b> " on ball = {yarn.length}"
+    </p>
+  </section>
+}

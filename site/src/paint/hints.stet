@@ -1,0 +1,53 @@
+// What's about to happen: the fold that the next row will make, and where each move would lead.
+import browser
+import ../rules/flight { Flight, Move }
+import ../rules/game { Game }
+import ../rules/point { Point }
+import ../scene { Scene }
+import ./pen { Pen }
+import ./stitches
+
+// A ghost of the fold, with a bead for each stitch that lights up as the stitch is made.
+pub fn fold(pen: Pen, game: Game) {
+  hint = game.crab.hint(game.reef) else return
+  ghost = game.reef.shape(hint)
+  pen.shape(ghost.points, "rgb(255 255 255 / 0.12)")
+  pen.line(ghost.points, 1.2, "rgb(255 255 255 / 0.5)")
+  working = game.crab.yarn.working_row()
+  for i in 0..ghost.segments() {
+    bead = ghost.points[i].toward(ghost.points[i + 1], 0.5)
+    order = if working?.way == :left { ghost.segments() - 1 - i } else { i }
+    if order < (working?.made else 0) {
+      pen.disc(bead, 3.8, stitches.color(hint.rows, i, 0))
+    } else {
+      pen.disc(bead, 2, "rgb(255 255 255 / 0.75)")
+    }
+  }
+}
+
+table key_name(move: Move) -> Str {
+  :hook => "↑ Hook"
+  :drop => "↓ Drop"
+  :tug  => "Tug"
+}
+
+// A dotted path, which is gold if it ends on the reef. The long ones fade while the crab walks.
+pub fn flight(pen: Pen, plan: Flight, scene: Scene) {
+  pen.context.global_alpha = if plan.move != :hook and scene.is_moving() { 0.3 } else { 1.0 }
+  color = if plan.landing is none { "#ff7d8c" } else { "#ffe680" }
+  for point in plan.path { pen.disc(point, 2.6, color) }
+  if plan.landing is not none and plan.path.last() is some(end) {
+    pen.ring(end, 10.0 + 2.0 * (scene.seconds * 6.0).sin(), 2.5, color)
+    tag(pen, end + Point(0, if plan.move == :hook { -46.0 } else { 30.0 }), key_name(plan.move))
+  }
+
+  pen.context.global_alpha = 1
+}
+
+fn tag(pen: Pen, center: Point, words: Str) {
+  pen.line([center - Point(22, 0), center + Point(22, 0)], 22, "#ffe680")
+  pen.context.font = "bold 13px system-ui, sans-serif"
+  pen.context.text_align = :center
+  pen.context.fill_style = "#24123f"
+  pen.context.fill_text(words, center.x, center.y + 4.5)
+}

@@ -1,0 +1,43 @@
+import test_tabs { BrowserTab, TestColor, css, wait }
+import ../playing { hold, open_game }
+
+with test_tabs
+
+// The color at a point in the sea, which the camera shows 30 pixels higher.
+fn seen_at(tab: BrowserTab, x: F64, y: F64) -> TestColor {
+  tab.color_at(css("canvas"), x, y - 30.0)
+}
+
+fn is_white(color: TestColor) -> Bool { min(color.r, min(color.g, color.b)) > 225 }
+fn is_warm(color: TestColor) -> Bool { color.r > 220 and color.g < 200 }
+
+test "the tiles turn white one by one, from the start of the strand" {
+  tab = open_game()
+
+  // The strand starts with a chain of tiles 16 wide, and the bleach takes one each second.
+  expect is_warm(seen_at(tab, 72, 562))
+  hold(tab, "right", 5s)
+  wait(250ms)
+  expect is_white(seen_at(tab, 8, 562)) and is_white(seen_at(tab, 72, 562))
+  expect not is_white(seen_at(tab, 104, 562)) and is_warm(seen_at(tab, 136, 562))
+}
+
+test "a ghost shows where the fold will be, and then the tiles fill it" {
+  tab = open_game()
+  water = seen_at(tab, 554, 520)
+  hold(tab, "right", 1500ms)
+  expect water.r + 15 < seen_at(tab, 554, 520).r < 120
+  expect seen_at(tab, 554, 490).r < water.r + 5
+  hold(tab, "right", 2s)
+  expect is_warm(seen_at(tab, 554, 520))
+  expect water.r + 15 < seen_at(tab, 554, 490).r < 120
+}
+
+test "a tug takes the fold's tiles off the reef" {
+  tab = open_game()
+  hold(tab, "right", 2s)
+  hold(tab, "left", 1s)
+  expect is_warm(seen_at(tab, 554, 520))
+  hold(tab, "space", 2s)
+  expect seen_at(tab, 554, 520).r < 120
+}
