@@ -22,9 +22,10 @@ pub fn Scene.new(game: Game) -> Scene {
 }
 
 // Where the crab is drawn, on its way to where the last beat put it.
-pub fn Scene.crab(self) -> Point {
-  @from.toward(@to, min(1.0, (@seconds - @last_beat) * F64(beats_per_second)))
-}
+pub fn Scene.crab(self) -> Point { @from.toward(@to, @beat_share()) }
+
+// How much of the time between two beats has gone by.
+pub fn Scene.beat_share(self) -> F64 { min(1.0, (@seconds - @last_beat) * F64(beats_per_second)) }
 
 pub fn Scene.is_moving(self) -> Bool { @from != @to }
 

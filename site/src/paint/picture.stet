@@ -6,6 +6,7 @@ import ../rules/game { Game }
 import ../rules/point { Point }
 import ../scene { Scene }
 import ./crab
+import ./hazards
 import ./hints
 import ./ledges
 import ./pen { Pen }
@@ -19,6 +20,7 @@ pub fn paint(canvas: HTMLCanvasElement, game: Game, scene: Scene, plans: [Flight
   pen = pen_for(canvas, camera) else return
   sea.backdrop(pen, camera, game.level.cool_water, seconds)
   for ledge in game.level.ledges { ledges.support(pen, ledge) }
+  for beam in game.level.sunbeams { hazards.sunbeam(pen, game, beam, camera.corner.y, seconds) }
   sea.floor(pen, camera)
   for ledge in game.level.ledges {
     if ledge.ground == :rock { ledges.rock(pen, ledge, seconds) }
@@ -31,6 +33,8 @@ pub fn paint(canvas: HTMLCanvasElement, game: Game, scene: Scene, plans: [Flight
   }
 
   sea.cool_water(pen, game.level.cool_water, seconds)
+  if not game.has_pearl { sea.pearl(pen, game.level.pearl, seconds) }
+  hazards.stingers(pen, game, scene)
   for plan in plans { hints.flight(pen, plan, scene) }
   crab.paint(pen, game, scene)
 }

@@ -83,3 +83,12 @@ pub fn cool_water(pen: Pen, center: Point, seconds: F64) {
     }
   }
 }
+
+pub fn pearl(pen: Pen, place: Point, seconds: F64) {
+  center = place + Point(0, 3.0 * (seconds * 2.0).sin())
+  pen.glow(center, 40, "255 225 245", 0.55)
+  pen.ring(center, 17, 1.3, "rgb(255 255 255 / 0.55)")
+  pen.disc(center, 10, "#e3bfe6")
+  pen.disc(center + Point(-1.2, -1.4), 8, "#fdeff8")
+  pen.disc(center + Point(-3.5, -3.5), 2.6, "white")
+}

@@ -2,11 +2,9 @@
 // the player is shown is the very path that the crab will take.
 import ./ledge { stitch_length }
 import ./point { Point, Way }
-import ./reef { Reef, Spot }
+import ./reef { Reef, Spot, abyss }
 import ./yarn { Yarn }
 
-// Below this there's nothing left to land on.
-const abyss = 800.0
 const claw_reach = 46.0
 const gravity = 1000.0
 

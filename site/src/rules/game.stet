@@ -2,15 +2,17 @@
 // beats, and the crab can do one thing on each.
 import ./crab { Crab }
 import ./flight { Move }
+import ./hazards { sting_radius }
 import ./level { Level }
 import ./point { Point, Way }
 import ./reef { Reef }
 
 pub const beats_per_second = 12
 pub const cool_water_radius = 44.0
+const pearl_reach = 36.0
 
 pub type Command = rest | walk(Way) | launch(Move)
-pub type Outcome = cooled | bleached | sunk
+pub type Outcome = cooled | bleached | sunk | stung
 
 pub type Game {
   pub readonly level: Frozen<Level>,
@@ -18,6 +20,7 @@ pub type Game {
   pub readonly crab: Crab,
   pub readonly beats: Int = 0,
   pub readonly outcome: Outcome? = none,
+  pub readonly has_pearl: Bool = false,
   // How far up the strand the bleach is, in stitches times `beats_per_second`.
   bleach: Int = 0,
 }
@@ -45,8 +48,18 @@ pub fn Game.lead(self) -> Int {
   @crab.yarn.in_reef() - @bleached()
 }
 
+// The heat of the sunbeam that's on the crab. Stitches underfoot keep it cool, as does any roof.
+pub fn Game.sun_heat(self) -> Size? {
+  if @crab.flight is none and @reef.is_fabric(@crab.spot.ledge) { return none }
+  here = @position()
+  beam = try @level.sunbeams.first_where(light => light.left <= here.x <= light.right)
+  if here.y > @reef.skyline(@crab.yarn, here.x) + 1.0 { none } else { beam.heat }
+}
+
+fn Game.bleach_speed(self) -> Size { @sun_heat() else @level.bleach_speed }
+
 // Whether the bleach would catch a crab that stood still for four seconds.
-pub fn Game.is_close_call(self) -> Bool { @beats > 0 and @lead() <= 4 * @level.bleach_speed }
+pub fn Game.is_close_call(self) -> Bool { @beats > 0 and @lead() <= 4 * @bleach_speed() }
 
 pub fn Game.beat(edit self, command: Command) {
   claim identical(@level, old @level)
@@ -82,6 +95,7 @@ pub fn Game.beat(edit self, command: Command) {
 fn Game.travel(edit self) {
   for _ in 0..(@crab.flight?.move.pace else 1) {
     @crab.fly()
+    if @position().distance_to(@level.pearl) < pearl_reach { @has_pearl = true }
     @outcome = @touched()
     if @outcome is not none { return }
   }
@@ -89,10 +103,12 @@ fn Game.travel(edit self) {
 
 fn Game.touched(self) -> Outcome? {
   if @position().distance_to(@level.cool_water) < cool_water_radius { return :cooled }
+  stingers = @level.urchins + @level.jellyfish.map(jelly => jelly.position(F64(@beats)))
+  if stingers.any(stinger => stinger.distance_to(@position()) < sting_radius) { return :stung }
   if @crab.has_sunk() { :sunk } else { none }
 }
 
 fn Game.creep(edit self) {
-  @bleach = min(@bleach + @level.bleach_speed, @crab.yarn.in_reef() * beats_per_second)
+  @bleach = min(@bleach + @bleach_speed(), @crab.yarn.in_reef() * beats_per_second)
   if @lead() == 0 { @outcome = :bleached }
 }

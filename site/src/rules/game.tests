@@ -1,3 +1,4 @@
+import ./hazards { Jellyfish, Sunbeam }
 import ./ledge { Ledge }
 import ./level { Leg }
 import ./route
@@ -15,6 +16,7 @@ const pool = Level {
     Ledge { left: Point(200, 400), span: 8, ground: :fabric(:curl, :left) },
     Ledge { left: Point(600, 500), span: 20, ground: :rock },
   ],
+  pearl: Point(240, 400),
   cool_water: Point(900, 470),
   route: [],
 }
@@ -49,6 +51,44 @@ test "a tug spends the time that the rows had bought" {
 test "a short fling sinks, and a long one gets to cool water" {
   expect after([:pace(1), :make(:tug)]).outcome == :sunk
   expect after([:pace(3), :make(:tug), :right(20)]).outcome == :cooled
+}
+
+test "the pearl is taken by coming near it" {
+  expect not after([:pace(2)]).has_pearl
+  expect after([:pace(3)]).has_pearl
+}
+
+test "an urchin stings a crab that walks into it, or is flung through it" {
+  spiny = Level { ..pool, urchins: [Point(90, 490), Point(490, 425)] }
+  expect after([:left(2)], level: spiny).outcome is none
+  expect after([:left(3)], level: spiny).outcome == :stung
+  expect after([:pace(3), :make(:tug)], level: spiny).outcome == :stung
+}
+
+test "a jellyfish can be waited out" {
+  jelly = Jellyfish { center: Point(490, 425), sway: Point(0, 150), period: 100 }
+  drifting = Level { ..pool, jellyfish: [jelly] }
+  expect after([:pace(3), :make(:tug)], level: drifting).outcome == :stung
+  expect after([:pace(3), :wait(25), :make(:tug)], level: drifting).outcome is none
+}
+
+test "sunlight hurries the bleach on bare rock, but not on fabric or under a roof" {
+  sunny = Level {
+    ..pool,
+    yarn: 300,
+    ledges: [
+      pool.ledges[0],
+      Ledge { left: Point(160, 500), span: 8, ground: :fabric(:curl, :right) },
+      Ledge { left: Point(288, 500), span: 20, ground: :rock },
+    ],
+    sunbeams: [Sunbeam { left: 200, right: 400, heat: 36 }],
+  }
+
+  // The first row takes ten beats at a sixth of a stitch each, and a beat in the sun takes three.
+  expect after([:pace(1)], level: sunny).bleached() == 1
+  expect after([:pace(1), :right(4)], level: sunny).bleached() == 13
+  expect after([:pace(1), :right(8)], level: sunny).sun_heat() is none
+  expect after([:pace(7), :right(4)], level: sunny).sun_heat() is none
 }
 
 data Burst { command: Command, times: u8, pause: u8 }

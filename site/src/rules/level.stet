@@ -1,5 +1,6 @@
 // What a level is made of. The sea is 1280 wide, and its floor is at y = 720.
 import ./flight { Move }
+import ./hazards { Jellyfish, Sunbeam }
 import ./ledge { Ledge }
 import ./point { Point }
 
@@ -15,7 +16,11 @@ pub data Level {
   // How many steps along the first ledge the crab has come before the level starts.
   head_start: Size,
   ledges: List<Ledge>,
+  urchins: List<Point> = [],
+  jellyfish: List<Jellyfish> = [],
+  sunbeams: List<Sunbeam> = [],
+  pearl: Point,
   cool_water: Point,
-  // One way to finish the level.
+  // One way to finish the level with its pearl.
   route: List<Leg>,
 }

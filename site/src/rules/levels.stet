@@ -10,7 +10,8 @@ pub const all: List<Level> = [casting_on()]
 const routes_finish: Bool = all.all(route_finishes)
 
 fn route_finishes(level: Level) -> Bool {
-  route.played(level, route.commands(level)).outcome == :cooled
+  game = route.played(level, route.commands(level))
+  game.outcome == :cooled and game.has_pearl
 }
 
 pub proof fn every_level_can_be_finished_with_its_yarn() { claim routes_finish }
@@ -29,6 +30,7 @@ fn casting_on() -> Level {
     bleach_speed: 1,
     head_start: 20,
     ledges: [rock(0, 560, 28), fabric(448, 560, 14, :hump), rock(560, 370, 26)],
+    pearl: Point(470, 430),
     cool_water: Point(920, 334),
     route: [:right(8), :pace(4), :right(17), :make(:hook), :right(21)],
   }

@@ -5,6 +5,10 @@ import ./ledge { Ledge }
 import ./point { Point, Way }
 import ./yarn { Yarn, row_size }
 
+// There's nothing to land on below the abyss, or above the sky.
+pub const abyss = 800.0
+const sky = -3000.0
+
 // A place to stand, which is `at` steps from a ledge's left end.
 pub data Spot { ledge: Int, at: Int }
 
@@ -84,4 +88,14 @@ pub fn Reef.landing(self, yarn: Yarn, from: Point, to: Point) -> Spot? {
   }
 
   none
+}
+
+// How far down light gets, before a ledge or a fold stops it.
+pub fn Reef.skyline(self, yarn: Yarn, x: F64) -> F64 {
+  var depth = abyss
+  for ledge in 0..@ledges.size {
+    if @surface(yarn, ledge).landing(Point(x, sky), Point(x, depth)) is some(hit) { depth = hit.y }
+  }
+
+  depth
 }
