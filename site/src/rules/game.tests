@@ -21,9 +21,7 @@ const pool = Level {
   route: [],
 }
 
-fn after(legs: [Leg], level: Level = pool) -> Game {
-  route.played(level, route.commands(Level { ..level, route: legs }))
-}
+fn after(legs: [Leg], level: Level = pool) -> Game { route.played(Level { ..level, route: legs }) }
 
 test "the bleach waits for the first move" { expect after([:wait(600)]).bleached() == 0 }
 

@@ -9,7 +9,8 @@ import ./yarn { row_size }
 pub const stitch_length = 16.0
 
 const outline_segments = 120
-const swell_guesses = 22
+const most_guesses = 20
+const length_tolerance = 0.01
 
 // The way that a ledge likes to buckle. Its outline has `lobes` ruffles, which stand out by
 // `ruffle` times the swell.
@@ -37,13 +38,20 @@ pub fn Ledge.end(self, way: Way) -> Point {
 pub fn Ledge.fold(self, rows: Int) -> Curve {
   stitches = row_size(@span, rows)
   length = F64(stitches) * stitch_length
-  var low = 0.0, high = length
-  for _ in 0..(if rows == 0 { 0 } else { swell_guesses }) {
-    swell = (low + high) / 2.0
-    if @outline(swell).cut_evenly(stitches).length() < length { low = swell } else { high = swell }
+  var fold = @outline(0).cut_evenly(stitches)
+
+  // Each guess at the swell corrects the last by the secant method. The first is a tent's height.
+  var last_swell = 0.0, swell = (length * length - @width() * @width()).sqrt() / 2.0
+  for _ in 0..most_guesses {
+    last_length = fold.length()
+    if (last_length - length).abs() < length_tolerance { break }
+    fold = @outline(swell).cut_evenly(stitches)
+    growth = (fold.length() - last_length) / (swell - last_swell)
+    last_swell = swell
+    swell += (length - fold.length()) / growth
   }
 
-  @outline(low).cut_evenly(stitches)
+  fold
 }
 
 fn Ledge.outline(self, swell: F64) -> Curve {

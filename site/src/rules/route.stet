@@ -3,16 +3,16 @@ import ./game { Command, Game }
 import ./level { Leg, Level }
 import ./point { Way }
 
-pub fn commands(level: Level) -> List<Command> {
-  var recording = Recording { game: Game(level) }
-  for leg in level.route { recording.follow(leg) }
+pub fn commands(start: Game) -> List<Command> {
+  var recording = Recording { game: start }
+  for leg in start.level.route { recording.follow(leg) }
   recording.commands
 }
 
-// The game after these commands, from a fresh start and by the same rules as anyone's.
-pub fn played(level: Level, given: [Command]) -> Game {
+// The game after the route's commands, from a fresh start and by the same rules as anyone's.
+pub fn played(level: Level) -> Game {
   var game = Game(level)
-  for command in given { game.beat(command) }
+  for command in commands(game) { game.beat(command) }
   game
 }
 
