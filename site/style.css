@@ -37,3 +37,38 @@ main > header h1 {
   font-size: 1.35rem;
   white-space: nowrap;
 }
+
+main > header h1 small { color: #ffd23f; font: inherit }
+
+.panel, dialog {
+  border: 1px solid rgb(255 255 255 / 0.16);
+  border-radius: 20px;
+  background: rgb(26 18 60 / 0.94);
+  box-shadow: 0 16px 60px rgb(8 4 28 / 0.6);
+  color: inherit;
+}
+
+dialog { width: 34rem }
+dialog h2, .panel h2 { font-size: 1.7rem }
+
+.ending {
+  position: absolute;
+  inset: auto 16px 16px;
+  display: grid;
+  justify-items: center;
+  gap: 10px;
+  max-width: 26rem;
+  margin: auto;
+  padding: 16px 24px;
+  text-align: center;
+}
+
+.ending :is(h2, p) { margin: 0 }
+
+.toolbar {
+  display: flex;
+  justify-content: end;
+  gap: 4px;
+}
+
+.toolbar button { color: inherit }

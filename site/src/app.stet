@@ -1,7 +1,10 @@
 // Too Much Floor: a platform game about a crab who can't jump.
 import browser
 import ./controls { command_for_key }
+import ./ending { Ending }
 import ./gauge { Gauge }
+import ./level_list { LevelList }
+import ./toolbar { Toolbar }
 import ./paint/picture
 import ./session
 
@@ -13,8 +16,8 @@ fn animate(canvas: HTMLCanvasElement) {
 }
 
 fn key_down(event: KeyEvent) {
-  if event.ctrl or event.meta or event.alt { return }
-  command = command_for_key(event.code) else return
+  command = command_for_key(event.code) else return toolbar.hear(event)
+  if event.ctrl or event.meta or event.alt or session.ending is not none { return }
   event.prevent_default()
   if not event.repeat { session.press(event.code, command) }
 }
@@ -35,8 +38,11 @@ view Page() {
       on.mount={await animate(element)}
     ></canvas>
     <header>
-      <h1>{session.game.level.name}</h1>
+      <h1><small>"{session.level_index + 1} "</small>{session.game.level.name}</h1>
       <Gauge game={session.game}/>
+      <Toolbar/>
     </header>
+    if session.ending is some(outcome) { <Ending outcome={outcome}/> }
+    if session.menu == :levels { <LevelList/> }
   </main>
 }

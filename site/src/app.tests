@@ -1,5 +1,5 @@
 import test_tabs { css, open_tab, role, wait }
-import ./playing { hold, lead, open_game, yarn_sum }
+import ./playing { choose_level, finish_first_level, hold, lead, open_game, yarn_sum }
 
 with test_tabs
 
@@ -30,4 +30,64 @@ test "the gauge shows the yarn in the reef, the yarn on the ball, and the bleach
   whole = tab.bounding_box(css(".bar")).width
   parts = tab.bounding_boxes(css(".bar div")).map(part => (part.width / whole * 220.0).round())
   expect parts == [3.0, 41.0, 176.0]
+}
+
+test "finishing a level leads to the next, and is remembered" {
+  tab = open_game()
+  finish_first_level(tab)
+
+  // That's 102 beats of pacing, 18 back up the fold, 2 to hook, and 21 along the shelf.
+  expect tab.is_visible("Cool water!") and tab.is_visible("11.9 s, without the pearl.")
+  tab.press("enter")
+  expect tab.texts(css("h1")) == ["2 Stair Stitch"] and not tab.is_visible("Cool water!")
+  tab.reload()
+  tab.click("Levels")
+  expect tab.texts(css(".levels small"))[..2] == ["Best 11.9 s", "Not finished"]
+  expect tab.is_visible("0 of 10 pearls")
+}
+
+test "a tug that falls short ends the try, and Space starts another" {
+  tab = open_game()
+  hold(tab, "right", 2s)
+  hold(tab, "space", 2s)
+  expect tab.is_visible("Not enough floor")
+  hold(tab, "space", 250ms)
+  wait(2s)
+  expect not tab.is_visible("Not enough floor") and lead(tab) == "Bleach 20 behind"
+}
+
+test "restarting just after a try has ended leaves no card behind" {
+  tab = open_game()
+  hold(tab, "left", 1750ms)
+  expect lead(tab) == "Bleach 0 behind"
+  tab.press("r")
+  wait(1s)
+  expect not tab.is_visible("Bleached!")
+  hold(tab, "left", 3s)
+  expect tab.is_visible("Bleached!")
+}
+
+test "the list of levels pauses the bleach, and lets go of the keys" {
+  tab = open_game()
+  tab.key_down("right")
+  wait(1s)
+  tab.click("Levels")
+  wait(3s)
+  expect lead(tab) == "Bleach 31 behind"
+  tab.click("Close")
+  wait(1250ms)
+  expect lead(tab) == "Bleach 30 behind"
+}
+
+test "after a click on Restart, Space tugs and gives the yarn back" {
+  tab = open_game()
+  choose_level(tab, "Frogging")
+  tab.click("Restart")
+  hold(tab, "right", 1500ms)
+  hold(tab, "left", 1250ms)
+  expect yarn_sum(tab) == "47 in reef + 153 on ball = 200"
+
+  // The chain to the pin is 18 stitches, and the fling trails three on each beat.
+  hold(tab, "space", 250ms)
+  expect yarn_sum(tab) == "27 in reef + 173 on ball = 200"
 }

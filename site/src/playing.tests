@@ -19,3 +19,19 @@ pub fn hold(tab: BrowserTab, key: Str, time: Duration) {
 
 pub fn yarn_sum(tab: BrowserTab) -> Text { tab.texts(css(".sum")).join("") }
 pub fn lead(tab: BrowserTab) -> Text { tab.texts(css(".lead")).join("") }
+
+// Makes four rows, hooks the shelf from the fifth, and walks to the cool water.
+pub fn finish_first_level(tab: BrowserTab) {
+  hold(tab, "right", 2s)
+  hold(tab, "left", 1750ms)
+  hold(tab, "right", 2250ms)
+  hold(tab, "left", 2500ms)
+  tab.key_down("up")
+  hold(tab, "right", 5s)
+  tab.key_up("up")
+}
+
+pub fn choose_level(tab: BrowserTab, name: Str) {
+  tab.click("Levels")
+  tab.click(css(".levels b", text: name))
+}

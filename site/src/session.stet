@@ -1,7 +1,9 @@
 // The game that's being played, and the clock and controls that drive it.
+import storage
 import ./controls { Controls }
+import ./progress { Best, Progress }
 import ./rules/flight { Move }
-import ./rules/game { Command, Game, beats_per_second }
+import ./rules/game { Command, Game, Outcome, beats_per_second }
 import ./rules/levels
 import ./scene { Scene }
 
@@ -10,24 +12,66 @@ const beat_seconds = 1.0 / F64(beats_per_second)
 // A hidden tab gets no frames, so a longer gap than this is cut short.
 const longest_frame_seconds = 0.25
 
+// The game is paused while one of these is open.
+pub type Menu = levels
+
+pub var level_index = 0
+pub var menu: Menu? = none
 pub var game = Game(levels.all[0])
 pub var scene = Scene(@game)
 var controls = Controls()
 var unspent_seconds = 0.0
 
+// The outcome that's on show, which comes a moment after the game's own.
+pub var ending: Outcome? = none
+
+live saved = storage.slot("progress", Progress {})
+pub live progress = @saved.value
+
 // The flights that the crab could take from where it stands.
 pub live plans = Move.all.filter_map(move => @game.crab.plan(@game.reef, move))
+
+pub fn play(index: Int) {
+  @level_index = index
+  @game = Game(levels.all[index])
+  @scene = Scene(@game)
+  @controls = Controls()
+  @ending = none
+  @menu = none
+
+  // Otherwise Space would press whichever button was last clicked.
+  Window.focus("sea")
+}
+
+pub fn restart() { play(@level_index) }
+
+pub fn open(chosen: Menu) {
+  @menu = chosen
+  @controls = Controls()
+}
+
+pub fn close_menu() { @menu = none }
 
 pub fn press(source: Str, command: Command) { @controls.press(source, command) }
 pub fn release(source: Str) { @controls.release(source) }
 
 task keep_time {
+  run while @menu is none
+
   var last_frame = await Window.next_frame()
   loop {
     now = await Window.next_frame()
     advance(min((now - last_frame) / 1000.0, longest_frame_seconds))
     last_frame = now
   }
+}
+
+// The wait lets the player see what happened, and keeps a late tug from pressing the card's button.
+task show_ending {
+  run while @game.outcome is not none
+
+  await sleep(800ms)
+  @ending = @game.outcome
 }
 
 // A key that's let go in another window is never reported.
@@ -48,7 +92,15 @@ fn advance(seconds: F64) {
 }
 
 fn beat() {
+  was_over = @game.outcome is not none
   possible = @plans.map(plan => plan.move)
   @game.beat(@controls.next(possible))
   @scene.follow(@game, @unspent_seconds)
+  if not was_over and @game.outcome == :cooled { record_finish() }
+}
+
+fn record_finish() {
+  name = @game.level.name
+  latest = Best { beats: @game.beats, has_pearl: @game.has_pearl }
+  @saved.change(it => it.record(name, latest))
 }

@@ -1,0 +1,52 @@
+// The card that says how a try ended, and what can be done next.
+import ./progress { time_taken }
+import ./rules/game { Outcome }
+import ./rules/levels
+import ./session
+
+table headline(outcome: Outcome) -> Str {
+  :cooled   => "Cool water!"
+  :bleached => "Bleached!"
+  :sunk     => "Not enough floor"
+  :stung    => "Stung!"
+}
+
+fn detail(outcome: Outcome) -> Text {
+  match outcome {
+    :cooled if session.game.has_pearl => "{time_taken(session.game.beats)}, with the pearl."
+    :cooled => "{time_taken(session.game.beats)}, without the pearl."
+    :bleached => "It has to follow every stitch, so each row that you make buys time."
+    :sunk => "Tug when the dots turn gold. More rows fling you further."
+    :stung => "Give spines and tentacles a wider berth."
+  }
+}
+
+pub view Ending(outcome: Outcome) {
+  is_last = session.level_index == levels.all.size - 1
+
+  <section class="panel ending" role="status">
+    <h2>{headline(outcome)}</h2>
+    <p>{detail(outcome)}</p>
+    if outcome == :cooled and is_last {
+      <p>
+        "That's the top of the reef. You have {session.progress.pearls()} of its {levels.all.size} pearls."
+      </p>
+    }
+    <div class="row">
+      if outcome != :cooled {
+        <button class="primary" autofocus on.click={session.restart()}>"Try again"</button>
+      } else {
+        if is_last {
+          <button class="primary" autofocus on.click={session.open(:levels)}>
+            "Choose a level"
+          </button>
+        } else {
+          <button class="primary" autofocus on.click={session.play(session.level_index + 1)}>
+            "Next level"
+          </button>
+        }
+        <button on.click={session.restart()}>"Play again"</button>
+      }
+    </div>
+  </section>
+}

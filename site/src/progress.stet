@@ -1,0 +1,44 @@
+// The player's best tries, which are kept in the browser by each level's name.
+import json { Json }
+import ./rules/game { beats_per_second }
+import ./rules/levels
+
+pub data Best { beats: Int, has_pearl: Bool }
+pub Best is Json
+
+pub data Progress { finished: Map<Text, Best> = Map() }
+pub Progress is Json
+
+pub fn Progress.record(edit self, name: Str, latest: Best) {
+  claim @finished.has(name)
+
+  // A worse try never costs a pearl or a best time.
+  claim every level, before in old @finished {
+    @finished.get(level) is some(after)
+      and after.beats <= before.beats
+      and (after.has_pearl or not before.has_pearl)
+  }
+
+  edit best = @finished.get_or_insert(name, latest)
+  best.beats = min(best.beats, latest.beats)
+  best.has_pearl = best.has_pearl or latest.has_pearl
+}
+
+pub fn Progress.pearls(self) -> Int {
+  levels.all.count(level => @finished.get(level.name)?.has_pearl else false)
+}
+
+pub fn Progress.first_unfinished(self) -> Int? {
+  levels.all.find_where(level => not @finished.has(level.name))
+}
+
+pub fn time_taken(beats: Int) -> Text { "{(F64(beats) / F64(beats_per_second)).to_fixed(1)} s" }
+
+test "the best time and the pearl can come from different tries" {
+  var progress = Progress {}
+  progress.record("Casting On", Best { beats: 200, has_pearl: true })
+  progress.record("Casting On", Best { beats: 90, has_pearl: false })
+  progress.record("Frogging", Best { beats: 90, has_pearl: false })
+  expect progress.finished.get("Casting On") == Best { beats: 90, has_pearl: true }
+  expect progress.pearls() == 1 and progress.first_unfinished() == 1
+}

@@ -1,0 +1,45 @@
+// The buttons at the top right, and the keys that do the same things.
+import icons { Icon }
+import widgets/shortcuts { Command, Listener }
+import widgets/tooltips { Tooltips }
+import ./session
+
+pub type Tool = restart | levels
+
+pub const tools: List<Command<Tool>> = [
+  Command { id: :restart, label: "Restart", keys: "r" },
+  Command { id: :levels, label: "Levels", keys: "l" },
+]
+
+var listener = Listener()
+
+pub fn hear(event: KeyEvent) {
+  if not event.repeat and @listener.press(event, tools) is some(tool) { run(tool) }
+}
+
+fn run(tool: Tool) {
+  match tool {
+    :restart => session.restart()
+    :levels => session.open(:levels)
+  }
+}
+
+pub view Toolbar() {
+  <div class="toolbar">
+    for tool in tools key tool.label {
+      <button
+        class="ghost icon"
+        aria-label={tool.label}
+        data-tip={tool.label}
+        data-tip-keys={tool.keys.upper_ascii()}
+        on.click={run(tool.id)}
+      >
+        match tool.id {
+          :restart => <Icon name={icons.rotate_ccw}/>
+          :levels => <Icon name={icons.map}/>
+        }
+      </button>
+    }
+    <Tooltips/>
+  </div>
+}
