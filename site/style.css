@@ -72,3 +72,18 @@ dialog h2, .panel h2 { font-size: 1.7rem }
 }
 
 .toolbar button { color: inherit }
+
+main > footer {
+  position: absolute;
+  inset: auto 12px 12px;
+  display: grid;
+  justify-items: center;
+  gap: 8px;
+  text-align: center;
+}
+
+main > footer p {
+  margin: 0;
+  font-size: 1rem;
+  text-shadow: 0 1px 4px #14123f, 0 0 10px #14123f;
+}

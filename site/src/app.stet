@@ -4,6 +4,7 @@ import ./controls { command_for_key }
 import ./ending { Ending }
 import ./gauge { Gauge }
 import ./level_list { LevelList }
+import ./title { Title }
 import ./toolbar { Toolbar }
 import ./paint/picture
 import ./session
@@ -16,8 +17,9 @@ fn animate(canvas: HTMLCanvasElement) {
 }
 
 fn key_down(event: KeyEvent) {
+  if session.mode == :title { return }
   command = command_for_key(event.code) else return toolbar.hear(event)
-  if event.ctrl or event.meta or event.alt or session.ending is not none { return }
+  if event.ctrl or event.meta or event.alt or not session.is_steering { return }
   event.prevent_default()
   if not event.repeat { session.press(event.code, command) }
 }
@@ -37,12 +39,24 @@ view Page() {
       aria-label="The crab is {whereabouts()}"
       on.mount={await animate(element)}
     ></canvas>
-    <header>
-      <h1><small>"{session.level_index + 1} "</small>{session.game.level.name}</h1>
-      <Gauge game={session.game}/>
-      <Toolbar/>
-    </header>
-    if session.ending is some(outcome) { <Ending outcome={outcome}/> }
+    if session.mode == :title { <Title/> } else { <Bars/> }
     if session.menu == :levels { <LevelList/> }
   </main>
+}
+
+// What's laid over the canvas during a level.
+view Bars() {
+  <header>
+    <h1><small>"{session.level_index + 1} "</small>{session.game.level.name}</h1>
+    <Gauge game={session.game}/>
+    <Toolbar/>
+  </header>
+  if session.ending is some(outcome) {
+    <Ending outcome={outcome}/>
+  } else if session.mode == :watching {
+    <footer>
+      <p>"Here's one way to do it."</p>
+      <button class="primary" on.click={session.restart()}>"My turn"</button>
+    </footer>
+  }
 }

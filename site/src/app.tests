@@ -12,8 +12,7 @@ test "the canvas fills the window" {
 }
 
 test "holding an arrow walks the crab, and each pass adds a row" {
-  tab = open_tab("/")
-  tab.set_frame_rate(4)
+  tab = open_game()
   expect tab.is_visible(role(:img, "The crab is on a rock"))
   tab.key_down("right")
   wait(3s)
@@ -41,6 +40,7 @@ test "finishing a level leads to the next, and is remembered" {
   tab.press("enter")
   expect tab.texts(css("h1")) == ["2 Stair Stitch"] and not tab.is_visible("Cool water!")
   tab.reload()
+  expect tab.is_visible("Continue at level 2")
   tab.click("Levels")
   expect tab.texts(css(".levels small"))[..2] == ["Best 11.9 s", "Not finished"]
   expect tab.is_visible("0 of 10 pearls")
@@ -90,4 +90,23 @@ test "after a click on Restart, Space tugs and gives the yarn back" {
   // The chain to the pin is 18 stitches, and the fling trails three on each beat.
   hold(tab, "space", 250ms)
   expect yarn_sum(tab) == "27 in reef + 173 on ball = 200"
+}
+
+test "the crab on the title screen plays on, and earns the player nothing" {
+  tab = open_tab("/")
+  tab.set_frame_rate(4)
+  expect tab.is_visible(role(:img, "The crab is on a ledge with 6 rows"))
+  wait(20s)
+  tab.press("space")
+  expect tab.texts(css("h1")) == ["1 Casting On"] and tab.stored_keys(:local).is_empty()
+}
+
+test "Show me plays the level, ignores the keys, and then hands it over unfinished" {
+  tab = open_game()
+  tab.click("Show me how")
+  hold(tab, "left", 2s)
+  expect yarn_sum(tab) == "44 in reef + 176 on ball = 220" and tab.is_visible("My turn")
+  wait(17s)
+  expect yarn_sum(tab) == "20 in reef + 200 on ball = 220" and not tab.is_visible("My turn")
+  expect tab.stored_keys(:local).is_empty()
 }

@@ -35,6 +35,7 @@ pub view Ending(outcome: Outcome) {
     <div class="row">
       if outcome != :cooled {
         <button class="primary" autofocus on.click={session.restart()}>"Try again"</button>
+        <button on.click={session.watch()}>"Show me"</button>
       } else {
         if is_last {
           <button class="primary" autofocus on.click={session.open(:levels)}>

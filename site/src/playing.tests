@@ -7,6 +7,7 @@ pub fn open_game() -> BrowserTab {
   tab.resize(1280, 710)
   tab.set_frame_rate(4)
   tab.visit("/")
+  tab.click("Play")
   wait(500ms)
   tab
 }

@@ -5,6 +5,7 @@ import ./progress { Best, Progress }
 import ./rules/flight { Move }
 import ./rules/game { Command, Game, Outcome, beats_per_second }
 import ./rules/levels
+import ./rules/route
 import ./scene { Scene }
 
 const beat_seconds = 1.0 / F64(beats_per_second)
@@ -12,12 +13,21 @@ const beat_seconds = 1.0 / F64(beats_per_second)
 // A hidden tab gets no frames, so a longer gap than this is cut short.
 const longest_frame_seconds = 0.25
 
+// The title screen shows this level, from a point where its first fold is well under way.
+const title_level = 2
+const title_beats = 150
+
+// Unless the mode is `playing`, the crab follows the level's route by itself.
+pub type Mode = title | watching | playing
+
 // The game is paused while one of these is open.
 pub type Menu = levels
 
+pub var mode = Mode.title
 pub var level_index = 0
 pub var menu: Menu? = none
-pub var game = Game(levels.all[0])
+var script = route.commands(Game(levels.all[title_level]))
+pub var game = title_game(@script)
 pub var scene = Scene(@game)
 var controls = Controls()
 var unspent_seconds = 0.0
@@ -28,10 +38,19 @@ pub var ending: Outcome? = none
 live saved = storage.slot("progress", Progress {})
 pub live progress = @saved.value
 
+pub live is_steering = @mode == :playing and @ending is none
+
 // The flights that the crab could take from where it stands.
 pub live plans = Move.all.filter_map(move => @game.crab.plan(@game.reef, move))
 
+fn title_game(commands: [Command]) -> Game {
+  var shown = Game(levels.all[title_level])
+  for command in commands[..title_beats] { shown.beat(command) }
+  shown
+}
+
 pub fn play(index: Int) {
+  @mode = :playing
   @level_index = index
   @game = Game(levels.all[index])
   @scene = Scene(@game)
@@ -44,6 +63,12 @@ pub fn play(index: Int) {
 }
 
 pub fn restart() { play(@level_index) }
+
+pub fn watch() {
+  restart()
+  @mode = :watching
+  @script = route.commands(@game)
+}
 
 pub fn open(chosen: Menu) {
   @menu = chosen
@@ -71,7 +96,14 @@ task show_ending {
   run while @game.outcome is not none
 
   await sleep(800ms)
-  @ending = @game.outcome
+  match @mode {
+    :playing => @ending = @game.outcome
+    :watching => restart()
+    :title => {
+      @game = title_game(@script)
+      @scene = Scene(@game)
+    }
+  }
 }
 
 // A key that's let go in another window is never reported.
@@ -93,10 +125,15 @@ fn advance(seconds: F64) {
 
 fn beat() {
   was_over = @game.outcome is not none
-  possible = @plans.map(plan => plan.move)
-  @game.beat(@controls.next(possible))
+  @game.beat(next_command())
   @scene.follow(@game, @unspent_seconds)
-  if not was_over and @game.outcome == :cooled { record_finish() }
+  if @mode == :playing and not was_over and @game.outcome == :cooled { record_finish() }
+}
+
+fn next_command() -> Command {
+  if @mode != :playing { return @script.get(@game.beats) else :rest }
+  possible = @plans.map(plan => plan.move)
+  @controls.next(possible)
 }
 
 fn record_finish() {

@@ -4,10 +4,11 @@ import widgets/shortcuts { Command, Listener }
 import widgets/tooltips { Tooltips }
 import ./session
 
-pub type Tool = restart | levels
+pub type Tool = restart | show_me | levels
 
 pub const tools: List<Command<Tool>> = [
   Command { id: :restart, label: "Restart", keys: "r" },
+  Command { id: :show_me, label: "Show me how", keys: "v" },
   Command { id: :levels, label: "Levels", keys: "l" },
 ]
 
@@ -20,6 +21,7 @@ pub fn hear(event: KeyEvent) {
 fn run(tool: Tool) {
   match tool {
     :restart => session.restart()
+    :show_me => session.watch()
     :levels => session.open(:levels)
   }
 }
@@ -36,6 +38,7 @@ pub view Toolbar() {
       >
         match tool.id {
           :restart => <Icon name={icons.rotate_ccw}/>
+          :show_me => <Icon name={icons.eye}/>
           :levels => <Icon name={icons.map}/>
         }
       </button>
