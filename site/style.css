@@ -87,3 +87,9 @@ main > footer p {
   font-size: 1rem;
   text-shadow: 0 1px 4px #14123f, 0 0 10px #14123f;
 }
+
+@media (max-width: 720px) {
+  main > header { grid-template-columns: 1fr auto; padding: 10px 12px }
+  main > header .gauge { grid-area: 2 / 1 / 3 / 3 }
+  .toolbar { gap: 0 }
+}

@@ -3,7 +3,9 @@ import browser
 import ./controls { command_for_key }
 import ./ending { Ending }
 import ./gauge { Gauge }
+import ./help { Help }
 import ./level_list { LevelList }
+import ./pad { Pad }
 import ./title { Title }
 import ./toolbar { Toolbar }
 import ./paint/picture
@@ -41,6 +43,7 @@ view Page() {
     ></canvas>
     if session.mode == :title { <Title/> } else { <Bars/> }
     if session.menu == :levels { <LevelList/> }
+    if session.menu == :help { <Help/> }
   </main>
 }
 
@@ -58,5 +61,7 @@ view Bars() {
       <p>"Here's one way to do it."</p>
       <button class="primary" on.click={session.restart()}>"My turn"</button>
     </footer>
+  } else {
+    <Pad/>
   }
 }

@@ -1,4 +1,4 @@
-import test_tabs { css, open_tab, role, wait }
+import test_tabs { css, open_blank_tab, open_tab, role, wait }
 import ./playing { choose_level, finish_first_level, hold, lead, open_game, yarn_sum }
 
 with test_tabs
@@ -109,4 +109,77 @@ test "Show me plays the level, ignores the keys, and then hands it over unfinish
   wait(17s)
   expect yarn_sum(tab) == "20 in reef + 200 on ball = 220" and not tab.is_visible("My turn")
   expect tab.stored_keys(:local).is_empty()
+}
+
+test "the pad's buttons walk while they're held, and a click or Enter takes one step" {
+  tab = open_game()
+  tab.point_at("Right", 10.0, 10.0)
+  tab.pointer_down()
+  wait(500ms)
+  tab.point_at(css("canvas"), 100.0, 200.0)
+  tab.pointer_up()
+  wait(500ms)
+  expect yarn_sum(tab) == "26 in reef + 194 on ball = 220"
+  tab.click("Left")
+  wait(500ms)
+  expect yarn_sum(tab) == "25 in reef + 195 on ball = 220"
+  tab.press_in("Left", "enter")
+  wait(500ms)
+  expect yarn_sum(tab) == "24 in reef + 196 on ball = 220"
+}
+
+test "the pad lights up the moves that can be made" {
+  tab = open_game()
+  expect tab.count(css(".ready")) == 0
+  hold(tab, "right", 2s)
+  expect tab.name_of(css(".ready")) == "Tug"
+}
+
+test "it fits a phone, where an interrupted touch stops the crab" {
+  tab = open_blank_tab()
+  tab.add_touch_screen()
+  tab.resize(360, 740)
+  tab.set_frame_rate(4)
+  tab.visit("/")
+  tab.tap("Play")
+  wait(500ms)
+  for box in tab.bounding_boxes(css("button, .sum")) {
+    expect box.x >= 0.0 and box.x + box.width <= 360.0
+  }
+
+  tab.finger_down("Right", 10.0, 10.0)
+  wait(500ms)
+  tab.cancel_touch()
+  wait(500ms)
+  tab.tap("Right")
+  wait(500ms)
+  expect yarn_sum(tab) == "27 in reef + 193 on ball = 220"
+}
+
+test "an empty ball is pointed out, and walking back unpicks some as the advice says" {
+  tab = open_game()
+  choose_level(tab, "Short Ball")
+  hold(tab, "right", 1s)
+  hold(tab, "left", 1250ms)
+  hold(tab, "right", 1750ms)
+  hold(tab, "left", 2s)
+  hold(tab, "right", 2500ms)
+  hold(tab, "left", 3s)
+  hold(tab, "right", 2s)
+  expect yarn_sum(tab) == "150 in reef + 0 on ball = 150"
+  expect tab.has_text(css("footer p"), "out of yarn")
+  hold(tab, "left", 250ms)
+  expect yarn_sum(tab) == "147 in reef + 3 on ball = 150"
+  expect not tab.has_text(css("footer p"), "out of yarn")
+}
+
+test "P pauses the bleach until the help is closed" {
+  tab = open_game()
+  hold(tab, "right", 1s)
+  tab.press("p")
+  wait(5s)
+  expect tab.is_visible("Paused") and lead(tab) == "Bleach 31 behind"
+  tab.press("escape")
+  wait(1250ms)
+  expect lead(tab) == "Bleach 30 behind"
 }

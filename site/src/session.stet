@@ -21,7 +21,7 @@ const title_beats = 150
 pub type Mode = title | watching | playing
 
 // The game is paused while one of these is open.
-pub type Menu = levels
+pub type Menu = levels | help
 
 pub var mode = Mode.title
 pub var level_index = 0

@@ -4,12 +4,13 @@ import widgets/shortcuts { Command, Listener }
 import widgets/tooltips { Tooltips }
 import ./session
 
-pub type Tool = restart | show_me | levels
+pub type Tool = restart | show_me | levels | help
 
 pub const tools: List<Command<Tool>> = [
   Command { id: :restart, label: "Restart", keys: "r" },
   Command { id: :show_me, label: "Show me how", keys: "v" },
   Command { id: :levels, label: "Levels", keys: "l" },
+  Command { id: :help, label: "Pause and help", keys: "p" },
 ]
 
 var listener = Listener()
@@ -23,6 +24,7 @@ fn run(tool: Tool) {
     :restart => session.restart()
     :show_me => session.watch()
     :levels => session.open(:levels)
+    :help => session.open(:help)
   }
 }
 
@@ -40,6 +42,7 @@ pub view Toolbar() {
           :restart => <Icon name={icons.rotate_ccw}/>
           :show_me => <Icon name={icons.eye}/>
           :levels => <Icon name={icons.map}/>
+          :help => <Icon name={icons.pause}/>
         }
       </button>
     }

@@ -1,0 +1,48 @@
+// A line of advice, and buttons that show the keys and work by touch.
+import ./rules/game { Command, Game }
+import ./session
+
+fn advice(game: Game) -> Str {
+  if game.crab.yarn.ball > 0 { return game.level.tip }
+  "You're out of yarn. Walk back to unpick some, tug to rip out your rows, or restart."
+}
+
+pub view Pad() {
+  <footer>
+    <p aria-live="polite">{advice(session.game)}</p>
+    <div class="pad">
+      <PadButton label="Left" cap="←" command={:walk(:left)}/>
+      <PadButton label="Right" cap="→" command={:walk(:right)}/>
+      <PadButton label="Hook" cap="↑" command={:launch(:hook)}/>
+      <PadButton label="Drop" cap="↓" command={:launch(:drop)}/>
+      <PadButton label="Tug" cap="Space" command={:launch(:tug)}/>
+    </div>
+  </footer>
+}
+
+view PadButton(label: Str, cap: Str, command: Command) {
+  live is_ready = session.plans.any(plan => command == :launch(plan.move))
+
+  // A click that has no count came from a keyboard or a screen reader, with no press before it.
+  fn tap(event: PointerEvent) {
+    if event.click_count > 0 { return }
+    session.press(label, command)
+    session.release(label)
+  }
+
+  // Listening for moves makes the button hear a release that happens outside it.
+  <button
+    class="plain"
+    class.ready={@is_ready}
+    aria-label={label}
+    on.pointerdown={if event.button == 0 { session.press(label, command) }}
+    on.pointermove={}
+    on.pointerup={session.release(label)}
+    on.pointercancel={session.release(label)}
+    on.contextmenu.prevent={}
+    on.click={tap(event)}
+  >
+    <b>{cap}</b>
+    {label}
+  </button>
+}
