@@ -8,8 +8,11 @@ const least_depth = 9.0
 // One side of a tile.
 pub data Post { foot: Point, head: Point }
 
-// `row` is the number of the tile's row, or 0 for a chain stitch.
-pub data Tile { first: Post, second: Post, row: Int }
+// `fold` is the one that the tile's row makes, and a chain stitch has none.
+pub data Tile { first: Post, second: Post, fold: Fold? }
+
+// The number of the tile's row, or 0 for a chain stitch.
+pub fn Tile.row(self) -> Int { @fold?.rows else 0 }
 
 pub fn Tile.center(self) -> Point {
   (@first.foot + @first.head + @second.foot + @second.head) / 4.0
@@ -35,12 +38,13 @@ pub fn tiles(reef: Reef, yarn: Yarn) -> List<Tile> {
 fn chain_tile(link: Link) -> Tile {
   half = (link.to - link.from).unit().upright() * least_depth / 2.0
   first = Post { foot: link.from - half, head: link.from + half }
-  Tile { first, second: Post { foot: link.to - half, head: link.to + half }, row: 0 }
+  Tile { first, second: Post { foot: link.to - half, head: link.to + half }, fold: none }
 }
 
 fn row_tiles(reef: Reef, row: Row) -> List<Tile> {
   posts = List.filled_by(row.made + 1, i => post(reef, row, i))
-  List.filled_by(row.made, i => Tile { first: posts[i], second: posts[i + 1], row: row.number })
+  fold = Fold { ledge: row.ledge, rows: row.number }
+  List.filled_by(row.made, i => Tile { first: posts[i], second: posts[i + 1], fold })
 }
 
 // The post that is this many stitches from where a row began.

@@ -1,6 +1,7 @@
 // The game that's being played, and the clock and controls that drive it.
 import storage
 import ./controls { Controls }
+import ./events
 import ./progress { Best, Progress }
 import ./rules/flight { Move }
 import ./rules/game { Command, Game, Outcome, beats_per_second }
@@ -124,10 +125,11 @@ fn advance(seconds: F64) {
 }
 
 fn beat() {
-  was_over = @game.outcome is not none
+  before = copy @game
   @game.beat(next_command())
-  @scene.follow(@game, @unspent_seconds)
-  if @mode == :playing and not was_over and @game.outcome == :cooled { record_finish() }
+  happened = events.between(before, @game)
+  @scene.follow(@game, happened, @unspent_seconds)
+  if @mode == :playing and happened.has(:ended(:cooled)) { record_finish() }
 }
 
 fn next_command() -> Command {

@@ -72,12 +72,16 @@ fn weed(pen: Pen, root: Point, seconds: F64) {
   }
 }
 
-pub fn cord(pen: Pen, ledge: Ledge) {
+pub fn cord(pen: Pen, ledge: Ledge, twang: F64) {
   (left, right) = (ledge.left + Point(0, 3), ledge.right() + Point(0, 3))
-  pen.line([left, right], 9, "#1c1842")
-  twists = Int(ledge.span) * 2
-  for i in 0..twists {
-    at = left.toward(right, (F64(i) + 0.5) / F64(twists))
+  count = Int(ledge.span) * 2
+  twists = List.filled_by(count, i => {
+    share = (F64(i) + 0.5) / F64(count)
+    left.toward(right, share) - Point(0, twang * 4.0 * share * (1.0 - share))
+  })
+
+  pen.line(twists, 9, "#1c1842")
+  for at in twists {
     pen.line([at + Point(-2.5, 1.5), at + Point(2.5, -1.5)], 4, "#e9b872")
   }
 

@@ -28,14 +28,15 @@ pub fn paint(canvas: HTMLCanvasElement, game: Game, scene: Scene, plans: [Flight
 
   hints.fold(pen, game)
   stitches.paint(pen, game, scene)
-  for ledge in game.level.ledges {
-    if ledge.ground != :rock { ledges.cord(pen, ledge) }
+  for i, ledge in game.level.ledges {
+    if ledge.ground != :rock { ledges.cord(pen, ledge, scene.twang(i)) }
   }
 
   sea.cool_water(pen, game.level.cool_water, seconds)
   if not game.has_pearl { sea.pearl(pen, game.level.pearl, seconds) }
   hazards.stingers(pen, game, scene)
   for plan in plans { hints.flight(pen, plan, scene) }
+  stitches.sparks(pen, scene)
   crab.paint(pen, game, scene)
 }
 

@@ -1,8 +1,10 @@
 // The mosaic of stitches, and the bleach that pales it.
 import ../mosaic { Tile }
 import ../rules/game { Game }
-import ../scatter { scatter }
-import ../scene { Scene }
+import ../rules/point { Point }
+import ../rules/reef { Fold }
+import ../scatter { heading, scatter }
+import ../scene { Scene, spark_seconds }
 import ./pen { Pen }
 
 const grout = "#24123f"
@@ -13,12 +15,17 @@ const paling = [0.6, 0.3, 0.12]
 
 pub fn paint(pen: Pen, game: Game, scene: Scene) {
   for ledge in 0..game.reef.ledges.size {
-    pen.shape(game.reef.surface(game.crab.yarn, ledge).points, grout)
+    var fold = Fold { ledge, rows: game.crab.yarn.rows_on(ledge) }
+
+    // The backing mustn't show ahead of a row that's still springing up.
+    if scene.spring(fold) < 0.9 { fold.rows -= 1 }
+    pen.shape(game.reef.shape(fold).points, grout)
   }
 
+  slack_threads(pen, game, scene.tiles)
   for i, tile in scene.tiles {
     pallor = if i < game.bleached() { 1.0 } else { paling.get(i - game.bleached()) else 0.0 }
-    paint_tile(pen, tile, color(tile.row, i, pallor))
+    paint_tile(pen, tile, scene.spring(tile.fold), color(tile.row(), i, pallor))
   }
 
   if scene.tiles.get(game.bleached()) is some(next) {
@@ -33,9 +40,36 @@ pub fn color(row: Int, stitch: Int, pallor: F64) -> Text {
   "hsl({hue.round()} {(92.0 - 80.0 * pallor).round()}% {(light + (94.0 - light) * pallor).round()}%)"
 }
 
-fn paint_tile(pen: Pen, tile: Tile, fill: Str) {
-  pen.shape([tile.first.foot, tile.first.head, tile.second.head, tile.second.foot], fill)
+fn paint_tile(pen: Pen, tile: Tile, height: F64, fill: Str) {
+  heads = [tile.first, tile.second].map(post => post.foot.toward(post.head, height))
+  pen.shape([tile.first.foot, heads[0], heads[1], tile.second.foot], fill)
   pen.stroke(1.7, grout)
-  glint = [tile.first.head, tile.second.head].map(head => head.toward(tile.center(), 0.4))
-  pen.line(glint, 1.6, "rgb(255 255 255 / 0.45)")
+  middle = heads[0].toward(tile.second.foot, 0.5)
+  pen.line(heads.map(head => head.toward(middle, 0.4)), 1.6, "rgb(255 255 255 / 0.45)")
+}
+
+// A tug takes away the rows that led to where the crab stood, so a loose thread spans the gap.
+fn slack_threads(pen: Pen, game: Game, tiles: [Tile]) {
+  for i in 1..tiles.size {
+    (from, to) = (tiles[i - 1].second.head, tiles[i].first.head)
+    if from.distance_to(to) < 20.0 { continue }
+    pallor = if i <= game.bleached() { 1.0 } else { 0.0 }
+    pen.bow(from, from.toward(to, 0.7) + Point(0, 18), to, 2, color(0, i, pallor))
+  }
+}
+
+pub fn sparks(pen: Pen, scene: Scene) {
+  for i, spark in scene.sparks {
+    age = (scene.seconds - spark.born) / spark_seconds
+    at = match spark.velocity {
+      some(velocity) => spark.start + velocity * age * (2.0 - age)
+      none => spark.start.toward(scene.crab(), min(1.0, age * age * (1.5 + 5.0 * scatter(F64(i)))))
+    }
+
+    corners = List.filled_by(
+      4,
+      corner => at + heading(F64(corner) / 4.0 + age + F64(i) * 0.1) * 8.0 * (1.0 - age),
+    )
+    pen.shape(corners, color(spark.row, i, 0))
+  }
 }
