@@ -26,7 +26,7 @@ canvas {
 
 main > header {
   display: grid;
-  grid-template-columns: 1fr minmax(20rem, 28rem) 1fr;
+  grid-template-columns: 1fr minmax(18rem, 28rem) 1fr;
   align-items: center;
   gap: 8px 20px;
   padding: 12px 20px;
@@ -89,7 +89,9 @@ main > footer p {
 }
 
 @media (max-width: 720px) {
-  main > header { grid-template-columns: 1fr auto; padding: 10px 12px }
+  main > header { grid-template-columns: minmax(0, 1fr) auto; gap: 6px; padding: 10px 12px }
+  main > header h1 { font-size: 1.1rem }
   main > header .gauge { grid-area: 2 / 1 / 3 / 3 }
   .toolbar { gap: 0 }
+  .toolbar button { width: 2.3rem; min-width: 0 }
 }

@@ -183,3 +183,12 @@ test "P pauses the bleach until the help is closed" {
   wait(1250ms)
   expect lead(tab) == "Bleach 30 behind"
 }
+
+test "muting is remembered" {
+  tab = open_game()
+  expect tab.attribute("Mute", "aria-pressed") == "false"
+  tab.press("m")
+  tab.reload()
+  tab.click("Play")
+  expect tab.attribute("Mute", "aria-pressed") == "true"
+}

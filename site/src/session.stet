@@ -8,6 +8,7 @@ import ./rules/game { Command, Game, Outcome, beats_per_second }
 import ./rules/levels
 import ./rules/route
 import ./scene { Scene }
+import ./sound
 
 const beat_seconds = 1.0 / F64(beats_per_second)
 
@@ -129,6 +130,8 @@ fn beat() {
   @game.beat(next_command())
   happened = events.between(before, @game)
   @scene.follow(@game, happened, @unspent_seconds)
+  if @mode == :title { return }
+  for event in happened { sound.play(event) }
   if @mode == :playing and happened.has(:ended(:cooled)) { record_finish() }
 }
 

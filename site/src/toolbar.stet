@@ -3,13 +3,15 @@ import icons { Icon }
 import widgets/shortcuts { Command, Listener }
 import widgets/tooltips { Tooltips }
 import ./session
+import ./sound
 
-pub type Tool = restart | show_me | levels | help
+pub type Tool = restart | show_me | levels | mute | help
 
 pub const tools: List<Command<Tool>> = [
   Command { id: :restart, label: "Restart", keys: "r" },
   Command { id: :show_me, label: "Show me how", keys: "v" },
   Command { id: :levels, label: "Levels", keys: "l" },
+  Command { id: :mute, label: "Mute", keys: "m" },
   Command { id: :help, label: "Pause and help", keys: "p" },
 ]
 
@@ -24,6 +26,7 @@ fn run(tool: Tool) {
     :restart => session.restart()
     :show_me => session.watch()
     :levels => session.open(:levels)
+    :mute => sound.toggle()
     :help => session.open(:help)
   }
 }
@@ -34,6 +37,7 @@ pub view Toolbar() {
       <button
         class="ghost icon"
         aria-label={tool.label}
+        aria-pressed={if tool.id == :mute { some(sound.is_muted) } else { none }}
         data-tip={tool.label}
         data-tip-keys={tool.keys.upper_ascii()}
         on.click={run(tool.id)}
@@ -42,6 +46,7 @@ pub view Toolbar() {
           :restart => <Icon name={icons.rotate_ccw}/>
           :show_me => <Icon name={icons.eye}/>
           :levels => <Icon name={icons.map}/>
+          :mute => <Icon name={if sound.is_muted { icons.volume_x } else { icons.volume_2 }}/>
           :help => <Icon name={icons.pause}/>
         }
       </button>
