@@ -17,7 +17,7 @@ pub view Help() {
     </p>
     <p>
       <b>"Tug with Space. "</b>
-      "Your latest rows rip back onto the ball, and fling you along the dots. That leaves the bleach less yarn to get through."
+      "Your latest rows rip back onto the ball, and fling you along the dots, which are gold if it's safe. That leaves the bleach less yarn to get through."
     </p>
     <p>
       <b>"Reach the cool blue whirl, "</b>

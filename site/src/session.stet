@@ -43,7 +43,7 @@ pub live progress = @saved.value
 pub live is_steering = @mode == :playing and @ending is none
 
 // The flights that the crab could take from where it stands.
-pub live plans = Move.all.filter_map(move => @game.crab.plan(@game.reef, move))
+pub live plans = @game.plans()
 
 fn title_game(commands: [Command]) -> Game {
   var shown = Game(levels.all[title_level])
@@ -137,7 +137,7 @@ fn beat() {
 
 fn next_command() -> Command {
   if @mode != :playing { return @script.get(@game.beats) else :rest }
-  possible = @plans.map(plan => plan.move)
+  possible = @plans.map(plan => plan.flight.move)
   @controls.next(possible)
 }
 

@@ -1,7 +1,7 @@
 // What's about to happen: the fold that the next row will make, and where each move would lead.
 import browser
-import ../rules/flight { Flight, Move }
-import ../rules/game { Game }
+import ../rules/flight { Move }
+import ../rules/game { Game, Plan }
 import ../rules/point { Point }
 import ../scene { Scene }
 import ./pen { Pen }
@@ -31,14 +31,20 @@ table key_name(move: Move) -> Str {
   :tug  => "Tug"
 }
 
-// A dotted path, which is gold if it ends on the reef. The long ones fade while the crab walks.
-pub fn flight(pen: Pen, plan: Flight, scene: Scene) {
-  pen.context.global_alpha = if plan.move != :hook and scene.is_moving() { 0.3 } else { 1.0 }
-  color = if plan.landing is none { "#ff7d8c" } else { "#ffe680" }
-  for point in plan.path { pen.disc(point, 2.6, color) }
-  if plan.landing is not none and plan.path.last() is some(end) {
+// A dotted path, which is gold if the crab would come through it. The long ones fade while the crab
+// walks.
+pub fn flight(pen: Pen, plan: Plan, scene: Scene) {
+  is_faint = plan.flight.move != :hook and scene.is_moving()
+  pen.context.global_alpha = if is_faint { 0.4 } else { 1.0 }
+  color = if plan.is_safe { "#ffe680" } else { "#ff5d73" }
+  for point in plan.flight.path { pen.disc(point, 2.6, color) }
+  if plan.is_safe and not is_faint and plan.flight.path.last() is some(end) {
     pen.ring(end, 10.0 + 2.0 * (scene.seconds * 6.0).sin(), 2.5, color)
-    tag(pen, end + Point(0, if plan.move == :hook { -46.0 } else { 30.0 }), key_name(plan.move))
+    tag(
+      pen,
+      end + Point(0, if plan.flight.move == :hook { -46.0 } else { 30.0 }),
+      key_name(plan.flight.move),
+    )
   }
 
   pen.context.global_alpha = 1

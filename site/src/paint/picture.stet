@@ -1,8 +1,7 @@
 // Paints a whole frame, from back to front.
 import browser
 import ../camera { Camera }
-import ../rules/flight { Flight }
-import ../rules/game { Game }
+import ../rules/game { Game, Plan }
 import ../rules/point { Point }
 import ../scene { Scene }
 import ./crab
@@ -13,7 +12,7 @@ import ./pen { Pen }
 import ./sea
 import ./stitches
 
-pub fn paint(canvas: HTMLCanvasElement, game: Game, scene: Scene, plans: [Flight]) {
+pub fn paint(canvas: HTMLCanvasElement, game: Game, scene: Scene, plans: [Plan]) {
   seconds = scene.seconds
   (width, height) = Window.size()
   camera = Camera(Point(F64(width), F64(height)), 90, scene.focus)

@@ -1,5 +1,5 @@
 import test_tabs { BrowserTab, TestColor, css, wait }
-import ../playing { hold, open_game }
+import ../playing { choose_level, hold, open_game }
 
 with test_tabs
 
@@ -40,4 +40,21 @@ test "a tug takes the fold's tiles off the reef" {
   expect is_warm(seen_at(tab, 554, 520))
   hold(tab, "space", 2s)
   expect seen_at(tab, 554, 520).r < 120
+}
+
+test "a fling's dots are red while it would fall short, and gold once it would land" {
+  tab = open_game()
+  choose_level(tab, "Frogging")
+
+  // From the pin at (480, 480), one row throws the crab 48 up and three rows 72 up.
+  hold(tab, "right", 2s)
+  expect any_seen(tab, 550, 426, color => color.r > 230 and color.g < 120)
+  hold(tab, "left", 1500ms)
+  hold(tab, "right", 2500ms)
+  expect any_seen(tab, 650, 402, color => color.r > 230 and color.g > 200)
+}
+
+// Looks over a patch that's large enough to hold one of a path's dots.
+fn any_seen(tab: BrowserTab, x: F64, y: F64, is_wanted: fn(TestColor) -> Bool) -> Bool {
+  36.any_below(i => is_wanted(seen_at(tab, x + F64(i % 6) * 3.0, y + F64(i / 6) * 3.0)))
 }

@@ -40,7 +40,7 @@ pub fn hook(reef: Reef, yarn: Yarn, from: Spot) -> Flight? {
 pub fn drop(reef: Reef, yarn: Yarn, from: Spot) -> Flight? {
   claim if result is some(flight) { flight.landing is not none }
 
-  flight = thrown(reef, yarn, :drop, reef.point(yarn, from), Point(0.0, 100.0))
+  flight = thrown(reef, yarn, :drop, reef.point(yarn, from), Point(0, 250))
   if (try flight.landing).ledge == from.ledge { none } else { flight }
 }
 
@@ -62,13 +62,14 @@ fn thrown(reef: Reef, yarn: Yarn, move: Move, start: Point, launch: Point) -> Fl
   // Starting just clear of the ground keeps the crab from landing on the spot that it's leaving.
   var position = start + launch.unit()
   while position.y < abyss {
-    next = position + velocity.unit() * stitch_length
+    seconds = stitch_length / velocity.length()
+    next = position + (velocity + Point(0, gravity * seconds / 2.0)) * seconds
     if reef.landing(yarn, position, next) is some(landing) {
       path.push(reef.point(yarn, landing))
       return Flight { move, path, landing }
     }
 
-    velocity.y += gravity * stitch_length / velocity.length()
+    velocity.y += gravity * seconds
     position = next
     path.push(position)
   }

@@ -1,7 +1,7 @@
 // One try at a level: the crab, the bleach that follows it, and how the try ends. Time goes in
 // beats, and the crab can do one thing on each.
 import ./crab { Crab }
-import ./flight { Move }
+import ./flight { Flight, Move }
 import ./hazards { sting_radius }
 import ./level { Level }
 import ./point { Point, Way }
@@ -13,6 +13,9 @@ const pearl_reach = 36.0
 
 pub type Command = rest | walk(Way) | launch(Move)
 pub type Outcome = cooled | bleached | sunk | stung
+
+// A flight that the crab could take, and whether it would come through.
+pub data Plan { flight: Flight, is_safe: Bool }
 
 pub type Game {
   pub readonly level: Frozen<Level>,
@@ -89,6 +92,20 @@ pub fn Game.beat(edit self, command: Command) {
   @bleach = min(@bleach, @crab.yarn.in_reef() * beats_per_second)
   @travel()
   if @outcome is none { @creep() }
+}
+
+pub fn Game.plans(self) -> List<Plan> {
+  if @outcome is not none { return [] }
+  flights = Move.all.filter_map(move => @crab.plan(@reef, move))
+  flights.map(planned => Plan { flight: planned, is_safe: @survives(planned.move) })
+}
+
+// Whether the crab would come through a move that it made on the next beat, found by trying it.
+fn Game.survives(self, move: Move) -> Bool {
+  var trial = copy self
+  trial.beat(:launch(move))
+  while trial.crab.flight is not none and trial.outcome is none { trial.beat(:rest) }
+  trial.outcome is none or trial.outcome == :cooled
 }
 
 // A flight goes a stitch at a time, so that the crab can't pass through anything untouched.

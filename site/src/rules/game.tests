@@ -63,6 +63,13 @@ test "an urchin stings a crab that walks into it, or is flung through it" {
   expect after([:pace(3), :make(:tug)], level: spiny).outcome == :stung
 }
 
+test "a fling isn't called safe if it falls short, or meets an urchin or the sun" {
+  expect after([:pace(3)]).survives(:tug) and not after([:pace(1)]).survives(:tug)
+  spiny = Level { ..pool, urchins: [Point(660, 490)] }
+  sunny = Level { ..pool, sunbeams: [Sunbeam { left: 400, right: 550, heat: 120 }] }
+  expect not after([:pace(3)], level: each(spiny, sunny)).survives(:tug)
+}
+
 test "a jellyfish can be waited out" {
   jelly = Jellyfish { center: Point(490, 425), sway: Point(0, 150), period: 100 }
   drifting = Level { ..pool, jellyfish: [jelly] }

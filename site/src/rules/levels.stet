@@ -84,9 +84,9 @@ fn frogging() -> Level {
     bleach_speed: 2,
     head_start: 14,
     ledges: [rock(0, 480, 18), fabric(288, 480, 12, :hump), rock(784, 480, 27)],
-    pearl: Point(690, 240),
+    pearl: Point(680, 245),
     cool_water: Point(1150, 444),
-    route: [:right(4), :pace(4), :right(14), :wait(8), :make(:tug), :right(11)],
+    route: [:right(4), :pace(4), :right(16), :wait(8), :make(:tug), :right(10)],
   }
 }
 
@@ -104,8 +104,8 @@ fn short_ball() -> Level {
     pearl: Point(830, 390),
     cool_water: Point(1190, 334),
     route: [
-      :right(1), :pace(3), :wait(4), :make(:tug), :right(5), :pace(3), :right(6), :wait(4),
-      :make(:tug), :left(1), :pace(3), :left(10), :make(:hook), :right(7),
+      :right(1), :pace(3), :wait(4), :make(:tug), :right(6), :pace(3), :right(7), :wait(4),
+      :make(:tug), :pace(3), :left(10), :make(:hook), :right(7),
     ],
   }
 }
@@ -125,8 +125,8 @@ fn pincushion() -> Level {
     pearl: Point(830, 215),
     cool_water: Point(330, 264),
     route: [
-      :right(2), :pace(4), :right(17), :wait(6), :make(:tug), :right(10), :pace(6), :right(22),
-      :left(1), :wait(6), :make(:tug), :left(11),
+      :right(2), :pace(4), :right(17), :wait(6), :make(:tug), :right(11), :pace(6), :right(23),
+      :left(1), :wait(6), :make(:tug), :left(12),
     ],
   }
 }
@@ -182,7 +182,7 @@ fn jelly_tide() -> Level {
     pearl: Point(640, 330),
     cool_water: Point(1195, 309),
     route: [
-      :right(2), :pace(4), :right(16), :make(:tug), :pace(4), :right(12), :wait(36), :make(:tug),
+      :right(2), :pace(4), :right(17), :make(:tug), :pace(4), :right(13), :wait(36), :make(:tug),
     ],
   }
 }
@@ -215,7 +215,7 @@ fn binding_off() -> Level {
     route: [
       :right(2), :pace(5), :left(13), :make(:hook), :right(24), :pace(5), :left(19), :make(:hook),
       :left(12), :pace(7), :right(18), :make(:drop), :left(14), :pace(6), :left(19), :right(1),
-      :make(:tug), :right(9), :pace(5), :left(11), :make(:hook), :right(5),
+      :make(:tug), :right(10), :pace(5), :left(11), :make(:hook), :right(5),
     ],
   }
 }
