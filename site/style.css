@@ -15,6 +15,8 @@ main {
   color: #fff6ec;
 }
 
+button:not(.primary, .plain, .ghost) { background: #3d2c74 }
+
 canvas {
   position: absolute;
   inset: 0;
@@ -43,13 +45,14 @@ main > header h1 small { color: #ffd23f; font: inherit }
 .panel, dialog {
   border: 1px solid rgb(255 255 255 / 0.16);
   border-radius: 20px;
-  background: rgb(26 18 60 / 0.94);
+  background: #1d1444;
   box-shadow: 0 16px 60px rgb(8 4 28 / 0.6);
   color: inherit;
 }
 
 dialog { width: 34rem }
-dialog h2, .panel h2 { font-size: 1.7rem }
+dialog p { color: inherit }
+dialog h2, .panel h2 { font-family: var(--font-heading); font-size: 1.7rem }
 
 .ending {
   position: absolute;

@@ -14,7 +14,8 @@ import ./session
 fn animate(canvas: HTMLCanvasElement) {
   loop {
     _ = await Window.next_frame()
-    picture.paint(canvas, session.game, session.scene, session.plans)
+    plans = if session.mode == :title { [] } else { session.plans }
+    picture.paint(canvas, session.game, session.scene, plans)
   }
 }
 

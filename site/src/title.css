@@ -22,6 +22,7 @@ p {
   max-width: 38rem;
   margin: 0;
   font-size: clamp(0.9rem, 2.4vh, 1.2rem);
+  text-wrap: balance;
   text-shadow: 0 1px 6px #14123f;
 }
 

@@ -1,4 +1,5 @@
 // Urchins, jellyfish and sunbeams.
+import browser
 import ../rules/game { Game }
 import ../rules/hazards { Sunbeam }
 import ../rules/point { Point }
@@ -48,22 +49,29 @@ fn jellyfish(pen: Pen, center: Point, seconds: F64) {
   pen.restore()
 }
 
-// The beam is a row of rays, each of which stops where the rules say that the shade begins.
+// The light stops where the rules say that the shade begins.
 pub fn sunbeam(pen: Pen, game: Game, beam: Sunbeam, top: F64, seconds: F64) {
-  rays = ((beam.right - beam.left) / 8.0).to_int_clamped(1, 200)
-  width = (beam.right - beam.left) / F64(rays)
-  for i in 0..rays {
-    (left, right) = (beam.left + F64(i) * width, beam.left + F64(i + 1) * width)
-    depth = game.reef.skyline(game.crab.yarn, left + width / 2.0) + 3.0
-    shimmer = 0.36 + 0.05 * (seconds * 1.5 + left / 23.0).sin() + 0.04 * scatter(left)
-    pen.shape(
-      [Point(left, top), Point(right, top), Point(right, depth), Point(left, depth)],
-      "rgb(255 200 80 / {shimmer})",
-    )
+  width = beam.right - beam.left
+  lit = List.filled_by(41, i => {
+    x = beam.left + width * F64(i) / 40.0
+    Point(x, game.reef.skyline(game.crab.yarn, x))
+  })
+
+  light = pen.context.create_linear_gradient(0, top, 0, max(lit[0].y, lit[40].y))
+  light.add_color_stop(0, "rgb(255 190 40 / 0.3)")
+  light.add_color_stop(1, "rgb(255 160 0 / 0.75)")
+  pen.context.global_composite_operation = :lighter
+  pen.follow([Point(beam.left, top)] + lit + [Point(beam.right, top)])
+  pen.context.fill_style = light
+  pen.context.fill()
+  for i in 2..39 by 3 {
+    shimmer = 0.05 + 0.05 * (seconds * 1.5 + F64(i) * 1.3).sin()
     pen.line(
-      [Point(left, depth - 6.0), Point(right, depth - 6.0)],
-      7,
-      "rgb(255 240 170 / {shimmer})",
+      [Point(lit[i].x, top), lit[i]],
+      width * scatter(F64(i)) / 14.0,
+      "rgb(255 230 150 / {shimmer})",
     )
   }
+
+  pen.context.global_composite_operation = :source_over
 }

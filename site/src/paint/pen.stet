@@ -76,7 +76,8 @@ pub fn Pen.place(self, origin: Point, turn: F64 = 0.0, stretch: Point = Point(1,
 
 pub fn Pen.restore(self) { @context.restore() }
 
-fn Pen.follow(self, points: [Point]) {
+// Starts a path through the points, and leaves it unpainted.
+pub fn Pen.follow(self, points: [Point]) {
   @context.begin_path()
   for point in points { @context.line_to(point.x, point.y) }
 }

@@ -63,7 +63,7 @@ pub fn floor(pen: Pen, camera: Camera) {
   far = camera.corner + camera.size()
   dunes = List.filled_by(41, i => {
     x = camera.corner.x + camera.size().x * F64(i) / 40.0
-    Point(x, 662.0 + 9.0 * (x / 130.0).sin() + 4.0 * (x / 53.0).sin())
+    Point(x, 638.0 + 7.0 * (x / 130.0).sin() + 4.0 * (x / 53.0).sin())
   })
 
   bottom = max(far.y, 700.0)

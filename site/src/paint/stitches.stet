@@ -8,7 +8,7 @@ import ../scene { Scene, spark_seconds }
 import ./pen { Pen }
 
 const grout = "#24123f"
-const row_hues = [332, 12, 36, 52, 135, 174, 200, 262, 298]
+const row_hues = [332, 12, 36, 52, 150, 182, 208, 262, 298]
 
 // How pale the stitches just ahead of the bleach have turned.
 const paling = [0.6, 0.3, 0.12]
@@ -36,8 +36,8 @@ pub fn paint(pen: Pen, game: Game, scene: Scene) {
 // Each row has its own hue, from which its stitches stray a little, as hand-dyed yarn does.
 pub fn color(row: Int, stitch: Int, pallor: F64) -> Text {
   hue = F64(row_hues[row % row_hues.size]) + scatter(F64(stitch)) * 14.0 - 7.0
-  light = 53.0 + F64(stitch % 2) * 9.0
-  "hsl({hue.round()} {(92.0 - 80.0 * pallor).round()}% {(light + (94.0 - light) * pallor).round()}%)"
+  light = 56.0 + F64(stitch % 2) * 9.0
+  "hsl({hue.round()} {(86.0 - 74.0 * pallor).round()}% {(light + (94.0 - light) * pallor).round()}%)"
 }
 
 fn paint_tile(pen: Pen, tile: Tile, height: F64, fill: Str) {
