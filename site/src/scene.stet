@@ -2,7 +2,7 @@
 import math { pi, tau }
 import ./events { Event }
 import ./mosaic { Tile }
-import ./rules/game { Game, beats_per_second }
+import ./rules/game { Game, Plan, beats_per_second }
 import ./rules/point { Point }
 import ./rules/reef { Fold }
 import ./scatter { heading, scatter }
@@ -30,7 +30,12 @@ pub type Scene {
 
 pub fn Scene.new(game: Game) -> Scene {
   at = game.position()
-  Scene { focus: at, from: at, to: at, tiles: mosaic.tiles(game.reef, game.crab.yarn) }
+  Scene {
+    focus: if game.beats == 0 { game.level.cool_water } else { at },
+    from: at,
+    to: at,
+    tiles: mosaic.tiles(game.reef, game.crab.yarn),
+  }
 }
 
 // Where the crab is drawn, on its way to where the last beat put it.
@@ -90,7 +95,7 @@ fn Scene.burst(edit self, start: Point, count: Int) {
   }
 }
 
-pub fn Scene.advance(edit self, game: Game, seconds: F64) {
+pub fn Scene.advance(edit self, game: Game, plans: [Plan], seconds: F64) {
   @seconds += seconds
   oldest = @seconds - spark_seconds
   @sparks.retain(spark => spark.born > oldest)
@@ -101,7 +106,16 @@ pub fn Scene.advance(edit self, game: Game, seconds: F64) {
     turn * min(1.0, 14.0 * seconds)
   }
 
-  @focus = @focus.toward(@crab(), min(1.0, 4.0 * seconds))
+  @focus = @focus.toward(@interest(game, plans), min(1.0, 3.0 * seconds))
+}
+
+// A level opens on its cool water. After that, a crab that stops to aim is shown with its target.
+fn Scene.interest(self, game: Game, plans: [Plan]) -> Point {
+  if game.beats == 0 and @seconds < 0.7 { return game.level.cool_water }
+  if @is_moving() { return @crab() }
+  tug = plans.first_where(plan => plan.flight.move == :tug) else return @crab()
+  end = tug.flight.path.last() else @to
+  @to + Point(((end.x - @to.x) / 2.0).clamp(-220.0, 220.0), 0)
 }
 
 fn slope(game: Game) -> F64 {

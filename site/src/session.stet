@@ -117,7 +117,7 @@ task notice_leaving {
 }
 
 fn advance(seconds: F64) {
-  @scene.advance(@game, seconds)
+  @scene.advance(@game, @plans, seconds)
   @unspent_seconds += seconds
   while @unspent_seconds >= beat_seconds {
     @unspent_seconds -= beat_seconds

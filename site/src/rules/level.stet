@@ -1,4 +1,4 @@
-// What a level is made of. The sea is 1280 wide, and its floor is at y = 720.
+// What a level is made of. The sea is 1280 wide, and its floor is at y = 630.
 import ./flight { Move }
 import ./hazards { Jellyfish, Sunbeam }
 import ./ledge { Ledge }
@@ -23,4 +23,9 @@ pub data Level {
   cool_water: Point,
   // One way to finish the level with its pearl.
   route: List<Leg>,
+}
+
+// How far up the sea goes. Most levels fit on one screen, whose top is at y = 90.
+pub fn Level.top(self) -> F64 {
+  if @cool_water.y > 90.0 { 90.0 } else { @cool_water.y - 120.0 }
 }
