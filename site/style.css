@@ -31,7 +31,8 @@ main > header {
   grid-template-columns: 1fr minmax(18rem, 28rem) 1fr;
   align-items: center;
   gap: 8px 20px;
-  padding: 12px 20px;
+  padding: 12px 20px 28px;
+  background: linear-gradient(rgb(8 30 62 / 0.8) 40%, transparent);
 }
 
 main > header h1 {

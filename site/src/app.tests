@@ -35,14 +35,14 @@ test "finishing a level leads to the next, and is remembered" {
   tab = open_game()
   finish_first_level(tab)
 
-  // That's 102 beats of pacing, 18 back up the fold, 2 to hook, and 21 along the shelf.
-  expect tab.is_visible("Cool water!") and tab.is_visible("11.9 s, without the pearl.")
+  // That's 102 beats of pacing, 16 back up the fold, 2 to hook, and 21 along the shelf.
+  expect tab.is_visible("Cool water!") and tab.is_visible("11.8 s, without the pearl.")
   tab.press("enter")
   expect tab.texts(css("h1")) == ["2 Stair Stitch"] and not tab.is_visible("Cool water!")
   tab.reload()
   expect tab.is_visible("Continue at level 2")
   tab.click("Levels")
-  expect tab.texts(css(".levels small"))[..2] == ["Best 11.9 s", "Not finished"]
+  expect tab.texts(css(".levels small"))[..2] == ["Best 11.8 s", "Not finished"]
   expect tab.is_visible("0 of 10 pearls")
 }
 
@@ -179,7 +179,7 @@ test "P pauses the bleach until the help is closed" {
   tab.press("p")
   wait(5s)
   expect tab.is_visible("Paused") and lead(tab) == "Bleach 31 behind"
-  tab.press("escape")
+  tab.press(each("escape", "p"))
   wait(1250ms)
   expect lead(tab) == "Bleach 30 behind"
 }
@@ -191,4 +191,15 @@ test "muting is remembered" {
   tab.reload()
   tab.click("Play")
   expect tab.attribute("Mute", "aria-pressed") == "true"
+}
+
+test "the crab stops at the pin where it finishes a row, until the key is pressed again" {
+  tab = open_game()
+  choose_level(tab, "Over the Top")
+
+  // It starts with 16 stitches, and it's 6 more to the pin and 10 across. Urchins lie just beyond.
+  hold(tab, "right", 3s)
+  expect yarn_sum(tab) == "32 in reef + 408 on ball = 440"
+  hold(tab, "right", 1500ms)
+  expect tab.is_visible("Stung!")
 }

@@ -33,6 +33,11 @@ pub fn Controls.press(edit self, source: Str, command: Command) {
 
 pub fn Controls.release(edit self, source: Str) { @held.retain(hold => hold.source != source) }
 
+// Ignores whatever is holding this command down, until it's pressed again.
+pub fn Controls.let_go(edit self, command: Command) {
+  @held.retain(hold => hold.command != command)
+}
+
 // A held hook or drop waits until it's `possible`, and then happens once.
 pub fn Controls.next(edit self, possible: [Move]) -> Command {
   @taps.retain(tap => can_happen(tap, possible))
@@ -43,7 +48,7 @@ pub fn Controls.next(edit self, possible: [Move]) -> Command {
     @taps.remove(0)
   }
 
-  if command is :launch(_) { @held.retain(hold => hold.command != command) }
+  if command is :launch(_) { @let_go(command) }
   command
 }
 

@@ -5,7 +5,11 @@ import ./session
 import ./toolbar
 
 pub view Help() {
-  <Dialog aria-label="How to play" on.close={session.close_menu()}>
+  <Dialog
+    aria-label="How to play"
+    on.close={session.close_menu()}
+    on.keydown={if event.key == "p" and not event.repeat { session.close_menu() }}
+  >
     <h2>"Paused"</h2>
     <p>
       <b>"Pace with ← and →. "</b>

@@ -100,7 +100,7 @@ pub fn Scene.advance(edit self, game: Game, plans: [Plan], seconds: F64) {
   oldest = @seconds - spark_seconds
   @sparks.retain(spark => spark.born > oldest)
   turn = (slope(game) - @tilt + pi).floor_mod(tau) - pi
-  @tilt += if game.crab.flight?.move == :tug {
+  @tilt += if game.crab.flight?.move == :tug and game.outcome is none {
     F64(game.crab.facing.step) * 11.0 * seconds
   } else {
     turn * min(1.0, 14.0 * seconds)

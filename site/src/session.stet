@@ -127,9 +127,13 @@ fn advance(seconds: F64) {
 
 fn beat() {
   before = copy @game
-  @game.beat(next_command())
+  command = next_command()
+  @game.beat(command)
   happened = events.between(before, @game)
   @scene.follow(@game, happened, @unspent_seconds)
+
+  // The crab stops when it finishes a row, so that pacing doesn't carry it on into an urchin.
+  if happened.any(event => event is :buckled(_)) { @controls.let_go(command) }
   if @mode == :title { return }
   for event in happened { sound.play(event) }
   if @mode == :playing and happened.has(:ended(:cooled)) { record_finish() }

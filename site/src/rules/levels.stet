@@ -21,7 +21,7 @@ fn urchins(y: F64, places: [F64]) -> List<Point> { places.map(x => Point(x, y - 
 fn casting_on() -> Level {
   Level {
     name: "Casting On",
-    tip: "Pace from pin to pin until the floor humps up. Then walk to the top, and hook the shelf.",
+    tip: "Pace from pin to pin until the floor humps up. Then hold ↑ as you cross the top, to hook the shelf.",
     yarn: 220,
     bleach_speed: 1,
     head_start: 20,
@@ -157,7 +157,7 @@ fn parasol() -> Level {
       rock(0, 570, 18), fabric(288, 570, 8, :curl), rock(416, 570, 21),
       fabric(752, 570, 12, :stairs), rock(1024, 400, 14),
     ],
-    sunbeams: [Sunbeam { left: 440, right: 616, heat: 300 }],
+    sunbeams: [Sunbeam { left: 440, right: 594, heat: 300 }],
     pearl: Point(470, 545),
     cool_water: Point(1190, 364),
     route: [:right(4), :pace(7), :right(21), :pace(5), :left(13), :make(:hook), :right(9)],
