@@ -6,10 +6,10 @@ import ./gauge { Gauge }
 import ./help { Help }
 import ./level_list { LevelList }
 import ./pad { Pad }
-import ./title { Title }
-import ./toolbar { Toolbar }
 import ./paint/picture
 import ./session
+import ./title { Title }
+import ./toolbar { Toolbar }
 
 fn animate(canvas: HTMLCanvasElement) {
   loop {

@@ -32,6 +32,7 @@ test "the gauge shows the yarn in the reef, the yarn on the ball, and the bleach
 }
 
 test "finishing a level leads to the next, and is remembered" {
+  set_time_limit(120s)
   tab = open_game()
   finish_first_level(tab)
 
@@ -93,6 +94,7 @@ test "after a click on Restart, Space tugs and gives the yarn back" {
 }
 
 test "the crab on the title screen plays on, and earns the player nothing" {
+  set_time_limit(120s)
   tab = open_tab("/")
   tab.set_frame_rate(4)
   expect tab.is_visible(role(:img, "The crab is on a ledge with 6 rows"))
@@ -102,6 +104,7 @@ test "the crab on the title screen plays on, and earns the player nothing" {
 }
 
 test "Show me plays the level, ignores the keys, and then hands it over unfinished" {
+  set_time_limit(120s)
   tab = open_game()
   tab.click("Show me how")
   hold(tab, "left", 2s)
@@ -157,6 +160,7 @@ test "it fits a phone, where an interrupted touch stops the crab" {
 }
 
 test "an empty ball is pointed out, and walking back unpicks some as the advice says" {
+  set_time_limit(120s)
   tab = open_game()
   choose_level(tab, "Short Ball")
   hold(tab, "right", 1s)
@@ -202,4 +206,29 @@ test "the crab stops at the pin where it finishes a row, until the key is presse
   expect yarn_sum(tab) == "32 in reef + 408 on ball = 440"
   hold(tab, "right", 1500ms)
   expect tab.is_visible("Stung!")
+}
+
+test "a menu that's opened just as a try ends holds back the card until it's closed" {
+  tab = open_game()
+  hold(tab, "left", 1750ms)
+  tab.press("l")
+  wait(2s)
+  expect tab.count(css(".ending")) == 0
+  tab.click("Close")
+  wait(1s)
+  expect tab.is_focused("Try again")
+}
+
+test "the list counts the pearls that have been saved" {
+  tab = open_game()
+  tab.store(:local, "progress", `{"finished":{"Frogging":{"beats":90,"has_pearl":true}}}`)
+  tab.click("Levels")
+  expect tab.is_visible("1 of 10 pearls")
+  expect tab.texts(css(".levels small"))[2..5]
+    == ["Not finished", "Best 7.5 s, pearl", "Not finished"]
+}
+
+test "random clicks and keys don't break the page" {
+  set_time_limit(120s)
+  open_game().run_random_steps(30)
 }

@@ -3,7 +3,6 @@ import storage
 import ./controls { Controls }
 import ./events
 import ./progress { Best, Progress }
-import ./rules/flight { Move }
 import ./rules/game { Command, Game, Outcome, beats_per_second }
 import ./rules/levels
 import ./rules/route
@@ -95,7 +94,7 @@ task keep_time {
 
 // The wait lets the player see what happened, and keeps a late tug from pressing the card's button.
 task show_ending {
-  run while @game.outcome is not none
+  run while @game.outcome is not none and @menu is none
 
   await sleep(800ms)
   match @mode {

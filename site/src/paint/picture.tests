@@ -58,3 +58,14 @@ test "a fling's dots are red while it would fall short, and gold once it would l
 fn any_seen(tab: BrowserTab, x: F64, y: F64, is_wanted: fn(TestColor) -> Bool) -> Bool {
   36.any_below(i => is_wanted(seen_at(tab, x + F64(i % 6) * 3.0, y + F64(i / 6) * 3.0)))
 }
+
+test "a roof's shade is drawn under it" {
+  set_time_limit(120s)
+  tab = open_game()
+  choose_level(tab, "Parasol")
+  wait(250ms)
+  expect seen_at(tab, 575, 520).r > 180
+  tab.click("Show me how")
+  wait(14750ms)
+  expect seen_at(tab, 575, 520).r < 100 and seen_at(tab, 575, 330).r > 140
+}

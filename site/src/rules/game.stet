@@ -129,3 +129,14 @@ fn Game.creep(edit self) {
   @bleach = min(@bleach + @bleach_speed(), @crab.yarn.in_reef() * beats_per_second)
   if @lead() == 0 { @outcome = :bleached }
 }
+
+// Whatever the time is and wherever the bleach has got to, the same step does the same thing.
+pub fn same_step_makes_same_fold(take one: Game, take other: Game, way: Way) -> ProofOnly<Bool> {
+  proved require identical(one.crab, other.crab) and identical(one.reef, other.reef)
+  proved require one.outcome is none and other.outcome is none and one.crab.flight is none
+  claim result
+
+  one.beat(:walk(way))
+  other.beat(:walk(way))
+  proof_only(identical(one.crab, other.crab))
+}

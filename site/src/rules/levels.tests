@@ -1,5 +1,6 @@
-import ./game { Game }
+import ./game { Command, Game }
 import ./reef { Fold, Reef }
+import ./route
 import ./yarn { row_size }
 
 test "every fold that a level's yarn allows is pinned, and is as long as its stitches" {
@@ -21,4 +22,24 @@ test "no level can be finished just by walking ahead" {
   var game = Game(all[each(0..all.size)])
   while game.outcome is none { game.beat(:walk(:right)) }
   expect game.outcome != :cooled
+}
+
+test "after any play, a move lands where its plan said" (
+  level: u8,
+  start: u8,
+  bursts: List<(Command, u8)>,
+) {
+  var game = Game(all[Int(level) % all.size])
+  way_through = route.commands(game)
+  for command in way_through[..way_through.size * Int(start) / 256] { game.beat(command) }
+  for (command, times) in bursts {
+    for _ in 0..times % 64 { game.beat(command) }
+    for plan in game.plans() {
+      var trial = copy game
+      trial.beat(:launch(plan.flight.move))
+      while trial.crab.flight is not none and trial.outcome is none { trial.beat(command) }
+      if trial.outcome is none { expect plan.flight.path.last() == trial.position() }
+      expect plan.is_safe == (trial.outcome is none or trial.outcome == :cooled)
+    }
+  }
 }

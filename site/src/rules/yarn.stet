@@ -74,6 +74,7 @@ pub fn Yarn.begin_row(edit self, ledge: Int, span: Size, way: Way) {
   require @ball > 0
   claim @length == old @length and @ball == old @ball - 1
   claim every other: Int { @rows_on(other) == (old self).rows_on(other) }
+  claim @working_row()?.stitches == row_size(span, @rows_on(ledge) + 1)
 
   number = @rows_on(ledge) + 1
   @strand.push(:row(Row { ledge, number, way, stitches: row_size(span, number), made: 1 }))
