@@ -232,3 +232,19 @@ test "random clicks and keys don't break the page" {
   set_time_limit(120s)
   open_game().run_random_steps(30)
 }
+
+test "a fling through the pearl is counted at the end" {
+  set_time_limit(120s)
+  tab = open_game()
+  choose_level(tab, "Frogging")
+  hold(tab, "right", 1500ms)
+  hold(tab, "left", 1500ms)
+  hold(tab, "right", 1750ms)
+  hold(tab, "left", 2250ms)
+  hold(tab, "right", 1250ms)
+  tab.press("space")
+  hold(tab, "right", 3500ms)
+  expect tab.has_text(css(".ending"), "with the pearl")
+  tab.click("Levels")
+  expect tab.is_visible("1 of 10 pearls")
+}

@@ -69,3 +69,14 @@ test "a roof's shade is drawn under it" {
   wait(14750ms)
   expect seen_at(tab, 575, 520).r < 100 and seen_at(tab, 575, 330).r > 140
 }
+
+test "a jellyfish is drawn where it stings" {
+  tab = open_game()
+  choose_level(tab, "Jelly Tide")
+  wait(250ms)
+  expect seen_at(tab, 570, 418).g > 220
+
+  // A quarter of its five seconds takes it 150 down.
+  hold(tab, "right", 1250ms)
+  expect seen_at(tab, 570, 568).g > 220 and seen_at(tab, 570, 418).g < 100
+}

@@ -43,3 +43,9 @@ test "after any play, a move lands where its plan said" (
     }
   }
 }
+
+// This is proved too, but a test says which level has broken, and can be run as JavaScript.
+test "each level's route gets the pearl and the cool water" {
+  game = route.played(all[each(0..all.size)])
+  expect game.outcome == :cooled and game.has_pearl
+}
