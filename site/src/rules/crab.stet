@@ -83,10 +83,14 @@ fn retraces(yarn: Yarn, link: Link, way: Way) -> Bool {
   yarn.strand.last() is some(:chain(last)) and last == Link { from: link.to, to: link.from }
 }
 
+// A tug needs the crab to be standing on the ledge that has the latest row.
+pub spec fn Crab.can_tug(self) -> Bool { @flight is none and @yarn.has_latest_row_on(@spot.ledge) }
+
 // Where a move would take the crab, if it can be made from here.
 pub fn Crab.plan(self, reef: Reef, move: Move) -> Flight? {
   // Only a tug can miss the reef.
   claim if result is some(planned) and planned.landing is none { move == :tug }
+  claim if move == :tug { (result is not none) == @can_tug() }
 
   if @flight is not none { return none }
   match move {
@@ -99,7 +103,18 @@ pub fn Crab.plan(self, reef: Reef, move: Move) -> Flight? {
 
 pub fn Crab.launch(edit self, reef: Reef, move: Move) {
   claim @yarn.length == old @yarn.length
-  claim every ledge: Int { @yarn.rows_on(ledge) <= (old @yarn).rows_on(ledge) }
+
+  // A tug rips all of the latest rows out of the ledge underfoot. No other move touches the yarn.
+  claim if move == :tug and (old self).can_tug() {
+    @yarn.rows_on(old @spot.ledge) < old @yarn.rows_on(@spot.ledge)
+      and not @yarn.has_latest_row_on(old @spot.ledge)
+  } else {
+    identical(@yarn, old @yarn)
+  }
+
+  claim every ledge: Int {
+    ledge == old @spot.ledge or @yarn.rows_on(ledge) == (old @yarn).rows_on(ledge)
+  }
 
   // The crab takes the flight that was planned, and if there's none, nothing happens.
   claim match old @plan(reef, move) {

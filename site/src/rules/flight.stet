@@ -46,6 +46,8 @@ pub fn drop(reef: Reef, yarn: Yarn, from: Spot) -> Flight? {
 
 // The fling that ripping out the latest rows would give. Each row throws the crab further.
 pub fn tug(reef: Reef, yarn: Yarn, from: Spot, way: Way) -> Flight? {
+  claim (result is not none) == yarn.has_latest_row_on(from.ledge)
+
   var ripped = copy yarn
   ripped.rip(from.ledge)
   rows = F64(yarn.rows_on(from.ledge) - ripped.rows_on(from.ledge))

@@ -73,6 +73,13 @@ pub fn Game.beat(edit self, command: Command) {
     rows <= (old @crab).yarn.rows_on(ledge) or old @crab.hint(@reef) == reef.Fold { ledge, rows }
   }
 
+  // Only a tug takes rows away. It always does, and only from the ledge underfoot.
+  spec tugs = command == :launch(:tug) and old @outcome is none and (old @crab).can_tug()
+  claim every ledge: Int {
+    has_fewer = @crab.yarn.rows_on(ledge) < (old @crab).yarn.rows_on(ledge)
+    has_fewer == (tugs and ledge == old @crab.spot.ledge)
+  }
+
   // Time alone changes nothing about a crab that's on the ground, or the folds that it has made.
   claim if command == :rest and old @crab.flight is none { identical(@crab, old @crab) }
 

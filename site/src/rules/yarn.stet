@@ -116,13 +116,33 @@ pub fn Yarn.latest_rows_start(self, ledge: Int) -> Int? {
   unlocked + try @strand[unlocked..].find_where(piece => buckled_ledge(piece) == ledge)
 }
 
+// Whether the last row to be finished is on this ledge.
+pub spec fn Yarn.has_latest_row_on(self, ledge: Int) -> Bool {
+  any i in 0..@strand.size {
+    buckled_ledge(@strand[i]) == ledge
+      and every later in i + 1..@strand.size { buckled_ledge(@strand[later]) is none }
+  }
+}
+
 // Rips out the latest rows, if they're on this ledge, with whatever was trailed after them.
 pub fn Yarn.rip(edit self, ledge: Int) {
   claim @length == old @length
-  claim @rows_on(ledge) <= (old self).rows_on(ledge)
   claim every other: Int {
     other == ledge or @rows_on(other) == (old self).rows_on(other)
   }
+
+  // The strand is cut back to where one of this ledge's rows began, so the way there is kept.
+  claim if (old self).has_latest_row_on(ledge) {
+    @rows_on(ledge) < (old self).rows_on(ledge)
+      and @strand.size < old @strand.size
+      and identical(@strand[..], (old @strand)[..@strand.size])
+      and buckled_ledge((old @strand)[@strand.size]) == ledge
+  } else {
+    identical(self, old self)
+  }
+
+  // It doesn't stop until it has run out of this ledge's rows, or met another's.
+  claim not @has_latest_row_on(ledge)
 
   start = @latest_rows_start(ledge) else return
   @ball += @strand.split_off(start).sum(stitches_in)

@@ -52,3 +52,11 @@ test "a row on another ledge locks in the rows before it" {
   expect (yarn.rows_on(0), yarn.rows_on(1), yarn.ball) == (1, 1, 76)
   expect yarn.latest_rows_start(0) is none
 }
+
+test "ripping out the rows that locked others in frees them" {
+  var yarn = Yarn(100)
+  for ledge in [0, 0, 1] { add_row(edit yarn, ledge) }
+  yarn.rip(1)
+  yarn.rip(0)
+  expect yarn.strand.is_empty()
+}
