@@ -44,6 +44,10 @@ pub fn Crab.walk(edit self, reef: Reef, way: Way) {
     rows == (old @yarn).rows_on(ledge) or old @hint(reef) == Fold { ledge, rows }
   }
 
+  // Each step makes or unpicks one stitch, so a crab with an empty ball only moves by unpicking.
+  claim (@yarn.ball - old @yarn.ball).abs() == 1
+    or (@spot == old @spot and identical(@yarn, old @yarn))
+
   // Walking never takes the crab off the ground.
   claim identical(@flight, old @flight)
 
@@ -90,7 +94,15 @@ pub spec fn Crab.can_tug(self) -> Bool { @flight is none and @yarn.has_latest_ro
 pub fn Crab.plan(self, reef: Reef, move: Move) -> Flight? {
   // Only a tug can miss the reef.
   claim if result is some(planned) and planned.landing is none { move == :tug }
+  claim if result is some(planned) { planned.move == move }
   claim if move == :tug { (result is not none) == @can_tug() }
+
+  // A hook or a drop needs yarn on the ball, and one stitch is enough.
+  claim if move != :tug and (@yarn.ball == 0 or @flight is not none) { result is none }
+  claim if @yarn.ball > 0 and @flight is none {
+    (move != :hook or identical(result, flight.hook(reef, @yarn, @spot)))
+      and (move != :drop or identical(result, flight.drop(reef, @yarn, @spot)))
+  }
 
   if @flight is not none { return none }
   match move {

@@ -120,3 +120,24 @@ test "after dropping onto a fold, the crab has to reach a pin before it can star
   for _ in 0..24 { crab.walk(sample, :left) }
   expect crab.yarn.rows_on(1) == 4
 }
+
+test "a hook needs a stitch on the ball, and the yarn stretches for the rest of the way" {
+  to_the_top = [16, -15, 19, -12]
+  expect after(to_the_top, yarn_length: 62).plan(sample, :hook) is none
+  crab = moved(after(to_the_top, yarn_length: 63), :hook)
+  expect crab.position(sample) == Point(144.0, 360.0) and crab.yarn.ball == 0
+}
+
+test "a drop needs a stitch on the ball" {
+  // Getting onto the shelf takes 64 stitches.
+  (yarn_length, ends_on) = each((64, 2), (65, 1))
+  crab = moved(after([16, -15, 19, -12], yarn_length: yarn_length), :hook)
+  expect moved(crab, :drop).spot.ledge == ends_on
+}
+
+test "a tug works with an empty ball, and fills it again" {
+  var crab = after([16, -15, 19], yarn_length: 50)
+  expect crab.yarn.ball == 0
+  crab.launch(sample, :tug)
+  expect crab.yarn.ball == 46 and crab.flight?.move == :tug
+}

@@ -80,6 +80,12 @@ pub fn Game.beat(edit self, command: Command) {
     has_fewer == (tugs and ledge == old @crab.spot.ledge)
   }
 
+  // With an empty ball, the crab stays where it is unless it unpicks a stitch or tugs.
+  claim if old @crab.yarn.ball == 0 and old @crab.flight is none and not tugs {
+    stays = @crab.spot == old @crab.spot and identical(@crab.yarn, old @crab.yarn)
+    @crab.flight is none and (stays or (command is :walk(_) and @crab.yarn.ball == 1))
+  }
+
   // Time alone changes nothing about a crab that's on the ground, or the folds that it has made.
   claim if command == :rest and old @crab.flight is none { identical(@crab, old @crab) }
 
