@@ -27,6 +27,15 @@ pub fn Crab.position(self, reef: Reef) -> Point {
 
 // The fold that the row in hand will make, or that a new row would make where the crab stands.
 pub fn Crab.hint(self, reef: Reef) -> Fold? {
+  // A row in hand has its hint from its first stitch to its last, however many rows lie under it.
+  claim if @flight is none and @yarn.working_row() is some(row) {
+    result == Fold { ledge: row.ledge, rows: row.number }
+  } else if @flight is none and reef.is_fabric(@spot.ledge) {
+    result == Fold { ledge: @spot.ledge, rows: @yarn.rows_on(@spot.ledge) + 1 }
+  } else {
+    result is none
+  }
+
   if @flight is not none { return none }
   if @yarn.working_row() is some(row) { return @next_fold(row.ledge) }
   if reef.is_fabric(@spot.ledge) { @next_fold(@spot.ledge) } else { none }

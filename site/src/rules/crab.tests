@@ -56,6 +56,10 @@ test "the next fold is hinted at on fabric, and not on rock" {
   expect after([16]).hint(sample) == Fold { ledge: 1, rows: 2 }
 }
 
+test "the hint stays up on every step of a later row" {
+  expect after([16, -15, each(0..19)]).hint(sample) == Fold { ledge: 1, rows: 3 }
+}
+
 test "pacing matches a plain count of the steps" (walks: List<i8>) {
   // The model keeps the crab's steps from the left pin, and which pin it last finished a row at.
   var at = -4, rows = 0, size = 12, finished = 0

@@ -37,6 +37,12 @@ pub type Yarn { pub readonly length: Int, pub readonly ball: Int, pub readonly s
   claim @strand.sum(stitches_in) + @ball == @length
   // The crab never works with yarn that it doesn't have.
   claim @ball >= 0
+  // Each ledge's rows are numbered in order, so a row's number says which fold it makes.
+  claim every i in 0..@strand.size {
+    if @strand[i] is :row(row) {
+      row.number == @strand[..i].count(piece => buckled_ledge(piece) == row.ledge) + 1
+    }
+  }
 
 pub fn Yarn.new(length: Size) -> Yarn {
   claim result.length == length and result.ball == length
@@ -74,7 +80,10 @@ pub fn Yarn.begin_row(edit self, ledge: Int, span: Size, way: Way) {
   require @ball > 0
   claim @length == old @length and @ball == old @ball - 1
   claim every other: Int { @rows_on(other) == (old self).rows_on(other) }
-  claim @working_row()?.stitches == row_size(span, @rows_on(ledge) + 1)
+  claim @working_row() is some(row)
+    and (row.ledge, row.way, row.made) == (ledge, way, 1)
+    and row.number == @rows_on(ledge) + 1
+    and row.stitches == row_size(span, row.number)
 
   number = @rows_on(ledge) + 1
   @strand.push(:row(Row { ledge, number, way, stitches: row_size(span, number), made: 1 }))
