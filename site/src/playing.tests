@@ -1,5 +1,5 @@
 // Helpers for the page tests.
-import test_tabs { BrowserTab, css, open_blank_tab, wait }
+import test_tabs { BrowserTab, TestColor, css, open_blank_tab, wait }
 
 // A tab whose pixels are the sea's units, and whose frames are three beats apart.
 pub fn open_game() -> BrowserTab {
@@ -16,6 +16,11 @@ pub fn hold(tab: BrowserTab, key: Str, time: Duration) {
   tab.key_down(key)
   wait(time)
   tab.key_up(key)
+}
+
+// The color at a point in the sea, which the camera shows 30 pixels higher.
+pub fn seen_at(tab: BrowserTab, x: F64, y: F64) -> TestColor {
+  tab.color_at(css("canvas"), x, y - 30.0)
 }
 
 pub fn yarn_sum(tab: BrowserTab) -> Text { tab.texts(css(".sum")).join("") }

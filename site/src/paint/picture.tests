@@ -1,12 +1,7 @@
-import test_tabs { BrowserTab, TestColor, css, wait }
-import ../playing { choose_level, hold, open_game }
+import test_tabs { BrowserTab, TestColor, wait }
+import ../playing { choose_level, hold, open_game, seen_at }
 
 with test_tabs
-
-// The color at a point in the sea, which the camera shows 30 pixels higher.
-fn seen_at(tab: BrowserTab, x: F64, y: F64) -> TestColor {
-  tab.color_at(css("canvas"), x, y - 30.0)
-}
 
 fn is_white(color: TestColor) -> Bool { min(color.r, min(color.g, color.b)) > 225 }
 fn is_warm(color: TestColor) -> Bool { color.r > 220 and color.g < 200 }
