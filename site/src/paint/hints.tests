@@ -1,6 +1,5 @@
 import test_tabs { BrowserTab, TestColor, wait }
 import ../playing { choose_level, hold, open_game, seen_at, yarn_sum }
-import ../rules/curve { Curve }
 import ../rules/ledge { Ledge }
 import ../rules/levels
 

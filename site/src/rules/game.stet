@@ -6,6 +6,7 @@ import ./hazards { sting_radius }
 import ./level { Level }
 import ./point { Point, Way }
 import ./reef { Reef }
+import ./same_steps { after_command, after_flying }
 
 pub const beats_per_second = 12
 pub const cool_water_radius = 44.0
@@ -31,6 +32,8 @@ pub type Game {
   claim @crab.yarn.length == @level.yarn
   // The bleach is always somewhere on the strand.
   claim 0 <= @bleach <= (@crab.yarn.length - @crab.yarn.ball) * beats_per_second
+  // The clock is running by the time that the crab leaves the ground.
+  claim @beats > 0 or (@beats == 0 and @crab.flight is none)
 
 pub fn Game.new(level: Level) -> Game {
   reef = Reef(level.ledges, level.yarn)
@@ -65,7 +68,7 @@ fn Game.bleach_speed(self) -> Size { @sun_heat() else @level.bleach_speed }
 pub fn Game.is_close_call(self) -> Bool { @beats > 0 and @lead() <= 4 * @bleach_speed() }
 
 pub fn Game.beat(edit self, command: Command) {
-  claim identical(@level, old @level)
+  claim identical(@level, old @level) and identical(@reef, old @reef)
 
   // No fold forms but the one that was hinted at before the beat.
   claim every ledge: Int {
@@ -86,6 +89,16 @@ pub fn Game.beat(edit self, command: Command) {
     @crab.flight is none and (stays or (command is :walk(_) and @crab.yarn.ball == 1))
   }
 
+  // Until the try ends, the crab does just what it would in a sea with no clock, bleach or hazards.
+  spec commanded = after_command(old @crab, old @reef, command)
+  claim if @outcome is none {
+    identical(@crab, after_flying(commanded, commanded.flight?.move.pace else 1))
+  }
+
+  claim if old @outcome is none {
+    every ledge: Int { @crab.yarn.rows_on(ledge) == commanded.yarn.rows_on(ledge) }
+  }
+
   // Time alone changes nothing about a crab that's on the ground, or the folds that it has made.
   claim if command == :rest and old @crab.flight is none { identical(@crab, old @crab) }
 
@@ -100,6 +113,8 @@ pub fn Game.beat(edit self, command: Command) {
     :walk(way) => @crab.walk(@reef, way)
     :launch(move) => @crab.launch(@reef, move)
   }
+
+  prove identical(@crab, after_command(old @crab, old @reef, command))
 
   // Ripping out white stitches shakes them clean, but leaves the bleach on the crab's heels.
   @bleach = min(@bleach, @crab.yarn.in_reef() * beats_per_second)
@@ -123,7 +138,9 @@ fn Game.survives(self, move: Move) -> Bool {
 
 // A flight goes a stitch at a time, so that the crab can't pass through anything untouched.
 fn Game.travel(edit self) {
-  for _ in 0..(@crab.flight?.move.pace else 1) {
+  for stitches in 0..(@crab.flight?.move.pace else 1) {
+    invariant identical(@crab, after_flying(old @crab, stitches))
+
     @crab.fly()
     if @position().distance_to(@level.pearl) < pearl_reach { @has_pearl = true }
     @outcome = @touched()
@@ -141,15 +158,4 @@ fn Game.touched(self) -> Outcome? {
 fn Game.creep(edit self) {
   @bleach = min(@bleach + @bleach_speed(), @crab.yarn.in_reef() * beats_per_second)
   if @lead() == 0 { @outcome = :bleached }
-}
-
-// Whatever the time is and wherever the bleach has got to, the same step does the same thing.
-pub fn same_step_makes_same_fold(take one: Game, take other: Game, way: Way) -> ProofOnly<Bool> {
-  proved require identical(one.crab, other.crab) and identical(one.reef, other.reef)
-  proved require one.outcome is none and other.outcome is none and one.crab.flight is none
-  claim result
-
-  one.beat(:walk(way))
-  other.beat(:walk(way))
-  proof_only(identical(one.crab, other.crab))
 }
