@@ -32,6 +32,8 @@ pub type Game {
   claim @crab.yarn.length == @level.yarn
   // The bleach is always somewhere on the strand.
   claim 0 <= @bleach <= (@crab.yarn.length - @crab.yarn.ball) * beats_per_second
+  // The bleach doesn't end a try while there's a bright stitch left.
+  claim if @outcome == :bleached { @bleach == @crab.yarn.in_reef() * beats_per_second }
   // The clock is running by the time that the crab leaves the ground.
   claim @beats > 0 or (@beats == 0 and @crab.flight is none)
 
@@ -49,7 +51,7 @@ pub fn Game.bleached(self) -> Int { @bleach / beats_per_second }
 
 // How many bright stitches lie between the bleach and the crab.
 pub fn Game.lead(self) -> Int {
-  claim result >= 0
+  claim result >= 0 and @bleached() + result + @crab.yarn.ball == @level.yarn
 
   @crab.yarn.in_reef() - @bleached()
 }
@@ -62,7 +64,11 @@ pub fn Game.sun_heat(self) -> Size? {
   if here.y > @reef.skyline(@crab.yarn, here.x) + 1.0 { none } else { beam.heat }
 }
 
-fn Game.bleach_speed(self) -> Size { @sun_heat() else @level.bleach_speed }
+fn Game.bleach_speed(self) -> Size {
+  claim result == @level.bleach_speed or any beam in @level.sunbeams { result == beam.heat }
+
+  @sun_heat() else @level.bleach_speed
+}
 
 // Whether the bleach would catch a crab that stood still for four seconds.
 pub fn Game.is_close_call(self) -> Bool { @beats > 0 and @lead() <= 4 * @bleach_speed() }
@@ -102,6 +108,35 @@ pub fn Game.beat(edit self, command: Command) {
   // Time alone changes nothing about a crab that's on the ground, or the folds that it has made.
   claim if command == :rest and old @crab.flight is none { identical(@crab, old @crab) }
 
+  // The strand only changes at its end, so a stitch that's still in the reef keeps its place.
+  claim if old @outcome is none {
+    every i in 0..min(old @crab.yarn.strand.size, commanded.yarn.strand.size) - 1 {
+      identical(@crab.yarn.strand.get(i), (old @crab).yarn.strand.get(i))
+    }
+  }
+
+  // The bleach keeps its place too, unless that's ripped out or unpicked. It goes on from there at
+  // its speed, if the try has begun and nothing else has ended it.
+  spec kept = min(old @bleach, (commanded.yarn.length - commanded.yarn.ball) * beats_per_second)
+  claim if old @outcome is none {
+    if @beats > 0 and (@outcome is none or @outcome == :bleached) {
+      @bleach == min(kept + @bleach_speed(), @crab.yarn.in_reef() * beats_per_second)
+    } else {
+      @bleach == kept
+    }
+  }
+
+  // Nothing but a tug sets the bleach back and lets the try go on.
+  claim tugs or @bleach >= old @bleach or @outcome is not none
+
+  // No try goes on once the bleach has reached the crab.
+  claim if @outcome is none and @beats > 0 { @lead() > 0 }
+
+  // The clock starts with the first move, and then never misses a beat.
+  claim if old @outcome is none {
+    @beats == if old @beats == 0 and command == :rest { 0 } else { old @beats + 1 }
+  }
+
   // A try that has ended stays as it ended.
   claim if old @outcome is not none { identical(self, old self) }
 
@@ -138,8 +173,10 @@ fn Game.survives(self, move: Move) -> Bool {
 
 // A flight goes a stitch at a time, so that the crab can't pass through anything untouched.
 fn Game.travel(edit self) {
+  proved require @outcome is none
+
   for stitches in 0..(@crab.flight?.move.pace else 1) {
-    invariant identical(@crab, after_flying(old @crab, stitches))
+    invariant @outcome is none and identical(@crab, after_flying(old @crab, stitches))
 
     @crab.fly()
     if @position().distance_to(@level.pearl) < pearl_reach { @has_pearl = true }
@@ -156,6 +193,8 @@ fn Game.touched(self) -> Outcome? {
 }
 
 fn Game.creep(edit self) {
+  proved require @outcome is none
+
   @bleach = min(@bleach + @bleach_speed(), @crab.yarn.in_reef() * beats_per_second)
   if @lead() == 0 { @outcome = :bleached }
 }

@@ -46,6 +46,13 @@ test "a tug spends the time that the rows had bought" {
   expect flung.outcome is none and flung.bleached() == 11 and flung.lead() < 26
 }
 
+test "a tug leaves the bleach where it was, if it hadn't got to the rows" {
+  // Three rows take 46 beats, and the bleach needs 48 for eight of the ten stitches before them.
+  var game = after([:pace(3), :wait(2)])
+  game.beat(:launch(:tug))
+  expect game.bleached() == 8 and game.lead() == 5
+}
+
 test "a short fling sinks, and a long one gets to cool water" {
   expect after([:pace(1), :make(:tug)]).outcome == :sunk
   expect after([:pace(3), :make(:tug), :right(20)]).outcome == :cooled
