@@ -10,7 +10,10 @@ pub data Progress { finished: Map<Text, Best> = Map() }
 pub Progress is Json
 
 pub fn Progress.record(edit self, name: Str, latest: Best) {
-  claim @finished.has(name)
+  // A better try always counts.
+  claim @finished.get(name) is some(kept)
+    and kept.beats <= latest.beats
+    and (kept.has_pearl or not latest.has_pearl)
 
   // A worse try never costs a pearl or a best time.
   claim every level, before in old @finished {

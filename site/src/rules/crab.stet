@@ -13,6 +13,11 @@ pub type Crab {
   pub readonly flight: Flight? = none,
   pub readonly flown: Int = 0,
 }
+  // A crab that has hooked or dropped always has some way still to go, and a ledge at the end of
+  // it.
+  claim if @flight is some(under_way) and under_way.move != :tug {
+    under_way.landing is not none and 0 <= @flown < under_way.path.size - 1
+  }
 
 // A crab starts at the left end of the first ledge.
 pub fn Crab.new(yarn_length: Size) -> Crab {
@@ -56,6 +61,18 @@ pub fn Crab.walk(edit self, reef: Reef, way: Way) {
   // Each step makes or unpicks one stitch, so a crab with an empty ball only moves by unpicking.
   claim (@yarn.ball - old @yarn.ball).abs() == 1
     or (@spot == old @spot and identical(@yarn, old @yarn))
+
+  // A step off a pin begins the ledge's next row.
+  claim if old @flight is none and reef.step_start(old @yarn, old @spot, way) is some(start) {
+    is_pin =
+      reef.is_fabric(start.ledge) and start == reef.end(old @yarn, start.ledge, way.opposite())
+    if is_pin and old @yarn.ball > 0 {
+      @yarn.working_row() is some(row)
+        and (row.ledge, row.way, row.made) == (start.ledge, way, 1)
+        and row.number == (old @yarn).rows_on(start.ledge) + 1
+        and row.stitches == reef.steps(old @yarn, start.ledge)
+    }
+  }
 
   // Walking never takes the crab off the ground.
   claim identical(@flight, old @flight)

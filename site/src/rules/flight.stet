@@ -21,7 +21,7 @@ pub data Flight { move: Move, path: List<Point>, landing: Spot? }
 
 // A reach up to the nearest spot on a ledge that can't just be walked to.
 pub fn hook(reef: Reef, yarn: Yarn, from: Spot) -> Flight? {
-  claim if result is some(flight) { flight.landing is not none }
+  claim if result is some(flight) { flight.landing is not none and flight.path.size >= 2 }
 
   start = reef.point(yarn, from)
   var above = List<Spot>()
@@ -38,7 +38,7 @@ pub fn hook(reef: Reef, yarn: Yarn, from: Spot) -> Flight? {
 
 // A fall straight down, which the crab only risks if there's ground beneath it.
 pub fn drop(reef: Reef, yarn: Yarn, from: Spot) -> Flight? {
-  claim if result is some(flight) { flight.landing is not none }
+  claim if result is some(flight) { flight.landing is not none and flight.path.size >= 2 }
 
   flight = thrown(reef, yarn, :drop, reef.point(yarn, from), Point(0, 250))
   if (try flight.landing).ledge == from.ledge { none } else { flight }

@@ -34,10 +34,16 @@ pub type Game {
   claim 0 <= @bleach <= (@crab.yarn.length - @crab.yarn.ball) * beats_per_second
   // The bleach doesn't end a try while there's a bright stitch left.
   claim if @outcome == :bleached { @bleach == @crab.yarn.in_reef() * beats_per_second }
+  // Only a tug can sink the crab.
+  claim if @outcome == :sunk { @crab.flight?.move == :tug }
   // The clock is running by the time that the crab leaves the ground.
   claim @beats > 0 or (@beats == 0 and @crab.flight is none)
 
 pub fn Game.new(level: Level) -> Game {
+  // A try starts with nothing won, so a route has to earn the pearl and the cool water.
+  claim result.outcome is none and not result.has_pearl
+  claim result.crab.yarn.length == level.yarn and result.beats == 0 and result.bleach == 0
+
   reef = Reef(level.ledges, level.yarn)
   var crab = Crab(level.yarn)
   for _ in 0..level.head_start { crab.walk(reef, :right) }
@@ -135,6 +141,11 @@ pub fn Game.beat(edit self, command: Command) {
   // The clock starts with the first move, and then never misses a beat.
   claim if old @outcome is none {
     @beats == if old @beats == 0 and command == :rest { 0 } else { old @beats + 1 }
+  }
+
+  // A level is finished just when the crab gets to the cool water.
+  claim if old @outcome is none and @beats > 0 {
+    (@outcome == :cooled) == (@position().distance_to(@level.cool_water) < cool_water_radius)
   }
 
   // A try that has ended stays as it ended.
