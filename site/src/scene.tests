@@ -19,3 +19,14 @@ test "the camera looks halfway along a fling that's being aimed" {
   game = route.played(Level { ..levels.all[3], route: [:right(4), :pace(3)] })
   expect settled(game).focus.distance_to(Point(648, 480)) < 1.0
 }
+
+test "the scene's tiles keep up with the strand, through rows, unpicking and tugs" {
+  var game = Game(levels.all[5])
+  var scene = Scene(game)
+  for command in route.commands(game) {
+    before = copy game
+    game.beat(command)
+    scene.follow(game, events.between(before, game), 0)
+    expect scene.tiles == mosaic.tiles(game.reef, game.crab.yarn)
+  }
+}

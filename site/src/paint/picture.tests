@@ -1,5 +1,9 @@
 import test_tabs { BrowserTab, TestColor, wait }
 import ../playing { choose_level, hold, open_game, seen_at }
+import ../mosaic
+import ../rules/level { Level }
+import ../rules/levels
+import ../rules/route
 
 with test_tabs
 
@@ -15,6 +19,25 @@ test "the tiles turn white one by one, from the start of the strand" {
   wait(250ms)
   expect is_white(seen_at(tab, 8, 562)) and is_white(seen_at(tab, 72, 562))
   expect not is_white(seen_at(tab, 104, 562)) and is_warm(seen_at(tab, 136, 562))
+}
+
+test "the bleach is drawn following the loops, to halfway along the third row" {
+  set_time_limit(120s)
+  tab = open_game()
+  choose_level(tab, "Jelly Tide")
+  hold(tab, "right", 1500ms)
+  hold(tab, "left", 1500ms)
+  hold(tab, "right", 1750ms)
+
+  // It takes 18 seconds to whiten a chain of 14, rows of 14 and 17, and 9 of the next 21.
+  wait(13250ms)
+  game = route.played(Level { ..levels.all[8], route: [:right(2), :pace(3)] })
+  colors = mosaic.tiles(game.reef, game.crab.yarn)
+    .map(tile => seen_at(tab, tile.center().x, tile.center().y))
+
+  // This leaves out the ends of the rows, where they overlap.
+  expect colors[18..24].all(is_white) and colors[33..40].all(is_white)
+  expect colors[49..54].all(is_white) and not colors[55..62].any(is_white)
 }
 
 test "a ghost shows where the fold will be, and then the tiles fill it" {

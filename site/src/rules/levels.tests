@@ -12,6 +12,7 @@ test "every fold that a level's yarn allows is pinned, and is as long as its sti
       rows += 1
       spent += row_size(ledge.span, rows)
       shape = folds.shape(Fold { ledge: i, rows })
+      expect shape == ledge.fold(rows)
       expect shape.points.first() == ledge.left and shape.points.last() == ledge.right()
       expect (shape.length() - F64(row_size(ledge.span, rows)) * 16.0).abs() < 0.01
     }
@@ -48,4 +49,15 @@ test "after any play, a move lands where its plan said" (
 test "each level's route gets the pearl and the cool water" {
   game = route.played(all[each(0..all.size)])
   expect game.outcome == :cooled and game.has_pearl
+}
+
+test "all along each route, the crab stands on the fold that its ledge has" {
+  var game = Game(all[each(0..all.size)])
+  for command in route.commands(game) {
+    game.beat(command)
+    if game.crab.flight is not none { continue }
+    ledge = game.crab.spot.ledge
+    ground = game.reef.shape(Fold { ledge, rows: game.crab.yarn.rows_on(ledge) })
+    expect ground.nearest_to(game.position()).distance_to(game.position()) < 0.01
+  }
 }
