@@ -28,7 +28,8 @@ The brief left these open, and this is what the game does:
 - Every step costs a stitch, as a row or as a trailed chain. Walking back unpicks it, but only a tug
   undoes a finished row. With an empty ball the crab can only unpick or tug, and if the ball runs out
   in flight, the yarn stretches.
-- Yarn unravels from its end, so finishing a row on one ledge locks in the rows on all the others.
+- Yarn unravels from its end, so finishing a row on one ledge locks in the rows on all the others,
+  until that row is ripped out.
 - The bleach waits for your first move. White stitches can be ripped out and used again, which leaves
   the bleach right behind you.
 - The crab clings to a fold even upside down, and never walks off an edge. Flights pass up through
@@ -41,28 +42,48 @@ The brief left these open, and this is what the game does:
 These are proved:
 
 - **Yarn in the reef plus yarn on the ball is always the level's length,** and the ball never goes
-  below nothing.
-- **The same steps make the same fold.** A step does the same thing whatever the time is and wherever
-  the bleach has got to, and standing still changes no fold.
-- **A fold is hinted at before it forms.** A ledge only gains a row if the hint named that ledge and
-  that number of rows on the beat before. Turning those into a shape, and drawing it, is only tested.
+  below nothing. A step that moves the crab makes or unpicks exactly one stitch.
+- **The same steps make the same fold.** A step, a hook, a drop or a tug leaves every ledge with the
+  same rows whatever the time is, and wherever the bleach and the hazards are. So does a whole try,
+  however long the crab stands still between its steps, until something ends it.
+- **A fold is hinted at before it forms.** From a row's first stitch to its last, the hint names that
+  ledge and that number of rows, even if the crab goes back and forth. No other fold ever forms.
 - **Every level can be finished with the yarn provided,** and with its pearl. The compiler plays a
-  route through each by the game's own rules, and it's the route that V shows. That says nothing of
-  how hard a person will find it.
-- Each new row is begun with more stitches to make than the row under it had.
-- Walking never starts a flight, and a hook or a drop always has a ledge to land on.
-- The bleach never gets past the end of the strand, and a try that has ended stays as it ended.
-- The mosaic has as many tiles as the reef has stitches. Their places and colors are only tested.
-- Recording a worse try never loses a pearl or a best time. Saving it is only tested.
+  route through each by the game's own rules, and it's the route that V shows. A level only counts as
+  finished at its cool water. That says nothing of how hard a person will find it.
+- With enough yarn, a pass from pin to pin makes one row, with more stitches than the row under it.
+- Only a tug takes rows away. It works just when the crab is on the ledge that has the latest row,
+  and it rips out every row there that isn't locked in, and none on any other ledge.
+- With an empty ball, a crab on the ground gets nowhere except by unpicking or tugging.
+- Walking never starts a flight. A hook or a drop always has a ledge to land on, and never sinks.
+- The bleach keeps its place on the strand, unless that stitch is ripped out or unpicked, and creeps
+  on from there at the level's speed or a sunbeam's. It waits for the first move, never gets past the
+  end of the strand, and ends the try when no bright stitch is left, and no sooner.
+- A try that has ended stays as it ended.
+- The mosaic has as many tiles as the reef has stitches.
+- Recording a try never loses a pearl or a best time, whether it's the new try's or an old one's.
+
+The proofs stop at these points:
+
+- To them, a fold is a ledge and a number of rows. Apart from playing the ten routes, they say nothing
+  of its shape, of where a flight goes, or of what's in reach or in the sun.
+- They don't cover the keys, the clock that drives the beats, the drawing or the saving.
+- They cover the calls that return. Some indexes and sums are only checked as the game runs, such as
+  looking up a fold's shape, so it isn't proved that the game never panics.
 
 These are only tested:
 
-- Every fold that a level's yarn allows is pinned at both ends, and is as long as its stitches.
-- A pass from pin to pin makes a row, and a tug straightens the fold and flings the crab.
-- A move lands where its path ended, and is safe just when it was called safe.
-- The bleach's speed, the hazards, the keys, touch, pausing, and the figures on the page.
-- The canvas shows the tiles, the bleach, the ghost, the paths, the shade and the jellyfish where the
-  rules have them. The tests read a few pixels of each.
+- Every fold that a level's yarn allows is pinned at both ends, and is as long as its stitches. The
+  crab walks on that shape, and a row's tiles reach up to it.
+- A tug flings the crab further for each row. A move lands where its path ended, and is safe just
+  when it was called safe.
+- All ten routes finish through the arrow keys and Space in Chromium. The test times each key to the
+  beat, and checks the gauge against the rules after each one.
+- The ghost is drawn as the next fold, with a lit bead for each stitch that's made. The tests read its
+  beads at every third stitch of a hump's first six rows, and once in each later row of a curl.
+- The canvas shows the tiles, the bleach, the paths, the shade and the jellyfish where the rules have
+  them. The tests read a few pixels of each.
+- Sunlight, stings, taking the pearl, touch, pausing, saving, and the figures on the page.
 
 Nothing checks how the sounds sound, or how the flourishes look.
 
@@ -72,6 +93,9 @@ It's all in site/src. rules/ is the game, and knows nothing of the page: read ya
 game, in that order. session.stet runs it at twelve beats a second, scene.stet smooths between the
 beats, and paint/ draws it. To add a level, put it in rules/levels.stet with a route, and
 `stet prove` will refuse it until the route works.
+
+Most claims stand beside the code that they're about. Those that span many beats have their own files
+in rules/, which are pacing, same_steps and winnable.
 
 The page uses Stet's look, icons, dialog, tooltips and shortcuts. The walking keys don't go through
 shortcuts, which hears presses but not releases. The card at the end of a try isn't a dialog, since a
