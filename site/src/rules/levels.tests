@@ -1,4 +1,5 @@
 import ./game { Command, Game }
+import ./level { Leg }
 import ./reef { Fold, Reef }
 import ./route
 import ./yarn { row_size }
@@ -60,4 +61,22 @@ test "all along each route, the crab stands on the fold that its ledge has" {
     ground = game.reef.shape(Fold { ledge, rows: game.crab.yarn.rows_on(ledge) })
     expect ground.nearest_to(game.position()).distance_to(game.position()) < 0.01
   }
+}
+
+// The ledge that a drop would land on, after these legs of a level.
+fn dropped_to(level: Level, legs: [Leg]) -> Int? {
+  game = route.played(Level { ..level, route: legs })
+  game.crab.plan(game.reef, :drop)?.landing?.ledge
+}
+
+test "a drop lands on a ledge that's less than a pixel below" {
+  // Eleven rows of stairs reach through the curl's cord, which is 220 above the next rock down.
+  expect dropped_to(binding_off(), [:right(2), :pace(11), :left(39)]) == 5
+  expect dropped_to(pincushion(), [:right(2), :pace(8), :right(3)]) == 0
+}
+
+test "a drop lands on the nearer of two ledges that are within a stitch of each other" {
+  // The hump grows through a rock. The crab hangs 8 above that, and the hump goes on just below.
+  to_the_hump: List<Leg> = [:right(2), :pace(5), :left(12), :right(1), :make(:tug), :left(2)]
+  expect dropped_to(binding_off(), to_the_hump + [Leg.pace(12), :right(22)]) == 4
 }
