@@ -1,0 +1,73 @@
+// These go through every fold that each level's yarn allows, since the routes only make a few.
+import ../scatter { heading }
+import ./level { Level }
+import ./levels
+import ./yarn { row_size }
+
+// A strand for each fold, with the ledge that it's on.
+fn every_fold(level: Level) -> List<(Int, Yarn)> {
+  var found = List<(Int, Yarn)>()
+  for i, ledge in level.ledges {
+    var yarn = Yarn(level.yarn)
+    while ledge.ground != :rock and yarn.ball >= row_size(ledge.span, yarn.rows_on(i) + 1) {
+      yarn.begin_row(i, ledge.span, :right)
+      while yarn.working_row() is not none { yarn.crochet() }
+      found.push((i, yarn))
+    }
+  }
+
+  found
+}
+
+// The first ledge whose top a plumb line meets. It shares no geometry with the flights.
+fn ledge_under(reef: Reef, yarn: Yarn, point: Point) -> Int? {
+  var met = List<(Int, F64)>()
+  for ledge in 0..reef.ledges.size {
+    corners = reef.surface(yarn, ledge).points
+    for i in 1..corners.size {
+      (left, right) = (corners[i - 1], corners[i])
+      share = (point.x - left.x) / (right.x - left.x)
+      fall = left.y + share * (right.y - left.y) - point.y
+
+      // Each stitch overlaps its neighbors by a hundredth.
+      if left.x < right.x and -0.01 <= share <= 1.01 and fall > 0.000001 { met.push((ledge, fall)) }
+    }
+  }
+
+  met.min_by(((_, fall)) => fall)?.0
+}
+
+test "from every spot, a drop goes to the first ledge below, unless that's the crab's own" {
+  set_time_limit(120s)
+  level = levels.all[each(0..levels.all.size)]
+  sea = Reef(level.ledges, level.yarn)
+  for (_, yarn) in every_fold(level) {
+    for ledge in 0..level.ledges.size {
+      for spot in sea.spots(yarn, ledge) {
+        below = ledge_under(sea, yarn, sea.point(yarn, spot))
+        expect drop(sea, yarn, spot)?.landing?.ledge == if below == ledge { none } else { below }
+      }
+    }
+  }
+}
+
+// This gives a point and not a spot, since a pin is a spot on both of the ledges that it joins.
+fn landing_point(reef: Reef, yarn: Yarn, from: Point, to: Point) -> Point? {
+  reef.point(yarn, try reef.landing(yarn, from, to))
+}
+
+test "in any direction, a stitch of flight lands where the first of its parts to land does" {
+  set_time_limit(120s)
+  level = levels.all[each(0..levels.all.size)]
+  sea = Reef(level.ledges, level.yarn)
+  for (ledge, yarn) in every_fold(level) {
+    for spot in sea.spots(yarn, ledge) {
+      // The odd shares keep the joints between the parts off the ground itself.
+      along = heading(F64(spot.at) * 0.382 + 0.1) * stitch_length
+      joints = [-0.45, -0.2, 0.05, 0.3, 0.55].map(share => sea.point(yarn, spot) + along * share)
+      parts = List.filled_by(4, i => landing_point(sea, yarn, joints[i], joints[i + 1]))
+      expect landing_point(sea, yarn, joints[0], joints[4])
+        == parts.filter_map(part => part).first()
+    }
+  }
+}
