@@ -8,6 +8,9 @@ import ./yarn { Yarn }
 const claw_reach = 46.0
 const gravity = 1000.0
 
+// More than rounding can move a spot by, but too little to skip any other ground.
+const clearance = 0.000001
+
 // The pace is how many stitches the crab travels in a beat.
 pub table Move | pace: Int {
   hook         | 1
@@ -59,14 +62,14 @@ pub fn tug(reef: Reef, yarn: Yarn, from: Spot, way: Way) -> Flight? {
 }
 
 fn thrown(reef: Reef, yarn: Yarn, move: Move, start: Point, launch: Point) -> Flight {
-  var path: List<Point> = [start], velocity = launch
-
-  // Starting just clear of the ground keeps the crab from landing on the spot that it's leaving.
-  var position = start + launch.unit()
+  var path: List<Point> = [start], velocity = launch, position = start + launch.unit()
   while position.y < abyss {
     seconds = stitch_length / velocity.length()
     next = position + (velocity + Point(0, gravity * seconds / 2.0)) * seconds
-    if reef.landing(yarn, position, next) is some(landing) {
+
+    // Looking from just clear of the ground keeps the crab from landing where it took off.
+    from = if path.size == 1 { start + launch.unit() * clearance } else { position }
+    if reef.landing(yarn, from, next) is some(landing) {
       path.push(reef.point(yarn, landing))
       return Flight { move, path, landing }
     }

@@ -80,14 +80,15 @@ pub fn Reef.spots(self, yarn: Yarn, ledge: Int) -> List<Spot> {
   List.filled_by(@steps(yarn, ledge) + 1, at => Spot { ledge, at })
 }
 
-// The spot where a straight move comes down on a ledge, if it does.
+// The spot where a straight move first meets a ledge, if it does.
 pub fn Reef.landing(self, yarn: Yarn, from: Point, to: Point) -> Spot? {
+  var hits = List<(Int, Point)>()
   for ledge in 0..@ledges.size {
-    hit = @surface(yarn, ledge).landing(from, to) else continue
-    return @spots(yarn, ledge).min_by(spot => @point(yarn, spot).distance_to(hit))
+    if @surface(yarn, ledge).landing(from, to) is some(hit) { hits.push((ledge, hit)) }
   }
 
-  none
+  (ledge, first) = try hits.min_by(((_, hit)) => hit.distance_to(from))
+  @spots(yarn, ledge).min_by(spot => @point(yarn, spot).distance_to(first))
 }
 
 // How far down light gets, before a ledge or a fold stops it.
