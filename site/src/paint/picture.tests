@@ -1,5 +1,5 @@
-import test_tabs { BrowserTab, TestColor, wait }
-import ../playing { choose_level, hold, open_game, seen_at }
+import test_tabs { BrowserTab, TestColor, role, wait }
+import ../playing { choose_level, hold, open_game, seen_at, yarn_sum }
 import ../mosaic
 import ../rules/level { Level }
 import ../rules/levels
@@ -97,4 +97,26 @@ test "a jellyfish is drawn where it stings" {
   // A quarter of its five seconds takes it 150 down.
   hold(tab, "right", 1250ms)
   expect seen_at(tab, 570, 568).g > 220 and seen_at(tab, 570, 418).g < 100
+}
+
+test "yarn that has stretched is drawn all the way to the crab" {
+  set_time_limit(240s)
+  tab = open_game()
+  choose_level(tab, "Parasol")
+  hold(tab, "right", 1250ms)
+  for row in 2..=10 {
+    key = if row % 2 == 1 { "right" } else { "left" }
+    hold(tab, key, 250ms * levels.all[7].ledges[1].fold(row).segments().ceil_div(3))
+  }
+
+  hold(tab, "right", 2s)
+  tab.press("right")
+  tab.press("right")
+  wait(250ms)
+  expect yarn_sum(tab) == "399 in reef + 1 on ball = 400"
+
+  // The drop is from (536, 379) to (544, 570), and the last stitch only reaches 396.
+  hold(tab, "down", 1s)
+  expect tab.is_visible(role(:img, "The crab is on a rock"))
+  expect 20.any_below(i => is_warm(seen_at(tab, 530.0 + F64(i), 490)))
 }
