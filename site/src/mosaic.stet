@@ -4,6 +4,7 @@ import ./rules/reef { Fold, Reef }
 import ./rules/yarn { Link, Row, Yarn, stitches_in }
 
 const least_depth = 9.0
+const least_gap = 20.0
 
 // One side of a tile.
 pub data Post { foot: Point, head: Point }
@@ -33,6 +34,21 @@ pub fn tiles(reef: Reef, yarn: Yarn) -> List<Tile> {
   }
 
   laid
+}
+
+// Yarn that spans a gap in the mosaic, `along` stitches from the start of the strand.
+pub data Thread { from: Point, to: Point, along: Int }
+
+// A tug takes away the rows that led to where the crab stood, so a loose thread spans the gap.
+pub fn threads(laid: [Tile]) -> List<Thread> {
+  var found = List<Thread>()
+  for i, tile in laid {
+    to = laid.get(i + 1)?.first.head else break
+    thread = Thread { from: tile.second.head, to, along: i + 1 }
+    if thread.from.distance_to(to) >= least_gap { found.push(thread) }
+  }
+
+  found
 }
 
 fn chain_tile(link: Link) -> Tile {

@@ -1,5 +1,9 @@
 import ./rules/crab { Crab }
+import ./rules/game { Game }
 import ./rules/ledge { Ledge, Pattern }
+import ./rules/level { Level }
+import ./rules/levels
+import ./rules/route
 
 test "the tiles follow the strand out along one row, and back along the next" {
   ground = Reef([Ledge { left: Point(0, 0), span: 10, ground: :fabric(:hump, :right) }], 99)
@@ -30,5 +34,37 @@ test "each finished row's tiles reach up to the fold that was hinted at" {
 
     // A thin tile is widened to 9, which can lift its top by half of that.
     for i, tile in laid { expect tile.first.head.distance_to(corners[i]) < 4.51 }
+  }
+}
+
+// The widest gap that's left when each tile and thread is followed in turn, up to the crab.
+fn widest_gap(game: Game) -> F64 {
+  laid = tiles(game.reef, game.crab.yarn)
+  loose = threads(laid)
+  var reached = game.level.ledges[0].left, widest = 0.0
+  for i, tile in laid {
+    widest = max(widest, reached.distance_to(tile.first.head))
+    onward = loose.first_where(thread => thread.along == i + 1 and thread.from == tile.second.head)
+    reached = onward?.to else tile.second.head
+  }
+
+  max(widest, reached.distance_to(game.position()))
+}
+
+test "the strand is unbroken up to the crab, whichever flight of a route the ball runs out in" {
+  set_time_limit(120s)
+  level = levels.all[each(0..levels.all.size)]
+  var game = Game(level)
+  commands = route.commands(game)
+  for i, command in commands {
+    game.beat(command)
+    expect widest_gap(game) < 20.0
+    if game.crab.flight is none { continue }
+    var short = Game(Level { ..level, yarn: game.crab.yarn.in_reef() })
+    for earlier in commands[..=i] { short.beat(earlier) }
+    while short.crab.flight is not none and short.outcome is none {
+      short.beat(:rest)
+      expect widest_gap(short) < 20.0
+    }
   }
 }

@@ -48,13 +48,11 @@ fn paint_tile(pen: Pen, tile: Tile, height: F64, fill: Str) {
   pen.line(heads.map(head => head.toward(middle, 0.4)), 1.6, "rgb(255 255 255 / 0.45)")
 }
 
-// A tug takes away the rows that led to where the crab stood, so a loose thread spans the gap.
 fn slack_threads(pen: Pen, game: Game, tiles: [Tile]) {
-  for i in 1..tiles.size {
-    (from, to) = (tiles[i - 1].second.head, tiles[i].first.head)
-    if from.distance_to(to) < 20.0 { continue }
-    pallor = if i <= game.bleached() { 1.0 } else { 0.0 }
-    pen.bow(from, from.toward(to, 0.7) + Point(0, 18), to, 2, color(0, i, pallor))
+  for thread in mosaic.threads(tiles) {
+    pallor = if thread.along <= game.bleached() { 1.0 } else { 0.0 }
+    sag = thread.from.toward(thread.to, 0.7) + Point(0, 18)
+    pen.bow(thread.from, sag, thread.to, 2, color(0, thread.along, pallor))
   }
 }
 
