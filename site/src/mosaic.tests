@@ -40,7 +40,7 @@ test "each finished row's tiles reach up to the fold that was hinted at" {
 // The widest gap that's left when each tile and thread is followed in turn, up to the crab.
 fn widest_gap(game: Game) -> F64 {
   laid = tiles(game.reef, game.crab.yarn)
-  loose = threads(laid)
+  loose = threads(laid, game.position())
   var reached = game.level.ledges[0].left, widest = 0.0
   for i, tile in laid {
     widest = max(widest, reached.distance_to(tile.first.head))

@@ -1,5 +1,5 @@
 // The mosaic of stitches, and the bleach that pales it.
-import ../mosaic { Tile }
+import ../mosaic { Thread, Tile }
 import ../rules/game { Game }
 import ../rules/point { Point }
 import ../rules/reef { Fold }
@@ -22,10 +22,14 @@ pub fn paint(pen: Pen, game: Game, scene: Scene) {
     pen.shape(game.reef.shape(fold).points, grout)
   }
 
-  slack_threads(pen, game, scene.tiles)
+  // Later yarn lies over earlier, whether it's a tile or a thread.
+  threads = mosaic.threads(scene.tiles, game.position())
   for i, tile in scene.tiles {
     pallor = if i < game.bleached() { 1.0 } else { paling.get(i - game.bleached()) else 0.0 }
     paint_tile(pen, tile, scene.spring(tile.fold), color(tile.row(), i, pallor))
+    for thread in threads {
+      if thread.along == i + 1 { paint_thread(pen, thread, game.bleached()) }
+    }
   }
 
   if scene.tiles.get(game.bleached()) is some(next) {
@@ -48,12 +52,10 @@ fn paint_tile(pen: Pen, tile: Tile, height: F64, fill: Str) {
   pen.line(heads.map(head => head.toward(middle, 0.4)), 1.6, "rgb(255 255 255 / 0.45)")
 }
 
-fn slack_threads(pen: Pen, game: Game, tiles: [Tile]) {
-  for thread in mosaic.threads(tiles) {
-    pallor = if thread.along <= game.bleached() { 1.0 } else { 0.0 }
-    sag = thread.from.toward(thread.to, 0.7) + Point(0, 18)
-    pen.bow(thread.from, sag, thread.to, 2, color(0, thread.along, pallor))
-  }
+fn paint_thread(pen: Pen, thread: Thread, bleached: Int) {
+  pallor = if thread.along <= bleached { 1.0 } else { 0.0 }
+  sag = thread.from.toward(thread.to, 0.7) + Point(0, 18)
+  pen.bow(thread.from, sag, thread.to, 2, color(0, thread.along, pallor))
 }
 
 pub fn sparks(pen: Pen, scene: Scene) {
