@@ -248,3 +248,20 @@ test "a fling through the pearl is counted at the end" {
   tab.click("Levels")
   expect tab.is_visible("1 of 10 pearls")
 }
+
+test "R restarts from the pause screen, which lists it" {
+  tab = open_game()
+  hold(tab, "right", 1s)
+  tab.press("p")
+  tab.press("r")
+  expect not tab.is_visible("Paused") and lead(tab) == "Bleach 20 behind"
+  hold(tab, "right", 500ms)
+  expect yarn_sum(tab) == "26 in reef + 194 on ball = 220"
+}
+
+test "the browser's own Ctrl+P doesn't end a pause" {
+  tab = open_game()
+  tab.press("p")
+  tab.press("ctrl+p")
+  expect tab.is_visible("Paused")
+}
