@@ -265,3 +265,20 @@ test "the browser's own Ctrl+P doesn't end a pause" {
   tab.press("ctrl+p")
   expect tab.is_visible("Paused")
 }
+
+test "each shortcut does the same on the pause screen as in play" {
+  tool = each(toolbar.tools.filter(listed => listed.id != :help))
+  screens = [false, true].map(is_paused => {
+    tab = open_game()
+    tab.store(:local, "muted", none)
+    hold(tab, "right", 250ms)
+    if is_paused { tab.press("p") }
+    tab.press(tool.keys)
+    if is_paused and tool.id == :mute { tab.click("Carry on") }
+    screen = tab.screen()
+    tab.close()
+    screen
+  })
+
+  expect screens[1] == screens[0]
+}
