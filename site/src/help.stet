@@ -8,7 +8,7 @@ pub view Help() {
   <Dialog
     aria-label="How to play"
     on.close={session.close_menu()}
-    on.keydown={if event.key == "p" and not event.repeat { session.close_menu() }}
+    on.keydown={toolbar.hear(event)}
   >
     <h2>"Paused"</h2>
     <p>

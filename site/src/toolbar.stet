@@ -27,6 +27,7 @@ fn run(tool: Tool) {
     :show_me => session.watch()
     :levels => session.open(:levels)
     :mute => sound.toggle()
+    :help if session.menu == :help => session.close_menu()
     :help => session.open(:help)
   }
 }
