@@ -282,3 +282,13 @@ test "each shortcut does the same on the pause screen as in play" {
 
   expect screens[1] == screens[0]
 }
+
+test "letting go of Space after a long tug leaves the card up" {
+  tab = open_game()
+  hold(tab, "right", 2s)
+  tab.key_down("space")
+  wait(2s)
+  tab.key_repeat("space")
+  tab.key_up("space")
+  expect tab.is_visible("Not enough floor")
+}
