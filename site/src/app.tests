@@ -292,3 +292,16 @@ test "letting go of Space after a long tug leaves the card up" {
   tab.key_up("space")
   expect tab.is_visible("Not enough floor")
 }
+
+test "no key that's still down from a try presses a button on its card" {
+  set_time_limit(120s)
+  key = each("space", "enter", "left", "right", "up", "down")
+  tab = open_game()
+  tab.focus("Left")
+  hold(tab, "left", 1500ms)
+  tab.key_down(key)
+  hold(tab, "a", 1500ms)
+  tab.key_repeat(key)
+  tab.key_up(key)
+  expect tab.is_visible("Bleached!") and tab.is_focused("Try again")
+}
