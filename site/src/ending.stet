@@ -21,10 +21,15 @@ fn detail(outcome: Outcome) -> Text {
   }
 }
 
+// The card takes the focus, so a key that's still down from the try would press its button.
+fn ignore_held(event: KeyEvent) {
+  if event.repeat and event.key is " " | "Enter" { event.prevent_default() }
+}
+
 pub view Ending(outcome: Outcome) {
   is_last = session.level_index == levels.all.size - 1
 
-  <section class="panel ending" role="status">
+  <section class="panel ending" role="status" on.keydown={ignore_held(event)}>
     <h2>{headline(outcome)}</h2>
     <p>{detail(outcome)}</p>
     if outcome == :cooled and is_last {
