@@ -305,3 +305,11 @@ test "no key that's still down from a try presses a button on its card" {
   tab.key_up(key)
   expect tab.is_visible("Bleached!") and tab.is_focused("Try again")
 }
+
+test "on a small phone, the help opens at its start" {
+  tab = open_game()
+  tab.resize(320, 568)
+  tab.click("Pause and help")
+  wait(500ms)
+  expect tab.bounding_box(css("dialog h2")).y > 0.0
+}
