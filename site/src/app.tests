@@ -306,10 +306,13 @@ test "no key that's still down from a try presses a button on its card" {
   expect tab.is_visible("Bleached!") and tab.is_focused("Try again")
 }
 
-test "on a small phone, the help opens at its start" {
+test "whichever way a phone is held, a dialog opens with its heading and its focus in view" {
+  (width, height) = each((844, 390), (320, 568))
   tab = open_game()
-  tab.resize(320, 568)
-  tab.click("Pause and help")
+  tab.resize(width, height)
+  tab.click(each("Levels", "Pause and help"))
   wait(500ms)
-  expect tab.bounding_box(css("dialog h2")).y > 0.0
+  for box in [css("dialog h2"), css("dialog :focus")].map(part => tab.bounding_box(part)) {
+    expect box.y > 0.0 and box.y + box.height < F64(height)
+  }
 }
