@@ -10,7 +10,11 @@ pub view Help() {
     on.close={session.close_menu()}
     on.keydown={toolbar.hear(event)}
   >
-    <h2>"Paused"</h2>
+    // The button takes the focus, so anywhere lower it would scroll the start out of sight.
+    <header>
+      <h2>"Paused"</h2>
+      <button class="primary" on.click={session.close_menu()}>"Carry on"</button>
+    </header>
     <p>
       <b>"Pace with ← and →. "</b>
       "Each pass from pin to pin crochets a longer row, and the ledge buckles into its dotted ghost. Turn back early, and the row unpicks. You cling to any fold, even upside down."
@@ -28,6 +32,5 @@ pub view Help() {
       "with the pearl if you can. Urchins and jellyfish sting. Off your stitches, sunlight makes the bleach race."
     </p>
     <shortcuts.Sheet commands={toolbar.tools}/>
-    <button class="primary" on.click={session.close_menu()}>"Carry on"</button>
   </Dialog>
 }
