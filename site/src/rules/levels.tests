@@ -80,3 +80,10 @@ test "a drop lands on the nearer of two ledges that are within a stitch of each 
   to_the_hump: List<Leg> = [:right(2), :pace(5), :left(12), :right(1), :make(:tug), :left(2)]
   expect dropped_to(binding_off(), to_the_hump + [Leg.pace(12), :right(22)]) == 4
 }
+
+test "a route that begins with a wait can be followed by the game's clock, as Show me does" {
+  var game = Game(Level { ..casting_on(), route: [Leg.wait(6)] + casting_on().route })
+  script = route.commands(game)
+  for _ in script { game.beat(script.get(game.beats) else :rest) }
+  expect game.outcome == :cooled
+}
