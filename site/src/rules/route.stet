@@ -4,6 +4,8 @@ import ./level { Leg, Level }
 import ./point { Way }
 
 pub fn commands(start: Game) -> List<Command> {
+  require start.beats == 0
+
   var recording = Recording { game: start }
   for leg in start.level.route { recording.follow(leg) }
   recording.commands
@@ -17,6 +19,8 @@ pub fn played(level: Level) -> Game {
 }
 
 type Recording { game: Game, commands: List<Command> = [] }
+  // The page looks up each command by the game's clock.
+  claim @commands.size == @game.beats
 
 fn Recording.follow(edit self, leg: Leg) {
   match leg {
