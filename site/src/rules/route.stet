@@ -49,6 +49,8 @@ fn Recording.cross(edit self) {
 fn Recording.give(edit self, command: Command, times: Int) {
   for _ in 0..times {
     @game.beat(command)
-    @commands.push(command)
+
+    // No time passes before the first move, or once the try has ended.
+    if @game.beats > @commands.size { @commands.push(command) }
   }
 }
