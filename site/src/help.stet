@@ -5,11 +5,7 @@ import ./session
 import ./toolbar
 
 pub view Help() {
-  <Dialog
-    aria-label="How to play"
-    on.close={session.close_menu()}
-    on.keydown={toolbar.hear(event)}
-  >
+  <Dialog aria-label="How to play" on.close={session.close_menu()} on.keydown={toolbar.hear(event)}>
     // The button takes the focus, so anywhere lower it would scroll the start out of sight.
     <header>
       <h2>"Paused"</h2>

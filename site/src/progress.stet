@@ -22,6 +22,13 @@ pub fn Progress.record(edit self, name: Str, latest: Best) {
       and (after.has_pearl or not before.has_pearl)
   }
 
+  // Nothing is kept that a try at that level didn't earn.
+  claim every level, after in @finished {
+    before = (old @finished).get(level)
+    (after.beats == before?.beats or (level == name and after.beats == latest.beats))
+      and (not after.has_pearl or before?.has_pearl == true or (level == name and latest.has_pearl))
+  }
+
   edit best = @finished.get_or_insert(name, latest)
   best.beats = min(best.beats, latest.beats)
   best.has_pearl = best.has_pearl or latest.has_pearl
