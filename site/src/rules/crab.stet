@@ -171,6 +171,10 @@ pub fn Crab.fly(edit self) {
   claim @yarn.length == old @yarn.length
   claim every ledge: Int { @yarn.rows_on(ledge) == (old @yarn).rows_on(ledge) }
 
+  // Each stitch of the way is paid for, for as long as there's yarn to pay with.
+  claim old @flown <= @flown <= old @flown + 1
+  claim @yarn.ball == max(0, old @yarn.ball - (@flown - old @flown))
+
   under_way = @flight else return
   to = under_way.path.get(@flown + 1) else return
   if @yarn.ball > 0 { @yarn.chain(Link { from: under_way.path[@flown], to }) }
