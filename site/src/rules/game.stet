@@ -44,6 +44,9 @@ pub fn Game.new(level: Level) -> Game {
   claim result.outcome is none and not result.has_pearl
   claim result.crab.yarn.length == level.yarn and result.beats == 0 and result.bleach == 0
 
+  // It's played on the level as given, with all of its hazards.
+  claim identical(result.level, Frozen.of(level)) and identical(result.reef.ledges, level.ledges)
+
   reef = Reef(level.ledges, level.yarn)
   var crab = Crab(level.yarn)
   for _ in 0..level.head_start { crab.walk(reef, :right) }
@@ -148,6 +151,14 @@ pub fn Game.beat(edit self, command: Command) {
     (@outcome == :cooled) == (@position().distance_to(@level.cool_water) < cool_water_radius)
   }
 
+  // Short of the cool water, the crab is stung just when it's at an urchin or a jellyfish.
+  claim if old @outcome is none and @beats > 0 and @outcome != :cooled {
+    (@outcome == :stung) == @is_at_a_stinger()
+  }
+
+  // A pearl that has been taken is kept for the rest of the try.
+  claim @has_pearl or not old @has_pearl
+
   // A try that has ended stays as it ended.
   claim if old @outcome is not none { identical(self, old self) }
 
@@ -198,9 +209,13 @@ fn Game.travel(edit self) {
 
 fn Game.touched(self) -> Outcome? {
   if @position().distance_to(@level.cool_water) < cool_water_radius { return :cooled }
-  stingers = @level.urchins + @level.jellyfish.map(jelly => jelly.position(F64(@beats)))
-  if stingers.any(stinger => stinger.distance_to(@position()) < sting_radius) { return :stung }
+  if @is_at_a_stinger() { return :stung }
   if @crab.has_sunk() { :sunk } else { none }
+}
+
+fn Game.is_at_a_stinger(self) -> Bool {
+  stingers = @level.urchins + @level.jellyfish.map(jelly => jelly.position(F64(@beats)))
+  stingers.any(stinger => stinger.distance_to(@position()) < sting_radius)
 }
 
 fn Game.creep(edit self) {
