@@ -9,6 +9,23 @@ pages are experimental. It has only been tried in Chromium.
     stet prove          # proves the claims
     stet test           # runs the tests, some of which need Chromium
 
+## Questions for the owner
+
+The brief doesn't settle these, and each can cost a player a try.
+
+1. **Should a move be allowed if the ball can't pay for all of it?** It is, and the yarn stretches.
+   In Parasol one stitch can buy a drop of twelve, so the sum holds in stitches but not in distance.
+   The crab then can't move, though its path was gold, and it's still advised to unpick or tug. The
+   alternative is to refuse such a move.
+2. **Should gold mean that the crab can go on?** A gold path only means that it lives until it lands.
+   In Buying Time a gold tug can land it in the sun, where any next move is too late. And the buttons
+   on the screen turn gold for any move that can be made, even one whose path is red.
+3. **Should a fold stop at rock?** It grows through rocks and other ledges, and the crab follows it
+   through them. Stopping it would give large folds other shapes, which would depend on their
+   neighbors.
+4. **Should a fling catch on the side or the underside of a fold?** It does, and the crab clings
+   there. Otherwise it would pass into the fold, and might sink.
+
 ## Playing
 
 | Keys | What they do |
@@ -17,7 +34,7 @@ pages are experimental. It has only been tried in Chromium.
 | ↑ or W | Hook up to a ledge that's in reach. Hold it as you walk, to go at the first chance. |
 | ↓ or S | Drop to a ledge that's below. |
 | Space | Tug. The latest rows rip out and fling you the way that you face, further for each row. |
-| R, V, L, M, P | Restart, watch the level being done, choose a level, mute, and pause. |
+| R, V, L, M, P | Restart, watch the level being done, choose a level, mute, and pause. They work while paused too. |
 
 The buttons on the screen do the same by touch. A dotted ghost shows the next fold, and a dotted path
 shows each move, in gold if it's safe. Each level has a pearl that you needn't fetch. Pearls and best
@@ -27,13 +44,16 @@ The brief left these open, and this is what the game does:
 
 - Every step costs a stitch, as a row or as a trailed chain. Walking back unpicks it, but only a tug
   undoes a finished row. With an empty ball the crab can only unpick or tug, and if the ball runs out
-  in flight, the yarn stretches.
+  in flight, the yarn stretches into a thin thread.
+- Rock takes no rows. A row only starts from a pin, and with yarn on the ball, a step from a pin onto
+  its ledge always starts one, even back over a chain.
 - Yarn unravels from its end, so finishing a row on one ledge locks in the rows on all the others,
   until that row is ripped out.
 - The bleach waits for your first move. White stitches can be ripped out and used again, which leaves
   the bleach right behind you.
 - The crab clings to a fold even upside down, and never walks off an edge. Flights pass up through
-  ledges, and land on top of them.
+  rocks and cords, and out of a fold. They end at the first top that they meet, or at any side of a
+  fold. The crab won't drop onto the ledge that it's already on.
 - Urchins and jellyfish end the try. Sunlight speeds up the bleach, unless the crab is on fabric or
   in the shade.
 
@@ -42,14 +62,15 @@ The brief left these open, and this is what the game does:
 These are proved:
 
 - **Yarn in the reef plus yarn on the ball is always the level's length,** and the ball never goes
-  below nothing. A step that moves the crab makes or unpicks exactly one stitch.
+  below nothing. A step that moves the crab makes or unpicks exactly one stitch, and a flight trails
+  one for each stitch of its way until the ball is empty.
 - **The same steps make the same fold.** A step, a hook, a drop or a tug leaves every ledge with the
   same rows whatever the time is, and wherever the bleach and the hazards are. So does a whole try,
   however long the crab stands still between its steps, until something ends it.
 - **A fold is hinted at before it forms.** From a row's first stitch to its last, the hint names that
   ledge and that number of rows, even if the crab goes back and forth. No other fold ever forms.
 - **Every level can be finished with the yarn provided,** and with its pearl. The compiler plays a
-  route through each by the game's own rules, and it's the route that V shows. A level only counts as
+  route through each by the game's own rules, with all of its hazards. A level only counts as
   finished at its cool water. That says nothing of how hard a person will find it.
 - With enough yarn, a pass from pin to pin makes one row, with more stitches than the row under it.
 - Only a tug takes rows away. It works just when the crab is on the ledge that has the latest row,
@@ -59,9 +80,12 @@ These are proved:
 - The bleach keeps its place on the strand, unless that stitch is ripped out or unpicked, and creeps
   on from there at the level's speed or a sunbeam's. It waits for the first move, never gets past the
   end of the strand, and ends the try when no bright stitch is left, and no sooner.
-- A try that has ended stays as it ended.
+- Short of the cool water, the crab is stung just when an urchin or a jellyfish is found within range.
+  Finding one is only tested.
+- A pearl that has been taken stays taken, and a try that has ended stays as it ended.
 - The mosaic has as many tiles as the reef has stitches.
-- Recording a try never loses a pearl or a best time, whether it's the new try's or an old one's.
+- Recording a try never loses a pearl or a best time, whether it's the new try's or an old one's, and
+  never saves one that no try at that level had.
 
 The proofs stop at these points:
 
@@ -77,6 +101,10 @@ These are only tested:
   crab walks on that shape, and a row's tiles reach up to it.
 - A tug flings the crab further for each row. A move lands where its path ended, and is safe just
   when it was called safe.
+- From every spot, with any one ledge folded in any way that the yarn allows, a drop goes to the first
+  ledge below.
+- The tiles and threads make one unbroken strand up to the crab, even if the ball runs out in flight.
+- V plays the route that's proved. The tests watch it in two levels.
 - All ten routes finish through the arrow keys and Space in Chromium. The test times each key to the
   beat, and checks the gauge against the rules after each one.
 - The ghost is drawn as the next fold, with a lit bead for each stitch that's made. The tests read its
