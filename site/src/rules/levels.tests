@@ -3,6 +3,7 @@ import ./level { Leg }
 import ./reef { Fold, Reef }
 import ./route
 import ./yarn { row_size }
+import ./flight { Move }
 
 test "every fold that a level's yarn allows is pinned, and is as long as its stitches" {
   level = all[each(0..all.size)]
@@ -86,4 +87,37 @@ test "a route that begins with a wait can be followed by the game's clock, as Sh
   script = route.commands(game)
   for _ in script { game.beat(script.get(game.beats) else :rest) }
   expect game.outcome == :cooled
+}
+
+// A new try that has walked to the first ledge that takes rows, and then gone on by these legs.
+fn from_first_pin(level: Level, legs: [Leg]) -> Game {
+  to_the_pin = Leg.right(Int(level.ledges[0].span) - level.head_start)
+  route.played(Level { ..level, route: [to_the_pin] + legs })
+}
+
+fn is_refused(game: Game, move: Move) -> Bool {
+  var tried = copy game, rested = copy game
+  tried.beat(:launch(move))
+  rested.beat(:rest)
+  tried == rested
+}
+
+test "one stitch doesn't buy a drop of twelve, or a hook of two" {
+  high_up = from_first_pin(parasol(), [:pace(10), :right(26)])
+  expect high_up.crab.yarn.ball == 1 and is_refused(high_up, :drop)
+  under_the_shelf = from_first_pin(casting_on(), [:pace(6), :right(30)])
+  expect under_the_shelf.crab.yarn.ball == 1 and is_refused(under_the_shelf, :hook)
+}
+
+test "six stitches pay for a drop of six, and five don't" {
+  (steps, ball) = each((57, 6), (58, 5))
+  game = from_first_pin(over_the_top(), [:pace(10), :right(steps)])
+  expect game.crab.yarn.ball == ball and is_refused(game, :drop) == (ball == 5)
+}
+
+test "a tug is paid for by the ball and what it rips out, together" {
+  // The row has 14 stitches, and the fling from its end takes 27.
+  (steps, ball) = each((48, 13), (49, 10))
+  game = from_first_pin(parasol(), [:pace(9), :left(steps), :make(:drop), :right(60)])
+  expect game.crab.yarn.ball == ball and is_refused(game, :tug) == (ball == 10)
 }
