@@ -18,6 +18,8 @@ pub type Crab {
   claim if @flight is some(under_way) and under_way.move != :tug {
     under_way.landing is not none and 0 <= @flown < under_way.path.size - 1
   }
+  // However a flight began, the ball has a stitch for each one that's still to go.
+  claim if @flight is some(under_way) { under_way.path.size - 1 - @flown <= @yarn.ball }
 
 // A crab starts at the left end of the first ledge.
 pub fn Crab.new(yarn_length: Size) -> Crab {
@@ -171,9 +173,9 @@ pub fn Crab.fly(edit self) {
   claim @yarn.length == old @yarn.length
   claim every ledge: Int { @yarn.rows_on(ledge) == (old @yarn).rows_on(ledge) }
 
-  // Each stitch of the way is paid for, for as long as there's yarn to pay with.
+  // Every stitch of the way comes off the ball, so yarn never stretches.
   claim old @flown <= @flown <= old @flown + 1
-  claim @yarn.ball == max(0, old @yarn.ball - (@flown - old @flown))
+  claim @yarn.ball == old @yarn.ball - (@flown - old @flown)
 
   under_way = @flight else return
   to = under_way.path.get(@flown + 1) else return
