@@ -43,8 +43,10 @@ times are kept in the browser.
 The brief left these open, and this is what the game does:
 
 - Every step costs a stitch, as a row or as a trailed chain. Walking back unpicks it, but only a tug
-  undoes a finished row. With an empty ball the crab can only unpick or tug, and if the ball runs out
-  in flight, the yarn stretches into a thin thread.
+  undoes a finished row. With an empty ball the crab can only unpick or tug.
+- A hook, a drop or a tug is refused if its whole dotted path costs more stitches than the ball has,
+  even if it would meet the cool water on the way. What a tug rips out counts as on the ball, and the
+  loose thread that it leaves costs nothing. A refused move's path is gray, and says what it needs.
 - Rock takes no rows. A row only starts from a pin, and with yarn on the ball, a step from a pin onto
   its ledge always starts one, even back over a chain.
 - Yarn unravels from its end, so finishing a row on one ledge locks in the rows on all the others,
@@ -62,8 +64,9 @@ The brief left these open, and this is what the game does:
 These are proved:
 
 - **Yarn in the reef plus yarn on the ball is always the level's length,** and the ball never goes
-  below nothing. A step that moves the crab makes or unpicks exactly one stitch, and a flight trails
-  one for each stitch of its way until the ball is empty.
+  below nothing. A step that moves the crab makes or unpicks exactly one stitch.
+- **Every stitch of a flight comes off the ball,** so yarn never stretches. A move is made just when
+  the ball can pay for its whole path, and a refused one leaves the crab and its yarn as they were.
 - **The same steps make the same fold.** A step, a hook, a drop or a tug leaves every ledge with the
   same rows whatever the time is, and wherever the bleach and the hazards are. So does a whole try,
   however long the crab stands still between its steps, until something ends it.
@@ -74,7 +77,7 @@ These are proved:
   finished at its cool water. That says nothing of how hard a person will find it.
 - With enough yarn, a pass from pin to pin makes one row, with more stitches than the row under it.
 - Only a tug takes rows away. It works just when the crab is on the ledge that has the latest row,
-  and it rips out every row there that isn't locked in, and none on any other ledge.
+  and can pay for the fling. It rips out every row there that isn't locked in, and none elsewhere.
 - With an empty ball, a crab on the ground gets nowhere except by unpicking or tugging.
 - Walking never starts a flight. A hook or a drop always has a ledge to land on, and never sinks.
 - The bleach keeps its place on the strand, unless that stitch is ripped out or unpicked, and creeps
@@ -103,7 +106,7 @@ These are only tested:
   when it was called safe.
 - From every spot, with any one ledge folded in any way that the yarn allows, a drop goes to the first
   ledge below.
-- The tiles and threads make one unbroken strand up to the crab, even if the ball runs out in flight.
+- The tiles and threads make one unbroken strand up to the crab, even with too short a ball.
 - V plays the route that's proved. The tests watch it in two levels.
 - All ten routes finish through the arrow keys and Space in Chromium. The test times each key to the
   beat, and checks the gauge against the rules after each one.

@@ -38,6 +38,17 @@ pub fn Camera.new(window: Point, sea_top: F64, focus: Point) -> Camera {
 pub fn Camera.size(self) -> Point { @window / @scale }
 pub fn Camera.on_screen(self, point: Point) -> Point { (point - @corner) * @scale }
 
+// Moves a point sideways, if it has to, so that `margin` on each side of it is in the window.
+pub fn Camera.slid_into_view(self, point: Point, margin: F64) -> Point {
+  Point(max(@corner.x + margin, min(point.x, @corner.x + @size().x - margin)), point.y)
+}
+
+test "a point near either side of the window slides in, and any other stays" {
+  (x, slid) = each((-30.0, 70.0), (600.0, 600.0), (1250.0, 1210.0))
+  camera = Camera(Point(1280, 710), 90, Point(600, 560))
+  expect camera.slid_into_view(Point(x, 400), 70) == Point(slid, 400)
+}
+
 test "a laptop shows the whole width, wherever the crab is" {
   camera = Camera(Point(1280, 710), 90, Point(each(0.0, 1280.0), 560))
   expect camera.scale == 1.0 and camera.on_screen(Point(0, 90)) == Point(0, 60)

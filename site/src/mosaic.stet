@@ -39,12 +39,11 @@ pub fn tiles(reef: Reef, yarn: Yarn) -> List<Tile> {
 // Yarn that spans a gap in the mosaic, `along` stitches from the start of the strand.
 pub data Thread { from: Point, to: Point, along: Int }
 
-// There's a gap where a tug has taken away the rows that led to where the crab stood, and one after
-// the last tile if the ball ran out in flight.
-pub fn threads(laid: [Tile], crab: Point) -> List<Thread> {
+// A tug takes away the rows that led to where the crab stood, so a loose thread spans the gap.
+pub fn threads(laid: [Tile]) -> List<Thread> {
   var found = List<Thread>()
   for i, tile in laid {
-    to = laid.get(i + 1)?.first.head else crab
+    to = laid.get(i + 1)?.first.head else break
     thread = Thread { from: tile.second.head, to, along: i + 1 }
     if thread.from.distance_to(to) >= least_gap { found.push(thread) }
   }

@@ -40,7 +40,7 @@ test "each finished row's tiles reach up to the fold that was hinted at" {
 // The widest gap that's left when each tile and thread is followed in turn, up to the crab.
 fn widest_gap(game: Game) -> F64 {
   laid = tiles(game.reef, game.crab.yarn)
-  loose = threads(laid, game.position())
+  loose = threads(laid)
   var reached = game.level.ledges[0].left, widest = 0.0
   for i, tile in laid {
     widest = max(widest, reached.distance_to(tile.first.head))
@@ -51,7 +51,7 @@ fn widest_gap(game: Game) -> F64 {
   max(widest, reached.distance_to(game.position()))
 }
 
-test "the strand is unbroken up to the crab, whichever flight of a route the ball runs out in" {
+test "the strand is unbroken up to the crab, whichever flight of a route the ball is too short for" {
   set_time_limit(120s)
   level = levels.all[each(0..levels.all.size)]
   var game = Game(level)
@@ -62,9 +62,10 @@ test "the strand is unbroken up to the crab, whichever flight of a route the bal
     if game.crab.flight is none { continue }
     var short = Game(Level { ..level, yarn: game.crab.yarn.in_reef() })
     for earlier in commands[..=i] { short.beat(earlier) }
-    while short.crab.flight is not none and short.outcome is none {
-      short.beat(:rest)
+    loop {
       expect widest_gap(short) < 20.0
+      if short.crab.flight is none or short.outcome is not none { break }
+      short.beat(:rest)
     }
   }
 }

@@ -21,7 +21,8 @@ pub view Pad() {
 }
 
 view PadButton(label: Str, cap: Str, command: Command) {
-  live is_ready = session.plans.any(plan => command == :launch(plan.flight.move))
+  live is_ready =
+    session.plans.any(plan => command == :launch(plan.flight.move) and plan.verdict != :refused)
 
   // A click that has no count came from a keyboard or a screen reader, with no press before it.
   fn tap(event: PointerEvent) {

@@ -1,5 +1,8 @@
 // Helpers for the page tests.
 import test_tabs { BrowserTab, TestColor, css, open_blank_tab, wait }
+import ./rules/game { Command, Game }
+import ./rules/level { Leg, Level }
+import ./rules/route
 
 // A tab whose pixels are the sea's units, and whose frames are three beats apart.
 pub fn open_game() -> BrowserTab {
@@ -40,4 +43,64 @@ pub fn finish_first_level(tab: BrowserTab) {
 pub fn choose_level(tab: BrowserTab, name: Str) {
   tab.click("Levels")
   tab.click(css(".levels b", text: name))
+}
+
+table key_for(command: Command) -> Str? {
+  :rest          => none
+  :walk(:left)   => "left"
+  :walk(:right)  => "right"
+  :launch(:hook) => "up"
+  :launch(:drop) => "down"
+  :launch(:tug)  => "space"
+}
+
+// A command that's kept up for some beats, and the game that the rules say it leads to.
+data Stroke { command: Command, beats: Int, game: Game }
+
+fn rows_in(game: Game) -> Int {
+  List.filled_by(game.reef.ledges.size, ledge => game.crab.yarn.rows_on(ledge)).sum()
+}
+
+// A key stays down for as long as it can, but has to be pressed again after each row.
+fn strokes(take game: Game) -> List<Stroke> {
+  var found = List<Stroke>(), beats = 0
+  commands = route.commands(game)
+  for i, command in commands {
+    rows = rows_in(game)
+    game.beat(command)
+    beats += 1
+    if commands.get(i + 1) == command and rows_in(game) <= rows { continue }
+    found.push(Stroke { command, beats, game })
+    beats = 0
+  }
+
+  found
+}
+
+// A tab in which these legs of a level have just been played, with each key timed to the beat.
+pub fn played_by_keys(level: Level, legs: [Leg]) -> BrowserTab {
+  tab = open_game()
+  choose_level(tab, level.name)
+
+  // A small window is quicker to paint. Each frame is a beat, and the keys move between frames.
+  tab.resize(320, 240)
+  tab.set_frame_rate(12)
+  wait(1040ms)
+  var beats = 0
+  for stroke in strokes(Game(Level { ..level, route: legs })) {
+    time = 1s * (beats + stroke.beats) / 12 - 1s * beats / 12
+    beats += stroke.beats
+    if key_for(stroke.command) is some(key) { hold(tab, key, time) } else { wait(time) }
+    yarn = stroke.game.crab.yarn
+    expect yarn_sum(tab) == "{yarn.in_reef()} in reef + {yarn.ball} on ball = {level.yarn}"
+    expect lead(tab) == "Bleach {stroke.game.lead()} behind"
+  }
+
+  tab
+}
+
+// Makes a tab's pixels the sea's units again, and waits two beats for the picture to settle.
+pub fn enlarge(tab: BrowserTab) {
+  tab.resize(1280, 710)
+  wait(167ms)
 }

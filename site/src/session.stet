@@ -41,7 +41,7 @@ pub live progress = @saved.value
 
 pub live is_steering = @mode == :playing and @ending is none
 
-// The flights that the crab could take from where it stands.
+// Where each move would lead from where the crab stands, even one that it can't pay for.
 pub live plans = @game.plans()
 
 fn title_game(commands: [Command]) -> Game {
@@ -140,7 +140,7 @@ fn beat() {
 
 fn next_command() -> Command {
   if @mode != :playing { return @script.get(@game.beats) else :rest }
-  possible = @plans.map(plan => plan.flight.move)
+  possible = @plans.filter(plan => plan.verdict != :refused).map(plan => plan.flight.move)
   @controls.next(possible)
 }
 

@@ -1,7 +1,8 @@
 // What's about to happen: the fold that the next row will make, and where each move would lead.
 import browser
-import ../rules/flight { Move }
-import ../rules/game { Game, Plan }
+import ../camera { Camera }
+import ../rules/flight { Flight, Move }
+import ../rules/game { Game, Plan, Verdict }
 import ../rules/point { Point }
 import ../scene { Scene }
 import ./pen { Pen }
@@ -31,27 +32,40 @@ table key_name(move: Move) -> Str {
   :tug  => "Tug"
 }
 
-// A dotted path, which is gold if the crab would come through it. The long ones fade while the crab
-// walks.
-pub fn flight(pen: Pen, plan: Plan, scene: Scene) {
-  is_faint = plan.flight.move != :hook and scene.is_moving()
+table color_of(verdict: Verdict) -> Str {
+  :safe    => "#ffe680"
+  :unsafe  => "#ff5d73"
+  :refused => "#b4b4b4"
+}
+
+// A dotted path, in the color of its verdict. The long ones fade while the crab walks.
+pub fn flight(pen: Pen, plan: Plan, scene: Scene, camera: Camera) {
+  move = plan.flight.move
+  is_faint = move != :hook and scene.is_moving()
   pen.context.global_alpha = if is_faint { 0.4 } else { 1.0 }
-  color = if plan.is_safe { "#ffe680" } else { "#ff5d73" }
+  color = color_of(plan.verdict)
   for point in plan.flight.path { pen.disc(point, 2.6, color) }
-  if plan.is_safe and not is_faint and plan.flight.path.last() is some(end) {
+  aside = Point(0, if move == :hook { -46.0 } else { 30.0 })
+  if plan.verdict == :refused {
+    center = camera.slid_into_view(near_the_crab(plan.flight) + aside, 80)
+    tag(pen, center, 64, price(plan.flight), color)
+  } else if plan.verdict == :safe and not is_faint and plan.flight.path.last() is some(end) {
     pen.ring(end, 10.0 + 2.0 * (scene.seconds * 6.0).sin(), 2.5, color)
-    tag(
-      pen,
-      end + Point(0, if plan.flight.move == :hook { -46.0 } else { 30.0 }),
-      key_name(plan.flight.move),
-    )
+    tag(pen, end + aside, 22, key_name(move), color)
   }
 
   pen.context.global_alpha = 1
 }
 
-fn tag(pen: Pen, center: Point, words: Str) {
-  pen.line([center - Point(22, 0), center + Point(22, 0)], 22, "#ffe680")
+fn price(refused: Flight) -> Text { "Needs {refused.cost().with_noun("stitch", "stitches")}" }
+
+// A point that's a little way along a path, whose end may be far out of sight.
+fn near_the_crab(refused: Flight) -> Point {
+  refused.path[min(refused.cost(), if refused.move == :tug { 9 } else { 4 })]
+}
+
+fn tag(pen: Pen, center: Point, half_width: F64, words: Str, color: Str) {
+  pen.line([center - Point(half_width, 0), center + Point(half_width, 0)], 22, color)
   pen.context.font = "bold 13px system-ui, sans-serif"
   pen.context.text_align = :center
   pen.context.fill_style = "#24123f"

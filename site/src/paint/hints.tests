@@ -1,7 +1,9 @@
 import test_tabs { BrowserTab, TestColor, wait }
 import ../playing { choose_level, hold, open_game, seen_at, yarn_sum }
 import ../rules/ledge { Ledge }
+import ../rules/level { Level }
 import ../rules/levels
+import ../rules/route
 
 with test_tabs
 
@@ -78,4 +80,10 @@ test "each row of a curl has its ghost, even the one that the yarn runs out in" 
   // The way to the pin took 22 stitches and ten rows took 355, which left 63 for a row of 85.
   expect yarn_sum(tab) == "440 in reef + 0 on ball = 440"
   expect_ghost(tab, curl, 11, 63)
+}
+
+test "a refused move's label gives its whole cost, and not what the ball is short by" {
+  game = route.played(Level { ..levels.all[7], route: [:right(4), :pace(10), :right(26)] })
+  refused = game.plans().filter(plan => plan.verdict == :refused)
+  expect refused.map(plan => price(plan.flight)) == ["Needs 12 stitches"]
 }

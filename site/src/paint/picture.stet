@@ -34,7 +34,7 @@ pub fn paint(canvas: HTMLCanvasElement, game: Game, scene: Scene, plans: [Plan])
   sea.cool_water(pen, game.level.cool_water, seconds)
   if not game.has_pearl { sea.pearl(pen, game.level.pearl, seconds) }
   hazards.stingers(pen, game, scene)
-  for plan in plans { hints.flight(pen, plan, scene) }
+  for plan in plans { hints.flight(pen, plan, scene, camera) }
   stitches.sparks(pen, scene)
   crab.paint(pen, game, scene)
 }

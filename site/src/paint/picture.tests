@@ -1,5 +1,5 @@
-import test_tabs { BrowserTab, TestColor, role, wait }
-import ../playing { choose_level, hold, open_game, seen_at, yarn_sum }
+import test_tabs { BrowserTab, TestColor, css, role, wait }
+import ../playing { choose_level, enlarge, hold, open_game, played_by_keys, seen_at, yarn_sum }
 import ../mosaic
 import ../rules/level { Level }
 import ../rules/levels
@@ -9,6 +9,7 @@ with test_tabs
 
 fn is_white(color: TestColor) -> Bool { min(color.r, min(color.g, color.b)) > 225 }
 fn is_warm(color: TestColor) -> Bool { color.r > 220 and color.g < 200 }
+fn is_gray(color: TestColor) -> Bool { color.r == color.g == color.b and 100 < color.r < 200 }
 
 test "the tiles turn white one by one, from the start of the strand" {
   tab = open_game()
@@ -99,24 +100,24 @@ test "a jellyfish is drawn where it stings" {
   expect seen_at(tab, 570, 568).g > 220 and seen_at(tab, 570, 418).g < 100
 }
 
-test "yarn that has stretched is drawn all the way to the crab" {
+test "a drop that the ball can't pay for has a gray path and a label, and its key does nothing" {
   set_time_limit(240s)
-  tab = open_game()
-  choose_level(tab, "Parasol")
-  hold(tab, "right", 1250ms)
-  for row in 2..=10 {
-    key = if row % 2 == 1 { "right" } else { "left" }
-    hold(tab, key, 250ms * levels.all[7].ledges[1].fold(row).segments().ceil_div(3))
-  }
+  tab = played_by_keys(levels.all[7], [:right(4), :pace(10), :right(26)])
+  enlarge(tab)
 
-  hold(tab, "right", 2s)
-  tab.press("right")
-  tab.press("right")
-  wait(250ms)
-  expect yarn_sum(tab) == "399 in reef + 1 on ball = 400"
-
-  // The drop is from (536, 379) to (544, 570), and the last stitch only reaches 396.
+  // The drop is from (536, 379) to (544, 570).
+  expect any_seen(tab, 530, 520, is_gray) and is_gray(seen_at(tab, 465, 479))
+  expect tab.name_of(css(".ready")) == "Tug"
   hold(tab, "down", 1s)
-  expect tab.is_visible(role(:img, "The crab is on a rock"))
-  expect 20.any_below(i => is_warm(seen_at(tab, 530.0 + F64(i), 490)))
+  expect tab.is_visible(role(:img, "The crab is on a ledge with 10 rows"))
+  expect yarn_sum(tab) == "399 in reef + 1 on ball = 400"
+}
+
+test "a tug leaves a loose thread, from the end of the strand to where the crab took off" {
+  set_time_limit(120s)
+  tab = played_by_keys(levels.all[3], [:right(4), :pace(4), :right(16), :make(:tug), :wait(12)])
+  enlarge(tab)
+
+  // It runs from the pin at (288, 480) to (381, 326), and the bleach has just passed it.
+  expect 20.any_below(i => is_white(seen_at(tab, 330.0 + F64(i), 400)))
 }

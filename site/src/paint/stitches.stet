@@ -23,7 +23,7 @@ pub fn paint(pen: Pen, game: Game, scene: Scene) {
   }
 
   // Later yarn lies over earlier, whether it's a tile or a thread.
-  threads = mosaic.threads(scene.tiles, game.position())
+  threads = mosaic.threads(scene.tiles)
   for i, tile in scene.tiles {
     pallor = if i < game.bleached() { 1.0 } else { paling.get(i - game.bleached()) else 0.0 }
     paint_tile(pen, tile, scene.spring(tile.fold), color(tile.row(), i, pallor))

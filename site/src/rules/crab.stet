@@ -3,7 +3,7 @@
 import ./flight { Flight, Move }
 import ./point { Point, Way }
 import ./reef { Fold, Reef, Spot }
-import ./yarn { Link, Yarn }
+import ./yarn { Link, Yarn, stitches_in }
 
 // While it's in flight, `spot` is where it took off, and `flown` is how far along the path it is.
 pub type Crab {
@@ -19,7 +19,7 @@ pub type Crab {
     under_way.landing is not none and 0 <= @flown < under_way.path.size - 1
   }
   // However a flight began, the ball has a stitch for each one that's still to go.
-  claim if @flight is some(under_way) { under_way.path.size - 1 - @flown <= @yarn.ball }
+  claim if @flight is some(under_way) { under_way.cost() - @flown <= @yarn.ball }
 
 // A crab starts at the left end of the first ledge.
 pub fn Crab.new(yarn_length: Size) -> Crab {
@@ -115,37 +115,49 @@ fn retraces(yarn: Yarn, link: Link, way: Way) -> Bool {
   yarn.strand.last() is some(:chain(last)) and last == Link { from: link.to, to: link.from }
 }
 
-// A tug needs the crab to be standing on the ledge that has the latest row.
-pub spec fn Crab.can_tug(self) -> Bool { @flight is none and @yarn.has_latest_row_on(@spot.ledge) }
-
-// Where a move would take the crab, if it can be made from here.
+// Where a move would take the crab from here, whether or not it has the yarn for that.
 pub fn Crab.plan(self, reef: Reef, move: Move) -> Flight? {
   // Only a tug can miss the reef.
   claim if result is some(planned) and planned.landing is none { move == :tug }
-  claim if result is some(planned) { planned.move == move }
-  claim if move == :tug { (result is not none) == @can_tug() }
+  claim if result is some(planned) { planned.move == move and @flight is none }
 
-  // A hook or a drop needs yarn on the ball, and one stitch is enough.
-  claim if move != :tug and (@yarn.ball == 0 or @flight is not none) { result is none }
-  claim if @yarn.ball > 0 and @flight is none {
-    (move != :hook or identical(result, flight.hook(reef, @yarn, @spot)))
+  // A tug needs the crab to be standing on the ledge that has the latest row.
+  claim if @flight is none {
+    (move != :tug or (result is not none) == @yarn.has_latest_row_on(@spot.ledge))
+      and (move != :hook or identical(result, flight.hook(reef, @yarn, @spot)))
       and (move != :drop or identical(result, flight.drop(reef, @yarn, @spot)))
   }
 
   if @flight is not none { return none }
   match move {
     :tug => flight.tug(reef, @yarn, @spot, @facing)
-    :hook if @yarn.ball > 0 => flight.hook(reef, @yarn, @spot)
-    :drop if @yarn.ball > 0 => flight.drop(reef, @yarn, @spot)
-    else => none
+    :hook => flight.hook(reef, @yarn, @spot)
+    :drop => flight.drop(reef, @yarn, @spot)
   }
+}
+
+// What a tug rips out winds back onto the ball in time to pay for its fling.
+pub fn Crab.can_pay_for(self, planned: Flight) -> Bool {
+  // Exactly enough is enough.
+  spec start = if planned.move == :tug { @yarn.latest_rows_start(@spot.ledge) } else { none }
+  spec regained = @yarn.strand[(start else @yarn.strand.size)..].sum(stitches_in)
+  claim result == (planned.cost() <= @yarn.ball + regained)
+
+  if planned.move != :tug { return planned.cost() <= @yarn.ball }
+  var ripped = copy @yarn
+  ripped.rip(@spot.ledge)
+  planned.cost() <= ripped.ball
+}
+
+pub fn Crab.can_make(self, reef: Reef, move: Move) -> Bool {
+  @plan(reef, move) is some(planned) and @can_pay_for(planned)
 }
 
 pub fn Crab.launch(edit self, reef: Reef, move: Move) {
   claim @yarn.length == old @yarn.length
 
   // A tug rips all of the latest rows out of the ledge underfoot. No other move touches the yarn.
-  claim if move == :tug and (old self).can_tug() {
+  claim if move == :tug and old @can_make(reef, move) {
     @yarn.rows_on(old @spot.ledge) < old @yarn.rows_on(@spot.ledge)
       and not @yarn.has_latest_row_on(old @spot.ledge)
   } else {
@@ -156,19 +168,21 @@ pub fn Crab.launch(edit self, reef: Reef, move: Move) {
     ledge == old @spot.ledge or @yarn.rows_on(ledge) == (old @yarn).rows_on(ledge)
   }
 
-  // The crab takes the flight that was planned, and if there's none, nothing happens.
-  claim match old @plan(reef, move) {
-    some(planned) => identical(@flight, some(planned))
-    none => identical(self, old self)
+  // The crab takes the flight that was planned if it can pay for it all. Otherwise nothing happens.
+  claim if old @plan(reef, move) is some(planned) and (old self).can_pay_for(planned) {
+    identical(@flight, some(planned)) and @flown == 0
+  } else {
+    identical(self, old self)
   }
 
   planned = @plan(reef, move) else return
+  if not @can_pay_for(planned) { return }
   if move == :tug { @yarn.rip(@spot.ledge) }
   @flight = planned
   @flown = 0
 }
 
-// Carries a flight on by a stitch. If the ball runs out on the way, the yarn stretches.
+// Carries a flight on by a stitch.
 pub fn Crab.fly(edit self) {
   claim @yarn.length == old @yarn.length
   claim every ledge: Int { @yarn.rows_on(ledge) == (old @yarn).rows_on(ledge) }
@@ -179,7 +193,7 @@ pub fn Crab.fly(edit self) {
 
   under_way = @flight else return
   to = under_way.path.get(@flown + 1) else return
-  if @yarn.ball > 0 { @yarn.chain(Link { from: under_way.path[@flown], to }) }
+  @yarn.chain(Link { from: under_way.path[@flown], to })
   @flown += 1
   if @flown == under_way.path.size - 1 and under_way.landing is some(landing) {
     @spot = landing

@@ -125,16 +125,17 @@ test "after dropping onto a fold, the crab has to reach a pin before it can star
   expect crab.yarn.rows_on(1) == 4
 }
 
-test "a hook needs a stitch on the ball, and the yarn stretches for the rest of the way" {
+test "a hook needs both of its stitches on the ball" {
   to_the_top = [16, -15, 19, -12]
-  expect after(to_the_top, yarn_length: 62).plan(sample, :hook) is none
-  crab = moved(after(to_the_top, yarn_length: 63), :hook)
+  short = after(to_the_top, yarn_length: each(62, 63))
+  expect short.plan(sample, :hook)?.cost() == 2 and moved(short, :hook) == short
+  crab = moved(after(to_the_top, yarn_length: 64), :hook)
   expect crab.position(sample) == Point(144.0, 360.0) and crab.yarn.ball == 0
 }
 
-test "a drop needs a stitch on the ball" {
-  // Getting onto the shelf takes 64 stitches.
-  (yarn_length, ends_on) = each((64, 2), (65, 1))
+test "a drop needs all of its stitches on the ball" {
+  // Getting onto the shelf takes 64 stitches, and the drop takes 2.
+  (yarn_length, ends_on) = each((64, 2), (65, 2), (66, 1))
   crab = moved(after([16, -15, 19, -12], yarn_length: yarn_length), :hook)
   expect moved(crab, :drop).spot.ledge == ends_on
 }

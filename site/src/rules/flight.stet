@@ -22,6 +22,9 @@ pub table Move | pace: Int {
 // landing ends in the abyss.
 pub data Flight { move: Move, path: List<Point>, landing: Spot? }
 
+// How many stitches the whole path takes off the ball.
+pub fn Flight.cost(self) -> Int { @path.size - 1 }
+
 // A reach up to the nearest spot on a ledge that can't just be walked to.
 pub fn hook(reef: Reef, yarn: Yarn, from: Spot) -> Flight? {
   claim if result is some(flight) { flight.landing is not none and flight.path.size >= 2 }

@@ -15,8 +15,10 @@ const pearl_reach = 36.0
 pub type Command = rest | walk(Way) | launch(Move)
 pub type Outcome = cooled | bleached | sunk | stung
 
-// A flight that the crab could take, and whether it would come through.
-pub data Plan { flight: Flight, is_safe: Bool }
+// Whether the crab would come through a move. One that the ball can't pay for is refused.
+pub type Verdict = safe | unsafe | refused
+
+pub data Plan { flight: Flight, verdict: Verdict }
 
 pub type Game {
   pub readonly level: Frozen<Level>,
@@ -92,7 +94,7 @@ pub fn Game.beat(edit self, command: Command) {
   }
 
   // Only a tug takes rows away. It always does, and only from the ledge underfoot.
-  spec tugs = command == :launch(:tug) and old @outcome is none and (old @crab).can_tug()
+  spec tugs = command == :launch(:tug) and old @outcome is none and old @crab.can_make(@reef, :tug)
   claim every ledge: Int {
     has_fewer = @crab.yarn.rows_on(ledge) < (old @crab).yarn.rows_on(ledge)
     has_fewer == (tugs and ledge == old @crab.spot.ledge)
@@ -182,7 +184,12 @@ pub fn Game.beat(edit self, command: Command) {
 pub fn Game.plans(self) -> List<Plan> {
   if @outcome is not none { return [] }
   flights = Move.all.filter_map(move => @crab.plan(@reef, move))
-  flights.map(planned => Plan { flight: planned, is_safe: @survives(planned.move) })
+  flights.map(planned => Plan { flight: planned, verdict: @verdict_on(planned) })
+}
+
+fn Game.verdict_on(self, planned: Flight) -> Verdict {
+  if not @crab.can_pay_for(planned) { return :refused }
+  if @survives(planned.move) { :safe } else { :unsafe }
 }
 
 // Whether the crab would come through a move that it made on the next beat, found by trying it.

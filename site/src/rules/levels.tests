@@ -38,11 +38,13 @@ test "after any play, a move lands where its plan said" (
   for (command, times) in bursts {
     for _ in 0..times % 64 { game.beat(command) }
     for plan in game.plans() {
+      expect (plan.verdict == :refused) == is_refused(game, plan.flight.move)
+      if plan.verdict == :refused { continue }
       var trial = copy game
       trial.beat(:launch(plan.flight.move))
       while trial.crab.flight is not none and trial.outcome is none { trial.beat(command) }
       if trial.outcome is none { expect plan.flight.path.last() == trial.position() }
-      expect plan.is_safe == (trial.outcome is none or trial.outcome == :cooled)
+      expect (plan.verdict == :safe) == (trial.outcome is none or trial.outcome == :cooled)
     }
   }
 }
