@@ -1,6 +1,11 @@
 import test_tabs { BrowserTab, css, role, wait }
 import ./playing { played_by_keys, yarn_sum }
+import ./rules/crab { Crab }
+import ./rules/level { Level }
 import ./rules/levels
+import ./rules/point { Way }
+import ./rules/route
+import ./rules/same_steps { after_command }
 
 fn advice_in(tab: BrowserTab) -> Text { tab.texts(css("footer p")).join("") }
 
@@ -31,4 +36,49 @@ test "with an empty ball on the latest rows, the advice is to walk back or tug" 
   expect yarn_sum(tab) == "150 in reef + 0 on ball = 150"
   expect advice_in(tab)
     == "You're out of yarn. Walk back to unpick some, tug to rip out your rows, or restart."
+}
+
+// A try at each point of a level's route where a shorter ball would run out.
+fn every_empty_ball(level: Level) -> List<Game> {
+  commands = route.commands(Game(level))
+  var found = List<Game>()
+  for yarn in level.head_start + 1..level.yarn {
+    var game = Game(Level { ..level, yarn })
+    for command in commands {
+      if game.crab.yarn.ball > 0 { game.beat(command) }
+    }
+
+    if game.crab.yarn.ball == 0 { found.push(game) }
+  }
+
+  found
+}
+
+// Whether the last of these commands would wind any yarn back onto the ball.
+fn winds_back(game: Game, commands: [Command]) -> Bool {
+  var crab = game.crab, ball = 0
+  for command in commands {
+    ball = crab.yarn.ball
+    crab = after_command(crab, game.reef, command)
+  }
+
+  crab.yarn.ball > ball
+}
+
+test "wherever the ball runs out, the advice names just what works, or else the try is over" {
+  set_time_limit(240s)
+  for game in every_empty_ball(levels.all[each(0..levels.all.size)]) {
+    unpicks = Way.all.any(way => winds_back(game, [:walk(way)]))
+    tugs = winds_back(game, [:launch(:tug)])
+    turns_and_tugs = Way.all.any(way => winds_back(game, [:walk(way), :launch(:tug)]))
+    said = advice(game).lower_ascii()
+    if game.outcome is none {
+      expect unpicks or tugs or turns_and_tugs
+      expect said.contains("walk back") == unpicks
+      expect said.contains("tug") == (tugs or turns_and_tugs)
+      expect said.contains("turn round") == (turns_and_tugs and not tugs)
+    } else {
+      expect not said.contains("walk back") and not said.contains("tug")
+    }
+  }
 }
