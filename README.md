@@ -13,17 +13,13 @@ pages are experimental. It has only been tried in Chromium.
 
 The brief doesn't settle these, and each can cost a player a try.
 
-1. **Should a move be allowed if the ball can't pay for all of it?** It is, and the yarn stretches.
-   In Parasol one stitch can buy a drop of twelve, so the sum holds in stitches but not in distance.
-   The crab then can't move, though its path was gold, and it's still advised to unpick or tug. The
-   alternative is to refuse such a move.
-2. **Should gold mean that the crab can go on?** A gold path only means that it lives until it lands.
+1. **Should gold mean that the crab can go on?** A gold path only means that it lives until it lands.
    In Buying Time a gold tug can land it in the sun, where any next move is too late. And the buttons
    on the screen turn gold for any move that can be made, even one whose path is red.
-3. **Should a fold stop at rock?** It grows through rocks and other ledges, and the crab follows it
+2. **Should a fold stop at rock?** It grows through rocks and other ledges, and the crab follows it
    through them. Stopping it would give large folds other shapes, which would depend on their
    neighbors.
-4. **Should a fling catch on the side or the underside of a fold?** It does, and the crab clings
+3. **Should a fling catch on the side or the underside of a fold?** It does, and the crab clings
    there. Otherwise it would pass into the fold, and might sink.
 
 ## Playing
@@ -43,7 +39,8 @@ times are kept in the browser.
 The brief left these open, and this is what the game does:
 
 - Every step costs a stitch, as a row or as a trailed chain. Walking back unpicks it, but only a tug
-  undoes a finished row. With an empty ball the crab can only unpick or tug.
+  undoes a finished row. With an empty ball the crab can only unpick or tug, and the advice names
+  whichever it can. If it can do neither, whichever way it faces, the try ends as "Out of yarn".
 - A hook, a drop or a tug is refused if its whole dotted path costs more stitches than the ball has,
   even if it would meet the cool water on the way. What a tug rips out counts as on the ball, and the
   loose thread that it leaves costs nothing. A refused move's path is gray, and says what it needs.
@@ -79,6 +76,9 @@ These are proved:
 - Only a tug takes rows away. It works just when the crab is on the ledge that has the latest row,
   and can pay for the fling. It rips out every row there that isn't locked in, and none elsewhere.
 - With an empty ball, a crab on the ground gets nowhere except by unpicking or tugging.
+- A try ends as "Out of yarn" only if no keys could move the crab or change its yarn, and it hasn't
+  been cooled, stung or bleached on that beat. No try goes on once the crab is found to be stranded.
+  That every stranded crab is found is only tested.
 - Walking never starts a flight. A hook or a drop always has a ledge to land on, and never sinks.
 - The bleach keeps its place on the strand, unless that stitch is ripped out or unpicked, and creeps
   on from there at the level's speed or a sunbeam's. It waits for the first move, never gets past the
@@ -107,6 +107,8 @@ These are only tested:
 - From every spot, with any one ledge folded in any way that the yarn allows, a drop goes to the first
   ledge below.
 - The tiles and threads make one unbroken strand up to the crab, even with too short a ball.
+- Wherever a shorter ball would run out on a level's route, the advice names just what works, or else
+  the try is over.
 - V plays the route that's proved. The tests watch it in two levels.
 - All ten routes finish through the arrow keys and Space in Chromium. The test times each key to the
   beat, and checks the gauge against the rules after each one.
@@ -126,7 +128,7 @@ beats, and paint/ draws it. To add a level, put it in rules/levels.stet with a r
 `stet prove` will refuse it until the route works.
 
 Most claims stand beside the code that they're about. Those that span many beats have their own files
-in rules/, which are pacing, same_steps and winnable.
+in rules/, which are pacing, same_steps, stranded and winnable.
 
 The page uses Stet's look, icons, dialog, tooltips and shortcuts. The walking keys don't go through
 shortcuts, which hears presses but not releases. The card at the end of a try isn't a dialog, since a

@@ -9,6 +9,7 @@ table headline(outcome: Outcome) -> Str {
   :bleached => "Bleached!"
   :sunk     => "Not enough floor"
   :stung    => "Stung!"
+  :stranded => "Out of yarn"
 }
 
 fn detail(outcome: Outcome) -> Text {
@@ -18,6 +19,7 @@ fn detail(outcome: Outcome) -> Text {
     :bleached => "It has to follow every stitch, so each row that you make buys time."
     :sunk => "Tug when the dots turn gold. More rows fling you further."
     :stung => "Give spines and tentacles a wider berth."
+    :stranded => "Every step and every flight takes stitches, so keep some for the way on."
   }
 }
 

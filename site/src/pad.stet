@@ -2,9 +2,21 @@
 import ./rules/game { Command, Game }
 import ./session
 
-fn advice(game: Game) -> Str {
+fn advice(game: Game) -> Text {
   if game.crab.yarn.ball > 0 { return game.level.tip }
-  "You're out of yarn. Walk back to unpick some, tug to rip out your rows, or restart."
+  if game.outcome is not none { return "You're out of yarn." }
+  (crab, reef) = (game.crab, game.reef)
+  ways = remedies(crab.can_unpick(reef), crab.can_make(reef, :tug), crab.can_turn_and_tug(reef))
+  "You're out of yarn. {ways}"
+}
+
+table remedies(can_unpick: Bool, can_tug: Bool, can_turn_and_tug: Bool) -> Str {
+  true  | true  | _     => "Walk back to unpick some, tug to rip out your rows, or restart."
+  true  | false | true  => "Walk back to unpick some, turn round and tug, or restart."
+  true  | false | false => "Walk back to unpick some, or restart."
+  false | true  | _     => "Tug to rip out your rows, or restart."
+  false | false | true  => "Turn round and tug to rip out your rows, or restart."
+  false | false | false => "Restart to try again."
 }
 
 pub view Pad() {

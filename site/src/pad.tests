@@ -1,6 +1,5 @@
 import test_tabs { BrowserTab, css, role, wait }
 import ./playing { played_by_keys, yarn_sum }
-import ./rules/crab { Crab }
 import ./rules/level { Level }
 import ./rules/levels
 import ./rules/point { Way }

@@ -204,3 +204,24 @@ pub fn Crab.fly(edit self) {
 pub fn Crab.has_sunk(self) -> Bool {
   @flight is some(under_way) and @flown == under_way.path.size - 1
 }
+
+pub fn Crab.can_unpick(self, reef: Reef) -> Bool {
+  Way.all.any(way => @after_step(reef, way).yarn.ball > @yarn.ball)
+}
+
+// Turning round is a step the other way, which turns the crab even if it can't be taken.
+pub fn Crab.can_turn_and_tug(self, reef: Reef) -> Bool {
+  @after_step(reef, @facing.opposite()).can_make(reef, :tug)
+}
+
+fn Crab.after_step(self, reef: Reef, way: Way) -> Crab {
+  var trial = copy self
+  trial.walk(reef, way)
+  trial
+}
+
+// Whether the crab is on the ground with an empty ball, and has no way to get any yarn back.
+pub fn Crab.is_stranded(self, reef: Reef) -> Bool {
+  if @flight is not none or @yarn.ball > 0 { return false }
+  not (@can_unpick(reef) or @can_make(reef, :tug) or @can_turn_and_tug(reef))
+}

@@ -13,7 +13,7 @@ pub const cool_water_radius = 44.0
 const pearl_reach = 36.0
 
 pub type Command = rest | walk(Way) | launch(Move)
-pub type Outcome = cooled | bleached | sunk | stung
+pub type Outcome = cooled | bleached | sunk | stung | stranded
 
 // Whether the crab would come through a move. One that the ball can't pay for is refused.
 pub type Verdict = safe | unsafe | refused
@@ -130,7 +130,7 @@ pub fn Game.beat(edit self, command: Command) {
   // its speed, if the try has begun and nothing else has ended it.
   spec kept = min(old @bleach, (commanded.yarn.length - commanded.yarn.ball) * beats_per_second)
   claim if old @outcome is none {
-    if @beats > 0 and (@outcome is none or @outcome == :bleached) {
+    if @beats > 0 and @outcome is none | some(:bleached) | some(:stranded) {
       @bleach == min(kept + @bleach_speed(), @crab.yarn.in_reef() * beats_per_second)
     } else {
       @bleach == kept
@@ -158,6 +158,13 @@ pub fn Game.beat(edit self, command: Command) {
     (@outcome == :stung) == @is_at_a_stinger()
   }
 
+  // A stranded crab's try ends on that very beat, and for lack of yarn if nothing else has ended
+  // it.
+  claim if old @outcome is none and @beats > 0 {
+    (@outcome is not none or not @crab.is_stranded(@reef))
+      and (@outcome != :stranded or (@crab.is_stranded(@reef) and @lead() > 0))
+  }
+
   // A pearl that has been taken is kept for the rest of the try.
   claim @has_pearl or not old @has_pearl
 
@@ -179,6 +186,7 @@ pub fn Game.beat(edit self, command: Command) {
   @bleach = min(@bleach, @crab.yarn.in_reef() * beats_per_second)
   @travel()
   if @outcome is none { @creep() }
+  if @outcome is none and @crab.is_stranded(@reef) { @outcome = :stranded }
 }
 
 pub fn Game.plans(self) -> List<Plan> {

@@ -103,6 +103,36 @@ test "sunlight hurries the bleach on bare rock, but not on fabric or under a roo
   expect after([:pace(7), :right(4)], level: sunny).sun_heat() is none
 }
 
+test "a crab with an empty ball plays on if it can tug by turning round" {
+  // The row's 12 stitches pay for a fling back along its ledge, but not for one into the abyss.
+  short = Level { ..pool, yarn: 22 }
+  game = after([:pace(1), :make(:tug)], level: short)
+  expect game.crab.yarn.ball == 0 and game.outcome is none
+  expect after([:pace(1), :left(1), :make(:tug)], level: short).crab.yarn.rows_on(1) == 0
+}
+
+// The ball runs out on the last stitch of a row of 6, which is too few to pay for any fling.
+const dead_end = Level {
+  ..pool,
+  yarn: 16,
+  ledges: [pool.ledges[0], Ledge { ..pool.ledges[1], span: 4 }],
+}
+
+test "a try ends on the beat that strands the crab" {
+  expect after([:right(5), :wait(3)], level: dead_end).outcome is none
+  expect after([:right(6)], level: dead_end).outcome == :stranded
+}
+
+test "any other ending on that beat comes first" {
+  (level, outcome) = each(
+    (Level { ..dead_end, cool_water: Point(264, 500) }, Outcome.cooled),
+    (Level { ..dead_end, urchins: [Point(250, 500)] }, Outcome.stung),
+    (Level { ..dead_end, bleach_speed: 32 }, Outcome.bleached),
+  )
+  game = after([:right(6)], level: level)
+  expect game.crab.is_stranded(game.reef) and game.outcome == outcome
+}
+
 data Burst { command: Command, times: u8, pause: u8 }
 
 test "the same steps make the same folds, however long the pauses are" (bursts: List<Burst>) {
