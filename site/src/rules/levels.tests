@@ -1,4 +1,4 @@
-import ./game { Command, Game }
+import ./game { Command, Game, Verdict }
 import ./level { Leg }
 import ./reef { Fold, Reef }
 import ./route
@@ -122,4 +122,27 @@ test "a tug is paid for by the ball and what it rips out, together" {
   (steps, ball) = each((48, 13), (49, 10))
   game = from_first_pin(parasol(), [:pace(9), :left(steps), :make(:drop), :right(60)])
   expect game.crab.yarn.ball == ball and is_refused(game, :tug) == (ball == 10)
+}
+
+fn verdict_of(game: Game, move: Move) -> Verdict? {
+  game.plans().first_where(plan => plan.flight.move == move)?.verdict
+}
+
+test "a tug that lands a beat ahead of the bleach isn't safe, and can still be made" {
+  legs: List<Leg> = [:pace(2), :right(20)]
+  var flung = from_first_pin(buying_time(), legs + [Leg.make(:tug)])
+  expect flung.crab.spot.ledge == 2 and flung.outcome is none
+  flung.beat(:rest)
+  expect flung.outcome == :bleached
+  expect verdict_of(from_first_pin(buying_time(), legs), :tug) == :unsafe
+}
+
+test "a tug that lands short of the sun is safe" {
+  expect verdict_of(from_first_pin(buying_time(), [:pace(1)]), :tug) == :safe
+  flung = from_first_pin(buying_time(), [:pace(1), :make(:tug), :wait(12)])
+  expect (flung.crab.yarn.in_reef(), flung.crab.yarn.ball) == (28, 372) and flung.outcome is none
+}
+
+test "a drop that would strand the crab isn't safe" {
+  expect verdict_of(from_first_pin(over_the_top(), [:pace(10), :right(57)]), :drop) == :unsafe
 }
