@@ -13,13 +13,10 @@ pages are experimental. It has only been tried in Chromium.
 
 The brief doesn't settle these, and each can cost a player a try.
 
-1. **Should gold mean that the crab can go on?** A gold path only means that it lives until it lands.
-   In Buying Time a gold tug can land it in the sun, where any next move is too late. And the buttons
-   on the screen turn gold for any move that can be made, even one whose path is red.
-2. **Should a fold stop at rock?** It grows through rocks and other ledges, and the crab follows it
+1. **Should a fold stop at rock?** It grows through rocks and other ledges, and the crab follows it
    through them. Stopping it would give large folds other shapes, which would depend on their
    neighbors.
-3. **Should a fling catch on the side or the underside of a fold?** It does, and the crab clings
+2. **Should a fling catch on the side or the underside of a fold?** It does, and the crab clings
    there. Otherwise it would pass into the fold, and might sink.
 
 ## Playing
@@ -32,9 +29,16 @@ The brief doesn't settle these, and each can cost a player a try.
 | Space | Tug. The latest rows rip out and fling you the way that you face, further for each row. |
 | R, V, L, M, P | Restart, watch the level being done, choose a level, mute, and pause. They work while paused too. |
 
-The buttons on the screen do the same by touch. A dotted ghost shows the next fold, and a dotted path
-shows each move, in gold if it's safe. Each level has a pearl that you needn't fetch. Pearls and best
-times are kept in the browser.
+The buttons on the screen do the same by touch. Each level has a pearl that you needn't fetch. Pearls
+and best times are kept in the browser.
+
+A dotted ghost shows the next fold, and a dotted path shows each move:
+
+| Path | What it means |
+|-|-|
+| Gold | The crab would reach cool water, or land and still be in play after standing still for a second. |
+| Red | It wouldn't, but the move can still be made. |
+| Gray | The ball can't pay for it, so it's refused. A label gives the stitches that it needs. |
 
 The brief left these open, and this is what the game does:
 
@@ -43,7 +47,7 @@ The brief left these open, and this is what the game does:
   whichever it can. If it can do neither, whichever way it faces, the try ends as "Out of yarn".
 - A hook, a drop or a tug is refused if its whole dotted path costs more stitches than the ball has,
   even if it would meet the cool water on the way. What a tug rips out counts as on the ball, and the
-  loose thread that it leaves costs nothing. A refused move's path is gray, and says what it needs.
+  loose thread that it leaves costs nothing.
 - Rock takes no rows. A row only starts from a pin, and with yarn on the ball, a step from a pin onto
   its ledge always starts one, even back over a chain.
 - Yarn unravels from its end, so finishing a row on one ledge locks in the rows on all the others,
@@ -102,8 +106,10 @@ These are only tested:
 
 - Every fold that a level's yarn allows is pinned at both ends, and is as long as its stitches. The
   crab walks on that shape, and a row's tiles reach up to it.
-- A tug flings the crab further for each row. A move lands where its path ended, and is safe just
-  when it was called safe.
+- A tug flings the crab further for each row. A move lands where its path ended.
+- **A crab that takes a gold path and then stands still has finished, or is in play a second after
+  landing,** and one that takes a red path has lost by then. The game finds a path's color by playing
+  it out. The tests make each move at every beat of the routes, and after random play.
 - From every spot, with any one ledge folded in any way that the yarn allows, a drop goes to the first
   ledge below.
 - The tiles and threads make one unbroken strand up to the crab, even with too short a ball.

@@ -200,11 +200,13 @@ fn Game.verdict_on(self, planned: Flight) -> Verdict {
   if @survives(planned.move) { :safe } else { :unsafe }
 }
 
-// Whether the crab would come through a move that it made on the next beat, found by trying it.
+// Whether a move on the next beat would finish the level, or leave the crab in play after it has
+// landed and stood still for a second. That's found by trying it.
 fn Game.survives(self, move: Move) -> Bool {
   var trial = copy self
   trial.beat(:launch(move))
   while trial.crab.flight is not none and trial.outcome is none { trial.beat(:rest) }
+  for _ in 0..beats_per_second { trial.beat(:rest) }
   trial.outcome is none or trial.outcome == :cooled
 }
 
