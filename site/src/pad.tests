@@ -1,5 +1,5 @@
 import test_tabs { BrowserTab, css, role, wait }
-import ./playing { played_by_keys, yarn_sum }
+import ./playing { move_buttons, played_by_keys, yarn_sum }
 import ./rules/level { Level }
 import ./rules/levels
 import ./rules/point { Way }
@@ -80,4 +80,25 @@ test "wherever the ball runs out, the advice names just what works, or else the 
       expect not said.contains("walk back") and not said.contains("tug")
     }
   }
+}
+
+test "the button for a tug that would sink the crab is red" with test_tabs {
+  tab = played_by_keys(levels.all[0], [:right(8), :pace(1)])
+  expect move_buttons(tab) == ["unlit: Hook", "unlit: Drop", "red: Tug, not safe"]
+}
+
+test "a tug into the sun has a red button, and Space still makes it" with test_tabs {
+  tab = played_by_keys(levels.all[6], [:right(4), :pace(2), :right(20)])
+  expect move_buttons(tab)[2] == "red: Tug, not safe"
+  tab.press("space")
+  wait(2s)
+  expect tab.is_visible(role(:img, "The crab is on a rock")) and tab.is_visible("Bleached!")
+}
+
+test "a tug short of the sun has a gold button, and the crab plays on" with test_tabs {
+  tab = played_by_keys(levels.all[6], [:right(4), :pace(1)])
+  expect move_buttons(tab)[2] == "gold: Tug, safe"
+  tab.press("space")
+  wait(2500ms)
+  expect yarn_sum(tab) == "28 in reef + 372 on ball = 400" and tab.count(css(".ending")) == 0
 }

@@ -29,6 +29,17 @@ pub fn seen_at(tab: BrowserTab, x: F64, y: F64) -> TestColor {
 pub fn yarn_sum(tab: BrowserTab) -> Text { tab.texts(css(".sum")).join("") }
 pub fn lead(tab: BrowserTab) -> Text { tab.texts(css(".lead")).join("") }
 
+// The color of the Hook, Drop and Tug buttons, each with what a screen reader calls it.
+pub fn move_buttons(tab: BrowserTab) -> List<Text> {
+  [3, 4, 5].map(place => {
+    button = ".pad button:nth-child({place})"
+    is_lit = tab.count(css("{button}.ready")) == 1
+    is_red = tab.count(css("{button}.unsafe")) == 1
+    color = if is_red { "red" } else if is_lit { "gold" } else { "unlit" }
+    "{color}: {tab.name_of(css(button))}"
+  })
+}
+
 // Makes four rows, hooks the shelf from the fifth, and walks to the cool water.
 pub fn finish_first_level(tab: BrowserTab) {
   hold(tab, "right", 2s)
