@@ -1,5 +1,6 @@
 // Helpers for the page tests.
 import test_tabs { BrowserTab, TestColor, css, open_blank_tab, wait }
+import ./rules/flight { Move }
 import ./rules/game { Command, Game }
 import ./rules/level { Leg, Level }
 import ./rules/route
@@ -88,7 +89,20 @@ fn strokes(take game: Game) -> List<Stroke> {
   found
 }
 
-// A tab in which these legs of a level have just been played, with each key timed to the beat.
+// What `move_buttons` has to find, for each button to agree with its path.
+fn buttons_for(game: Game) -> List<Text> {
+  [(Move.hook, "Hook"), (Move.drop, "Drop"), (Move.tug, "Tug")].map(((move, name)) => {
+    plan = game.plans().first_where(shown => shown.flight.move == move) else return "unlit: {name}"
+    match plan.verdict {
+      :safe => "gold: {name}, safe"
+      :unsafe => "red: {name}, not safe"
+      :refused => "unlit: {name}, needs {plan.flight.cost().with_noun("stitch", "stitches")}"
+    }
+  })
+}
+
+// A tab in which these legs of a level have just been played, with each key timed to the beat. The
+// gauge and the buttons are checked against the rules after each key.
 pub fn played_by_keys(level: Level, legs: [Leg]) -> BrowserTab {
   tab = open_game()
   choose_level(tab, level.name)
@@ -105,6 +119,7 @@ pub fn played_by_keys(level: Level, legs: [Leg]) -> BrowserTab {
     yarn = stroke.game.crab.yarn
     expect yarn_sum(tab) == "{yarn.in_reef()} in reef + {yarn.ball} on ball = {level.yarn}"
     expect lead(tab) == "Bleach {stroke.game.lead()} behind"
+    expect move_buttons(tab) == buttons_for(stroke.game)
   }
 
   tab
