@@ -40,6 +40,9 @@ A dotted ghost shows the next fold, and a dotted path shows each move:
 | Red | It wouldn't, but the move can still be made. |
 | Gray | The ball can't pay for it, so it's refused. A label gives the stitches that it needs. |
 
+Hook, Drop and Tug take their path's color, with a tick on gold and a cross on red, and are unlit when
+the move can't be made. A screen reader hears "safe", "not safe" or the stitches needed in their names.
+
 The brief left these open, and this is what the game does:
 
 - Every step costs a stitch, as a row or as a trailed chain. Walking back unpicks it, but only a tug
@@ -117,7 +120,7 @@ These are only tested:
   the try is over.
 - V plays the route that's proved. The tests watch it in two levels.
 - All ten routes finish through the arrow keys and Space in Chromium. The test times each key to the
-  beat, and checks the gauge against the rules after each one.
+  beat, and checks the gauge and the buttons against the rules after each one.
 - The ghost is drawn as the next fold, with a lit bead for each stitch that's made. The tests read its
   beads at every third stitch of a hump's first six rows, and once in each later row of a curl.
 - The canvas shows the tiles, the bleach, the paths, the shade and the jellyfish where the rules have

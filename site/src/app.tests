@@ -135,7 +135,7 @@ test "the pad lights up the moves that can be made" {
   tab = open_game()
   expect tab.count(css(".ready")) == 0
   hold(tab, "right", 2s)
-  expect tab.name_of(css(".ready")) == "Tug"
+  expect tab.name_of(css(".ready")) == "Tug, not safe"
 }
 
 test "it fits a phone, where an interrupted touch stops the crab" {

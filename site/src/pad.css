@@ -1,6 +1,7 @@
 .pad { display: flex; gap: 8px }
 
 .pad button {
+  position: relative;
   display: flex;
   align-items: center;
   justify-content: center;
@@ -15,7 +16,22 @@
 }
 
 .pad button.ready { background: #ffe680; color: #24123f }
+.pad button.unsafe { background: #ff5d73 }
 .pad button:active { translate: 0 2px }
+
+/* A mark tells gold from red. It sits on the corner, so that no button moves under a thumb. */
+.pad button svg {
+  position: absolute;
+  inset: -7px -4px auto auto;
+  width: 20px;
+  height: 20px;
+  padding: 2px;
+  border: 1.5px solid currentColor;
+  border-radius: 50%;
+  background: #fff6ec;
+  stroke-width: 4;
+  pointer-events: none;
+}
 
 /* Each thumb gets its own buttons, and there's no Space key to name. */
 @media (max-width: 720px), (pointer: coarse) {

@@ -1,5 +1,6 @@
 // A line of advice, and buttons that show the keys and work by touch.
-import ./rules/game { Command, Game }
+import icons { Icon }
+import ./rules/game { Command, Game, Plan }
 import ./session
 
 fn advice(game: Game) -> Text {
@@ -32,9 +33,20 @@ pub view Pad() {
   </footer>
 }
 
+// A button's name for a screen reader, which says what the move's path shows.
+fn spoken(label: Str, plan: Plan?) -> Text {
+  shown = plan else return label
+  match shown.verdict {
+    :safe => "{label}, safe"
+    :unsafe => "{label}, not safe"
+    :refused => "{label}, needs {shown.flight.cost().with_noun("stitch", "stitches")}"
+  }
+}
+
 view PadButton(label: Str, cap: Str, command: Command) {
-  live is_ready =
-    session.plans.any(plan => command == :launch(plan.flight.move) and plan.verdict != :refused)
+  live plan = session.plans.first_where(shown => command == :launch(shown.flight.move))
+  live is_safe = @plan?.verdict == :safe
+  live is_unsafe = @plan?.verdict == :unsafe
 
   // A click that has no count came from a keyboard or a screen reader, with no press before it.
   fn tap(event: PointerEvent) {
@@ -46,8 +58,9 @@ view PadButton(label: Str, cap: Str, command: Command) {
   // Listening for moves makes the button hear a release that happens outside it.
   <button
     class="plain"
-    class.ready={@is_ready}
-    aria-label={label}
+    class.ready={@is_safe or @is_unsafe}
+    class.unsafe={@is_unsafe}
+    aria-label={spoken(label, @plan)}
     on.pointerdown={if event.button == 0 { session.press(label, command) }}
     on.pointermove={}
     on.pointerup={session.release(label)}
@@ -57,5 +70,7 @@ view PadButton(label: Str, cap: Str, command: Command) {
   >
     <b>{cap}</b>
     {label}
+    if @is_safe { <Icon class="tick" name={icons.check}/> }
+    if @is_unsafe { <Icon class="cross" name={icons.x}/> }
   </button>
 }

@@ -85,6 +85,7 @@ test "wherever the ball runs out, the advice names just what works, or else the 
 test "the button for a tug that would sink the crab is red" with test_tabs {
   tab = played_by_keys(levels.all[0], [:right(8), :pace(1)])
   expect move_buttons(tab) == ["unlit: Hook", "unlit: Drop", "red: Tug, not safe"]
+  expect tab.is_visible(css(".unsafe .cross")) and tab.count(css(".pad svg")) == 1
 }
 
 test "a tug into the sun has a red button, and Space still makes it" with test_tabs {
@@ -98,6 +99,7 @@ test "a tug into the sun has a red button, and Space still makes it" with test_t
 test "a tug short of the sun has a gold button, and the crab plays on" with test_tabs {
   tab = played_by_keys(levels.all[6], [:right(4), :pace(1)])
   expect move_buttons(tab)[2] == "gold: Tug, safe"
+  expect tab.is_visible(css(".ready .tick")) and tab.count(css(".pad svg")) == 1
   tab.press("space")
   wait(2500ms)
   expect yarn_sum(tab) == "28 in reef + 372 on ball = 400" and tab.count(css(".ending")) == 0

@@ -1,5 +1,7 @@
 import test_tabs { BrowserTab, TestColor, css, role, wait }
-import ../playing { choose_level, enlarge, hold, open_game, played_by_keys, seen_at, yarn_sum }
+import ../playing {
+  choose_level, enlarge, hold, move_buttons, open_game, played_by_keys, seen_at, yarn_sum,
+}
 import ../mosaic
 import ../rules/level { Level }
 import ../rules/levels
@@ -107,7 +109,7 @@ test "a drop that the ball can't pay for has a gray path and a label, and its ke
 
   // The drop is from (536, 379) to (544, 570).
   expect any_seen(tab, 530, 520, is_gray) and is_gray(seen_at(tab, 465, 479))
-  expect tab.name_of(css(".ready")) == "Tug"
+  expect move_buttons(tab)[1] == "unlit: Drop, needs 12 stitches"
   hold(tab, "down", 1s)
   expect tab.is_visible(role(:img, "The crab is on a ledge with 10 rows"))
   expect yarn_sum(tab) == "399 in reef + 1 on ball = 400"
