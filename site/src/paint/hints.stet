@@ -45,23 +45,28 @@ pub fn flight(pen: Pen, plan: Plan, scene: Scene, camera: Camera) {
   pen.context.global_alpha = if is_faint { 0.4 } else { 1.0 }
   color = color_of(plan.verdict)
   for point in plan.flight.path { pen.disc(point, 2.6, color) }
-  aside = Point(0, if move == :hook { -46.0 } else { 30.0 })
   if plan.verdict == :refused {
-    center = camera.slid_into_view(near_the_crab(plan.flight) + aside, 80)
-    tag(pen, center, 64, price(plan.flight), color)
+    tag(pen, camera.slid_into_view(price_center(plan.flight), 104), 90, price(plan.flight), color)
   } else if plan.verdict == :safe and not is_faint and plan.flight.path.last() is some(end) {
     pen.ring(end, 10.0 + 2.0 * (scene.seconds * 6.0).sin(), 2.5, color)
-    tag(pen, end + aside, 22, key_name(move), color)
+    tag(pen, end + Point(0, if move == :hook { -46.0 } else { 30.0 }), 22, key_name(move), color)
   }
 
   pen.context.global_alpha = 1
 }
 
-fn price(refused: Flight) -> Text { "Needs {refused.cost().with_noun("stitch", "stitches")}" }
+fn price(refused: Flight) -> Text {
+  "{key_name(refused.move)} needs {refused.cost().with_noun("stitch", "stitches")}"
+}
 
-// A point that's a little way along a path, whose end may be far out of sight.
-fn near_the_crab(refused: Flight) -> Point {
-  refused.path[min(refused.cost(), if refused.move == :tug { 9 } else { 4 })]
+// A path may end far out of sight, so its price goes just clear of the crab, whichever way up that
+// is.
+fn price_center(refused: Flight) -> Point {
+  match refused.move {
+    :hook => refused.path[0] - Point(0, 70)
+    :drop => refused.path[0] + Point(0, 70)
+    :tug => refused.path[min(refused.cost(), 12)] + Point(0, 30)
+  }
 }
 
 fn tag(pen: Pen, center: Point, half_width: F64, words: Str, color: Str) {

@@ -85,5 +85,5 @@ test "each row of a curl has its ghost, even the one that the yarn runs out in" 
 test "a refused move's label gives its whole cost, and not what the ball is short by" {
   game = route.played(Level { ..levels.all[7], route: [:right(4), :pace(10), :right(26)] })
   refused = game.plans().filter(plan => plan.verdict == :refused)
-  expect refused.map(plan => price(plan.flight)) == ["Needs 12 stitches"]
+  expect refused.map(plan => price(plan.flight)) == ["↓ Drop needs 12 stitches"]
 }

@@ -108,7 +108,7 @@ test "a drop that the ball can't pay for has a gray path and a label, and its ke
   enlarge(tab)
 
   // The drop is from (536, 379) to (544, 570).
-  expect any_seen(tab, 530, 520, is_gray) and is_gray(seen_at(tab, 465, 479))
+  expect any_seen(tab, 530, 520, is_gray) and is_gray(seen_at(tab, 438, 449))
   expect move_buttons(tab)[1] == "unlit: Drop, needs 12 stitches"
   hold(tab, "down", 1s)
   expect tab.is_visible(role(:img, "The crab is on a ledge with 10 rows"))
