@@ -9,15 +9,20 @@ pages are experimental. It has only been tried in Chromium.
     stet prove          # proves the claims
     stet test           # runs the tests, some of which need Chromium
 
-## Questions for the owner
+## The owner's decisions
 
-The brief doesn't settle these, and each can cost a player a try.
+The brief doesn't settle these, so its owner has.
 
-1. **Should a fold stop at rock?** It grows through rocks and other ledges, and the crab follows it
-   through them. Stopping it would give large folds other shapes, which would depend on their
-   neighbors.
-2. **Should a fling catch on the side or the underside of a fold?** It does, and the crab clings
-   there. Otherwise it would pass into the fold, and might sink.
+- **Every move is paid for.** A hook, a drop or a tug is refused if its whole dotted path costs more
+  stitches than the ball has. What a tug rips out counts as on the ball, and the loose thread that it
+  leaves costs nothing.
+- **A stranded crab's try ends at once,** as "Out of yarn". That's a crab on the ground with an empty
+  ball, which can neither unpick nor tug, whichever way it faces. Any other ending comes first.
+- **Gold means that the crab finishes, or lasts a second after landing.**
+- **Folds grow through rock,** and through other ledges, and the crab follows them through.
+- **A fling catches on any side of a fold,** even its underside, and the crab clings there.
+- **The steering letters go by their place on the keyboard, and win over a shortcut on the same key.**
+  On Colemak, R is where QWERTY has S, so in play it drops, and doesn't restart.
 
 ## Playing
 
@@ -47,10 +52,8 @@ The brief left these open, and this is what the game does:
 
 - Every step costs a stitch, as a row or as a trailed chain. Walking back unpicks it, but only a tug
   undoes a finished row. With an empty ball the crab can only unpick or tug, and the advice names
-  whichever it can. If it can do neither, whichever way it faces, the try ends as "Out of yarn".
-- A hook, a drop or a tug is refused if its whole dotted path costs more stitches than the ball has,
-  even if it would meet the cool water on the way. What a tug rips out counts as on the ball, and the
-  loose thread that it leaves costs nothing.
+  whichever it can. It says so if the crab has to turn round to tug.
+- A path's cost runs to its end, even if it would meet the cool water or a stinger on the way.
 - Rock takes no rows. A row only starts from a pin, and with yarn on the ball, a step from a pin onto
   its ledge always starts one, even back over a chain.
 - Yarn unravels from its end, so finishing a row on one ledge locks in the rows on all the others,

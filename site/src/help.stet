@@ -17,11 +17,19 @@ pub view Help() {
     </p>
     <p>
       <b>"Hook with ↑, and drop with ↓. "</b>
-      "A gold ring shows where you'd end up. Hold the key as you walk, and you'll go as soon as you can."
+      "Dots show where you'd end up. Hold the key as you walk, and you'll go as soon as you can."
     </p>
     <p>
       <b>"Tug with Space. "</b>
-      "Your latest rows rip back onto the ball, and fling you along the dots, which are gold if it's safe. That leaves the bleach less yarn to get through."
+      "Your latest rows rip back onto the ball, and fling you along the dots. That leaves the bleach less yarn to get through."
+    </p>
+    <p>
+      <b>"Follow the gold. "</b>
+      "Gold dots, and a tick on the button, mean that you'd finish, or land and last a second standing still. Red dots and a cross mean that you wouldn't, though you can still go."
+    </p>
+    <p>
+      <b>"Every move costs yarn. "</b>
+      "If the ball can't pay for the whole path, the dots are gray and you stay put. A tug can spend what it rips out. With an empty ball, and no way to unpick or tug, the try is over."
     </p>
     <p>
       <b>"Reach the cool blue whirl, "</b>
