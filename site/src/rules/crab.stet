@@ -191,6 +191,11 @@ pub fn Crab.fly(edit self) {
   claim old @flown <= @flown <= old @flown + 1
   claim @yarn.ball == old @yarn.ball - (@flown - old @flown)
 
+  // No part of the path is skipped, so a flight that's over has been paid for in full.
+  claim if old @flight is some(planned) {
+    identical(@flight, old @flight) or (@flight is none and @flown == planned.path.size - 1)
+  }
+
   under_way = @flight else return
   to = under_way.path.get(@flown + 1) else return
   @yarn.chain(Link { from: under_way.path[@flown], to })
