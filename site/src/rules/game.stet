@@ -181,6 +181,9 @@ pub fn Game.beat(edit self, command: Command) {
   }
 
   prove identical(@crab, after_command(old @crab, old @reef, command))
+  prove every i in 0..min(old @crab.yarn.strand.size, @crab.yarn.strand.size) - 1 {
+    identical(@crab.yarn.strand.get(i), (old @crab).yarn.strand.get(i))
+  }
 
   // Ripping out white stitches shakes them clean, but leaves the bleach on the crab's heels.
   @bleach = min(@bleach, @crab.yarn.in_reef() * beats_per_second)
