@@ -32,6 +32,7 @@ The brief doesn't settle these, so its owner has.
 | ↑ or W | Hook up to a ledge that's in reach. Hold it as you walk, to go at the first chance. |
 | ↓ or S | Drop to a ledge that's below. |
 | Space | Tug. The latest rows rip out and fling you the way that you face, further for each row. |
+| E | Mark the latest stitch, to lean the fold toward the nearer pin. It works as you walk. |
 | R, V, L, M, P | Restart, watch the level being done, choose a level, mute, and pause. They work while paused too. |
 
 The buttons on the screen do the same by touch. Each level has a pearl that you needn't fetch. Pearls
@@ -65,6 +66,24 @@ The brief left these open, and this is what the game does:
   fold. The crab won't drop onto the ledge that it's already on.
 - Urchins and jellyfish end the try. Sunlight speeds up the bleach, unless the crab is on fabric or
   in the shade.
+
+## Stitch markers
+
+Every try starts with three spare markers, which are shown by the gauge. Marking clips one onto the
+latest stitch of the row in hand. It takes a beat, costs no yarn, and neither moves nor turns the crab.
+
+- A marker pulls toward the nearer pin, counting steps along its row. The Mark button shows which way,
+  and is unlit when a marker would be refused.
+- It's refused exactly halfway, on a pin, in flight, with no row in hand, in a row that has one, or
+  with none spare. A refusal changes nothing, so a walking crab doesn't miss a step. One press is one
+  attempt, however long it's held.
+- A ledge's lean, in notches, is the markers pulling right in its finished rows, less those pulling
+  left. A fold depends only on its ledge, its rows and its lean.
+- The ghost leans as soon as a marker goes on, and the ground when that row is finished. All the rows
+  under it lean with it. Walking, flights and shade use the leaning fold, and a tug is as strong as ever.
+- A marker becomes spare just when its stitch is unpicked or ripped out, so locked-in rows keep theirs.
+  One in a row that's left unfinished stays there, and pulls nothing.
+- Bleach doesn't affect markers, and spare ones don't save a stranded crab.
 
 ## The rules that it keeps
 
