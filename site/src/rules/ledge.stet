@@ -1,6 +1,6 @@
-// A ledge, and the fold that it buckles into. A fold depends on nothing but its ledge and its
-// number of rows, so nothing here is simulated: the pattern swells until it has used up the row's
-// length.
+// A ledge, and the fold that it buckles into. A fold depends on nothing but its ledge, its number
+// of rows and its lean, so nothing here is simulated: the pattern swells until it has used up the
+// row's length.
 import math { pi, tau }
 import ./curve { Curve }
 import ./point { Point, Way }
@@ -13,15 +13,16 @@ const most_guesses = 20
 const length_tolerance = 0.01
 
 // The way that a ledge likes to buckle. Its outline has `lobes` ruffles, which stand out by
-// `ruffle` times the swell.
-pub table Pattern | lobes: F64 | ruffle: F64 {
-  hump            | 5.0        | 0.17
-  frill           | 5.0        | 0.84
-  stairs          | 1.0        | 0.09
-  curl            | 1.0        | 0.03
+// `ruffle` times the swell. It grows at about `slant` radians from upright, and each notch of lean
+// turns it by `notch` more.
+pub table Pattern | lobes: F64 | ruffle: F64 | slant: F64 | notch: F64 {
+  hump            | 5.0        | 0.17        | 0.0        | 0.2
+  frill           | 5.0        | 0.84        | 0.0        | 0.25
+  stairs          | 1.0        | 0.09        | 0.45       | 0.17
+  curl            | 1.0        | 0.03        | 0.4        | 0.17
 }
 
-// Rock takes no rows. Stairs and curls lean the way that's given.
+// Rock takes no rows. Stairs and curls grow the way that's given.
 pub type Ground = rock | fabric(Pattern, Way)
 
 // A level stretch of ground that starts at `left`, and is `span` stitches wide.
@@ -34,30 +35,55 @@ pub fn Ledge.end(self, way: Way) -> Point {
   if way == :left { @left } else { @right() }
 }
 
-// The top of the ledge when it has this many rows, with a segment for each stitch of the last.
-pub fn Ledge.fold(self, rows: Int) -> Curve {
+// The top of the ledge when it has this many rows, with a segment for each stitch of the last. Its
+// lean is in notches to the right.
+pub fn Ledge.fold(self, rows: Int, lean: Int = 0) -> Curve { @folds(rows, [lean])[0] }
+
+// The fold for each of these leans. They share one outline, which is the slow part to work out.
+pub fn Ledge.folds(self, rows: Int, leans: [Int]) -> List<Curve> {
   stitches = row_size(@span, rows)
   length = F64(stitches) * stitch_length
-  var fold = @outline(0).cut_evenly(stitches)
+  tent_height = (length * length - @width() * @width()).sqrt() / 2.0
+  plain = fitted(stitches, 0, tent_height, swell => @outline(swell))
+  leans.map(lean => {
+    fitted(stitches, 1, 1.1, stretch => @leaning(plain, lean, stretch)).cut_evenly(stitches)
+  })
+}
 
-  // Each guess at the swell corrects the last by the secant method. The first is a tent's height.
-  var last_swell = 0.0, swell = (length * length - @width() * @width()).sqrt() / 2.0
+// The outline of whichever size uses up the stitches. From two guesses at that size, each corrects
+// the last by the secant method.
+fn fitted(stitches: Int, first: F64, second: F64, outline_of: fn(F64) -> Curve) -> Curve {
+  wanted = F64(stitches) * stitch_length
+  var outline = outline_of(first), last_size = first, size = second
+  var length = outline.cut_evenly(stitches).length()
   for _ in 0..most_guesses {
-    last_length = fold.length()
-    if (last_length - length).abs() < length_tolerance { break }
-    fold = @outline(swell).cut_evenly(stitches)
-    growth = (fold.length() - last_length) / (swell - last_swell)
-    last_swell = swell
-    swell += (length - fold.length()) / growth
+    if (length - wanted).abs() < length_tolerance { break }
+    last_length = length
+    outline = outline_of(size)
+    length = outline.cut_evenly(stitches).length()
+    growth = (length - last_length) / (size - last_size)
+    last_size = size
+    size += (wanted - length) / growth
   }
 
-  fold
+  outline
+}
+
+// Hinges an outline over on the line between its pins, and stretches it the way that it then
+// points. That keeps straight lines straight, so it can't make the outline cross itself.
+fn Ledge.leaning(self, outline: Curve, lean: Int, stretch: F64) -> Curve {
+  :fabric(pattern, way) = @ground else return outline
+  if lean == 0 { return outline }
+  from = pattern.slant * F64(way.step)
+  to = from + pattern.notch * F64(lean)
+  shift = (Point(to.sin(), -to.cos()) * stretch - Point(from.sin(), -from.cos())) / from.cos()
+  Curve { points: outline.points.map(point => point + shift * (@left.y - point.y)) }
 }
 
 fn Ledge.outline(self, swell: F64) -> Curve {
-  :fabric(pattern, lean) = @ground else return Curve { points: [@left, @right()] }
+  :fabric(pattern, way) = @ground else return Curve { points: [@left, @right()] }
   var points = ruffled(pattern, @width(), swell)
-  if lean == :left {
+  if way == :left {
     points = points.reversed().map(point => Point(-point.x, point.y))
   }
 
@@ -65,7 +91,7 @@ fn Ledge.outline(self, swell: F64) -> Curve {
   Curve { points: [@left] + points.map(point => middle + point) + [@right()] }
 }
 
-// The points between the pins, measured from the middle of a ledge that leans right.
+// The points between the pins, measured from the middle of a ledge that grows to the right.
 fn ruffled(pattern: Pattern, width: F64, swell: F64) -> List<Point> {
   points = List.filled_by(outline_segments + 1, i => body(pattern, width, swell, share_at(i)))
   smooth = Curve { points }.cut_evenly(outline_segments)

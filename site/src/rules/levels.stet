@@ -11,8 +11,8 @@ pub const all: List<Level> = [
 
 fn rock(x: F64, y: F64, span: u8) -> Ledge { Ledge { left: Point(x, y), span, ground: :rock } }
 
-fn fabric(x: F64, y: F64, span: u8, pattern: Pattern, lean: Way = :right) -> Ledge {
-  Ledge { left: Point(x, y), span, ground: :fabric(pattern, lean) }
+fn fabric(x: F64, y: F64, span: u8, pattern: Pattern, way: Way = :right) -> Ledge {
+  Ledge { left: Point(x, y), span, ground: :fabric(pattern, way) }
 }
 
 // Urchins that sit on a rock whose top is at `y`.
@@ -43,7 +43,7 @@ fn stair_stitch() -> Level {
       rock(0, 590, 24),
       fabric(384, 590, 12, :stairs),
       rock(656, 420, 15),
-      fabric(896, 420, 12, :stairs, lean: :left),
+      fabric(896, 420, 12, :stairs, way: :left),
       rock(432, 210, 23),
     ],
     pearl: Point(764, 162),
@@ -200,7 +200,7 @@ fn binding_off() -> Level {
       rock(528, 420, 24),
       fabric(912, 420, 12, :hump),
       rock(800, 200, 12),
-      fabric(672, 200, 8, :curl, lean: :left),
+      fabric(672, 200, 8, :curl, way: :left),
       rock(272, 200, 25),
       fabric(112, 200, 10, :hump),
       rock(700, -40, 14),

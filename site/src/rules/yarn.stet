@@ -1,13 +1,27 @@
 // The crab's one length of yarn. Part of it is a strand that has been worked into the reef, and the
-// rest is on the ball. The strand is the only record of which rows each ledge has.
+// rest is on the ball. The strand is the only record of which rows each ledge has, and of its lean.
 import ./point { Point, Way }
+
+pub const marker_count = 3
 
 // One chain stitch, which the crab trails wherever it goes without crocheting a row.
 pub data Link { from: Point, to: Point }
 
 // One pass along a ledge. The ledge's first row is number 1, and a row buckles once it's all made.
-pub data Row { ledge: Int, number: Int, way: Way, stitches: Int, made: Int }
+// `marker` is the stitch that has one, counting from 1, and is never halfway or on the far pin.
+pub data Row { ledge: Int, number: Int, way: Way, stitches: Int, made: Int, marker: Int? = none }
   where 1 <= made <= stitches
+    and (marker is not some(stitch)
+      or (1 <= stitch <= made and stitch < stitches and stitch != stitches - stitch))
+
+// Which pin is nearer after this many steps along a row. Halfway, neither is.
+fn Row.nearer_pin(self, steps: Int) -> Way? {
+  if steps == @stitches - steps { return none }
+  if steps < @stitches - steps { @way.opposite() } else { @way }
+}
+
+// The way that a row's marker pulls, once the row is finished.
+pub fn Row.pull(self) -> Way? { @nearer_pin(try @marker) }
 
 pub type Piece = chain(Link) | row(Row)
 
@@ -23,6 +37,13 @@ pub fn buckled_ledge(piece: Piece) -> Int? {
   if piece is :row(row) and row.made == row.stitches { row.ledge } else { none }
 }
 
+fn has_marker(piece: Piece) -> Bool { piece is :row(row) and row.marker is not none }
+
+// How many notches to the right this piece leans a ledge.
+fn notches(piece: Piece, ledge: Int) -> Int {
+  if piece is :row(row) and buckled_ledge(piece) == ledge { row.pull()?.step else 0 } else { 0 }
+}
+
 // How many stitches a row has, on a ledge whose pins are `span` stitches apart. The first row gains
 // two stitches, the second three more, and so on.
 pub fn row_size(span: Int, number: Int) -> Int { span + number * (number + 3) / 2 }
@@ -32,11 +53,18 @@ pub proof fn each_row_has_more_stitches_than_the_last(span: u16, number: u16) {
   claim row_size(span, Int(number) + 1) > row_size(span, number)
 }
 
-pub type Yarn { pub readonly length: Int, pub readonly ball: Int, pub readonly strand: List<Piece> }
+pub type Yarn {
+  pub readonly length: Int,
+  pub readonly ball: Int,
+  pub readonly strand: List<Piece>,
+  pub readonly spare_markers: Int = marker_count,
+}
   // Yarn in the reef plus yarn on the ball always adds up to the same length.
   claim @strand.sum(stitches_in) + @ball == @length
   // The crab never works with yarn that it doesn't have.
   claim @ball >= 0
+  // Markers in the reef plus spare markers always make three.
+  claim @strand.count(has_marker) + @spare_markers == 3 and @spare_markers >= 0
   // Each ledge's rows are numbered in order, so a row's number says which fold it makes.
   claim every i in 0..@strand.size {
     if @strand[i] is :row(row) {
@@ -45,7 +73,7 @@ pub type Yarn { pub readonly length: Int, pub readonly ball: Int, pub readonly s
   }
 
 pub fn Yarn.new(length: Size) -> Yarn {
-  claim result.length == length and result.ball == length
+  claim result.length == length and result.ball == length and result.spare_markers == 3
 
   Yarn { length, ball: length, strand: [] }
 }
@@ -60,6 +88,9 @@ pub fn Yarn.in_reef(self) -> Int {
 pub fn Yarn.rows_on(self, ledge: Int) -> Int {
   @strand.count(piece => buckled_ledge(piece) == ledge)
 }
+
+// How many notches a ledge leans to the right. A lean to the left is negative.
+pub fn Yarn.lean_of(self, ledge: Int) -> Int { @strand.sum(piece => notches(piece, ledge)) }
 
 // The unfinished row at the end of the strand.
 pub fn Yarn.working_row(self) -> Row? {
@@ -105,6 +136,22 @@ pub fn Yarn.crochet(edit self) {
   @ball -= 1
 }
 
+// The way that a marker on the latest stitch would pull, unless it would be refused.
+pub fn Yarn.next_pull(self) -> Way? {
+  row = try @working_row()
+  if row.marker is none and @spare_markers > 0 { row.nearer_pin(row.made) } else { none }
+}
+
+// Clips a marker onto the working row's latest stitch.
+pub fn Yarn.mark(edit self) {
+  require @next_pull() is not none
+
+  working = @working_row() else panic("there's no row to mark")
+  @strand.pop()
+  @strand.push(:row(Row { ..working, marker: working.made }))
+  @spare_markers -= 1
+}
+
 // Winds the last stitch back onto the ball. A finished row is left alone, as only a tug undoes it.
 pub fn Yarn.unpick(edit self) {
   claim @length == old @length
@@ -113,8 +160,14 @@ pub fn Yarn.unpick(edit self) {
   last = @strand.last() else return
   if buckled_ledge(last) is not none { return }
   @strand.pop()
-  if last is :row(row) and row.made > 1 { @strand.push(:row(Row { ..row, made: row.made - 1 })) }
   @ball += 1
+  :row(row) = last else return
+  is_marked = row.marker == row.made
+  if is_marked { @spare_markers += 1 }
+  marker = if is_marked { none } else { row.marker }
+  if row.made > 1 {
+    @strand.push(:row(Row { ..row, made: row.made - 1, marker }))
+  }
 }
 
 // Where in the strand the latest rows begin, if they're on this ledge. Yarn only unravels from its
@@ -154,5 +207,7 @@ pub fn Yarn.rip(edit self, ledge: Int) {
   claim not @has_latest_row_on(ledge)
 
   start = @latest_rows_start(ledge) else return
-  @ball += @strand.split_off(start).sum(stitches_in)
+  ripped = @strand.split_off(start)
+  @ball += ripped.sum(stitches_in)
+  @spare_markers += ripped.count(has_marker)
 }

@@ -1,9 +1,12 @@
 const link = Link { from: Point(0.0, 0.0), to: Point(16.0, 0.0) }
 
 // Crochets a whole row on a ledge that spans ten stitches.
-fn add_row(edit yarn: Yarn, ledge: Int) {
-  yarn.begin_row(ledge, 10, :right)
-  while yarn.working_row() is not none { yarn.crochet() }
+fn add_row(edit yarn: Yarn, ledge: Int, way: Way = :right, marker: Int? = none) {
+  yarn.begin_row(ledge, 10, way)
+  while yarn.working_row() is some(row) {
+    if row.made == marker { yarn.mark() }
+    yarn.crochet()
+  }
 }
 
 test row_size {
@@ -59,4 +62,52 @@ test "ripping out the rows that locked others in frees them" {
   yarn.rip(1)
   yarn.rip(0)
   expect yarn.strand.is_empty()
+}
+
+fn lean_from(way: Way, marker: Int) -> Int {
+  var yarn = Yarn(100)
+  add_row(edit yarn, 0, way: way, marker: marker)
+  yarn.lean_of(0)
+}
+
+// The row has twelve stitches.
+test lean_from {
+  :right, 1  => -1
+  :right, 5  => -1
+  :right, 7  => 1
+  :right, 11 => 1
+  :left, 5   => 1
+  :left, 7   => -1
+}
+
+test "a rip gives back the markers of the rows that it takes, and locked-in rows keep theirs" {
+  var yarn = Yarn(100)
+  for ledge in [0, 1, 0] { add_row(edit yarn, ledge, marker: 1) }
+  expect (yarn.lean_of(0), yarn.lean_of(1), yarn.spare_markers) == (-2, -1, 0)
+  yarn.rip(0)
+  expect (yarn.lean_of(0), yarn.lean_of(1), yarn.spare_markers) == (-1, -1, 1)
+}
+
+test "a marker on a row's first stitch comes back as the row goes" {
+  var yarn = Yarn(100)
+  yarn.begin_row(0, 10, :right)
+  yarn.mark()
+  yarn.unpick()
+  expect yarn == Yarn(100)
+}
+
+test "a marker in a row left unfinished pulls nothing, and stays until that row is ripped out" {
+  var yarn = Yarn(100)
+  for _ in 0..2 {
+    yarn.begin_row(0, 10, :right)
+    yarn.mark()
+    yarn.chain(link)
+    add_row(edit yarn, 0)
+  }
+
+  expect (yarn.lean_of(0), yarn.spare_markers) == (0, 1)
+
+  // The first of them was on the way to the rows, which a rip keeps.
+  yarn.rip(0)
+  expect (yarn.in_reef(), yarn.spare_markers) == (2, 2)
 }
