@@ -24,7 +24,7 @@ fn yarn_event(before: Game, after: Game) -> Event? {
   ledge = before.crab.spot.ledge
   (was, now) = (before.crab.yarn, after.crab.yarn)
   rows = now.rows_on(ledge)
-  if rows > was.rows_on(ledge) { return :buckled(Fold { ledge, rows }) }
+  if rows > was.rows_on(ledge) { return :buckled(Fold(now, ledge)) }
   if rows < was.rows_on(ledge) { return :ripped(ledge) }
   if now.ball == was.ball or before.crab.flight is not none { return none }
   if now.working_row() is some(row) { :stitched(row.made) } else { :stepped }

@@ -29,7 +29,7 @@ pub fn tiles(reef: Reef, yarn: Yarn) -> List<Tile> {
 
     match piece {
       :chain(link) => laid.push(chain_tile(link))
-      :row(row) => laid.append(row_tiles(reef, row))
+      :row(row) => laid.append(row_tiles(reef, row, yarn.lean_of(row.ledge)))
     }
   }
 
@@ -57,17 +57,18 @@ fn chain_tile(link: Link) -> Tile {
   Tile { first, second: Post { foot: link.to - half, head: link.to + half }, fold: none }
 }
 
-fn row_tiles(reef: Reef, row: Row) -> List<Tile> {
-  posts = List.filled_by(row.made + 1, i => post(reef, row, i))
-  fold = Fold { ledge: row.ledge, rows: row.number }
+// Every row takes the lean that its ledge has now, whatever that was when the row was made.
+fn row_tiles(reef: Reef, row: Row, lean: Int) -> List<Tile> {
+  posts = List.filled_by(row.made + 1, i => post(reef, row, lean, i))
+  fold = Fold { ledge: row.ledge, rows: row.number, lean }
   List.filled_by(row.made, i => Tile { first: posts[i], second: posts[i + 1], fold })
 }
 
 // The post that is this many stitches from where a row began.
-fn post(reef: Reef, row: Row, stitches: Int) -> Post {
+fn post(reef: Reef, row: Row, lean: Int, stitches: Int) -> Post {
   spacing = 1.0 / F64(row.stitches)
   share = F64(if row.way == :right { stitches } else { row.stitches - stitches }) * spacing
-  below = reef.shape(Fold { ledge: row.ledge, rows: row.number - 1 })
+  below = reef.shape(Fold { ledge: row.ledge, rows: row.number - 1, lean })
 
   // Until the row is finished, its stitches are crowded onto the fold below.
   if row.made < row.stitches {
@@ -75,7 +76,7 @@ fn post(reef: Reef, row: Row, stitches: Int) -> Post {
     return Post { foot: below.at(share) - half, head: below.at(share) + half }
   }
 
-  fold = reef.shape(Fold { ledge: row.ledge, rows: row.number })
+  fold = reef.shape(Fold { ledge: row.ledge, rows: row.number, lean })
   head = fold.at(share)
   foot = below.nearest_to(head)
 

@@ -64,6 +64,7 @@ table key_for(command: Command) -> Str? {
   :launch(:hook) => "up"
   :launch(:drop) => "down"
   :launch(:tug)  => "space"
+  :mark          => "e"
 }
 
 // A command that's kept up for some beats, and the game that the rules say it leads to.

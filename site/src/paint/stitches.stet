@@ -15,7 +15,7 @@ const paling = [0.6, 0.3, 0.12]
 
 pub fn paint(pen: Pen, game: Game, scene: Scene) {
   for ledge in 0..game.reef.ledges.size {
-    var fold = Fold { ledge, rows: game.crab.yarn.rows_on(ledge) }
+    var fold = Fold(game.crab.yarn, ledge)
 
     // The backing mustn't show ahead of a row that's still springing up.
     if scene.spring(fold) < 0.9 { fold.rows -= 1 }

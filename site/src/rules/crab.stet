@@ -1,5 +1,5 @@
 // The crab and what it can do. It knows nothing of time or the bleach, so the folds that it makes
-// depend only on the steps that it takes.
+// depend only on the steps that it takes and the stitches that it marks.
 import ./flight { Flight, Move }
 import ./point { Point, Way }
 import ./reef { Fold, Reef, Spot }
@@ -35,20 +35,31 @@ pub fn Crab.position(self, reef: Reef) -> Point {
 // The fold that the row in hand will make, or that a new row would make where the crab stands.
 pub fn Crab.hint(self, reef: Reef) -> Fold? {
   // A row in hand has its hint from its first stitch to its last, however many rows lie under it.
+  // That leans as the ledge does, and a notch further if the row has a marker.
   claim if @flight is none and @yarn.working_row() is some(row) {
-    result == Fold { ledge: row.ledge, rows: row.number }
+    result == Fold {
+      ledge: row.ledge,
+      rows: row.number,
+      lean: @yarn.lean_of(row.ledge) + (row.pull()?.step else 0),
+    }
   } else if @flight is none and reef.is_fabric(@spot.ledge) {
-    result == Fold { ledge: @spot.ledge, rows: @yarn.rows_on(@spot.ledge) + 1 }
+    result == Fold {
+      ledge: @spot.ledge,
+      rows: @yarn.rows_on(@spot.ledge) + 1,
+      lean: @yarn.lean_of(@spot.ledge),
+    }
   } else {
     result is none
   }
 
   if @flight is not none { return none }
-  if @yarn.working_row() is some(row) { return @next_fold(row.ledge) }
-  if reef.is_fabric(@spot.ledge) { @next_fold(@spot.ledge) } else { none }
+  if @yarn.working_row() is some(row) { return @next_fold(row.ledge, row.pull()) }
+  if reef.is_fabric(@spot.ledge) { @next_fold(@spot.ledge, none) } else { none }
 }
 
-fn Crab.next_fold(self, ledge: Int) -> Fold { Fold { ledge, rows: @yarn.rows_on(ledge) + 1 } }
+fn Crab.next_fold(self, ledge: Int, pull: Way?) -> Fold {
+  Fold { ledge, rows: @yarn.rows_on(ledge) + 1, lean: @yarn.lean_of(ledge) + (pull?.step else 0) }
+}
 
 // Takes a step, unless there's no more ground that way or no yarn for it.
 pub fn Crab.walk(edit self, reef: Reef, way: Way) {
@@ -56,8 +67,8 @@ pub fn Crab.walk(edit self, reef: Reef, way: Way) {
 
   // A step leaves each ledge as it was, or gives it the fold that was hinted at.
   claim every ledge: Int {
-    rows = @yarn.rows_on(ledge)
-    rows == (old @yarn).rows_on(ledge) or old @hint(reef) == Fold { ledge, rows }
+    fold = Fold(@yarn, ledge)
+    fold == Fold(old @yarn, ledge) or old @hint(reef) == fold
   }
 
   // Each step makes or unpicks one stitch, so a crab with an empty ball only moves by unpicking.
@@ -113,6 +124,20 @@ fn work_step(edit yarn: Yarn, reef: Reef, from: Spot, to: Spot, way: Way) -> Boo
 fn retraces(yarn: Yarn, link: Link, way: Way) -> Bool {
   if yarn.working_row() is some(row) { return row.way != way }
   yarn.strand.last() is some(:chain(last)) and last == Link { from: link.to, to: link.from }
+}
+
+// The way that a marker would pull if the crab clipped one on now, unless it would be refused.
+pub fn Crab.next_pull(self, reef: Reef) -> Way? {
+  if @flight is none and not @is_at_an_end(reef) { @yarn.next_pull() } else { none }
+}
+
+// On fabric, the ends are the pins.
+pub fn Crab.is_at_an_end(self, reef: Reef) -> Bool {
+  @spot.at == 0 or @spot.at == reef.steps(@yarn, @spot.ledge)
+}
+
+pub fn Crab.mark(edit self, reef: Reef) {
+  if @next_pull(reef) is not none { @yarn.mark() }
 }
 
 // Where a move would take the crab from here, whether or not it has the yarn for that.

@@ -52,12 +52,12 @@ test "with an empty ball the crab can only go back" {
 
 test "the next fold is hinted at on fabric, and not on rock" {
   expect after([3]).hint(sample) is none
-  expect after([5]).hint(sample) == Fold { ledge: 1, rows: 1 }
-  expect after([16]).hint(sample) == Fold { ledge: 1, rows: 2 }
+  expect after([5]).hint(sample) == Fold { ledge: 1, rows: 1, lean: 0 }
+  expect after([16]).hint(sample) == Fold { ledge: 1, rows: 2, lean: 0 }
 }
 
 test "the hint stays up on every step of a later row" {
-  expect after([16, -15, each(0..19)]).hint(sample) == Fold { ledge: 1, rows: 3 }
+  expect after([16, -15, each(0..19)]).hint(sample) == Fold { ledge: 1, rows: 3, lean: 0 }
 }
 
 test "pacing matches a plain count of the steps" (walks: List<i8>) {

@@ -5,14 +5,14 @@ import ./flight { Flight, Move }
 import ./hazards { sting_radius }
 import ./level { Level }
 import ./point { Point, Way }
-import ./reef { Reef }
+import ./reef { Fold, Reef }
 import ./same_steps { after_command, after_flying }
 
 pub const beats_per_second = 12
 pub const cool_water_radius = 44.0
 const pearl_reach = 36.0
 
-pub type Command = rest | walk(Way) | launch(Move)
+pub type Command = rest | walk(Way) | launch(Move) | mark
 pub type Outcome = cooled | bleached | sunk | stung | stranded
 
 // Whether the crab would come through a move. One that the ball can't pay for is refused.
@@ -87,10 +87,10 @@ pub fn Game.is_close_call(self) -> Bool { @beats > 0 and @lead() <= 4 * @bleach_
 pub fn Game.beat(edit self, command: Command) {
   claim identical(@level, old @level) and identical(@reef, old @reef)
 
-  // No fold forms but the one that was hinted at before the beat.
+  // No fold forms but the one that was hinted at before the beat, lean included.
   claim every ledge: Int {
-    rows = @crab.yarn.rows_on(ledge)
-    rows <= (old @crab).yarn.rows_on(ledge) or old @crab.hint(@reef) == reef.Fold { ledge, rows }
+    (before, after) = (Fold((old @crab).yarn, ledge), Fold(@crab.yarn, ledge))
+    after == before or after.rows < before.rows or old @crab.hint(@reef) == after
   }
 
   // Only a tug takes rows away. It always does, and only from the ledge underfoot.
@@ -102,7 +102,8 @@ pub fn Game.beat(edit self, command: Command) {
 
   // With an empty ball, the crab stays where it is unless it unpicks a stitch or tugs.
   claim if old @crab.yarn.ball == 0 and old @crab.flight is none and not tugs {
-    stays = @crab.spot == old @crab.spot and identical(@crab.yarn, old @crab.yarn)
+    only_marks = command == :mark and @crab.yarn.ball == 0
+    stays = @crab.spot == old @crab.spot and (only_marks or identical(@crab.yarn, old @crab.yarn))
     @crab.flight is none and (stays or (command is :walk(_) and @crab.yarn.ball == 1))
   }
 
@@ -178,6 +179,7 @@ pub fn Game.beat(edit self, command: Command) {
     :rest => {}
     :walk(way) => @crab.walk(@reef, way)
     :launch(move) => @crab.launch(@reef, move)
+    :mark => @crab.mark(@reef)
   }
 
   prove identical(@crab, after_command(old @crab, old @reef, command))

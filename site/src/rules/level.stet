@@ -5,7 +5,7 @@ import ./ledge { Ledge }
 import ./point { Point }
 
 // Part of a way through a level. Walks count steps, `pace` counts rows, and `wait` counts beats.
-pub type Leg = left(Int) | right(Int) | pace(Int) | make(Move) | wait(Int)
+pub type Leg = left(Int) | right(Int) | pace(Int) | make(Move) | mark | wait(Int)
 
 pub data Level {
   name: Text,

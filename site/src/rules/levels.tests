@@ -5,7 +5,26 @@ import ./route
 import ./yarn { row_size }
 import ./flight { Move }
 
-test "every fold that a level's yarn allows is pinned, and is as long as its stitches" {
+// Whether the ends of one segment are on opposite sides of the line through another.
+fn straddles(segment: [Point], line: [Point]) -> Bool {
+  across = (line[1] - line[0]).upright()
+  (segment[0] - line[0]).dot(across) * (segment[1] - line[0]).dot(across) < 0.0
+}
+
+fn crosses_itself(points: [Point]) -> Bool {
+  for later in 2..points.size - 1 {
+    for earlier in 0..later - 1 {
+      (one, other) = (points[earlier..earlier + 2], points[later..later + 2])
+      if straddles(one, other) and straddles(other, one) { return true }
+    }
+  }
+
+  false
+}
+
+expect crosses_itself([Point(0, 0), Point(9, 9), Point(0, 9), Point(9, 0)])
+
+test "every fold that a level allows is pinned, is as long as its stitches, and never crosses itself" {
   level = all[each(0..all.size)]
   folds = Reef(level.ledges, level.yarn)
   for i, ledge in level.ledges {
@@ -13,10 +32,13 @@ test "every fold that a level's yarn allows is pinned, and is as long as its sti
     while ledge.ground != :rock and spent <= level.yarn {
       rows += 1
       spent += row_size(ledge.span, rows)
-      shape = folds.shape(Fold { ledge: i, rows })
-      expect shape == ledge.fold(rows)
-      expect shape.points.first() == ledge.left and shape.points.last() == ledge.right()
-      expect (shape.length() - F64(row_size(ledge.span, rows)) * 16.0).abs() < 0.01
+      for lean in -3..=3 {
+        shape = folds.shape(Fold { ledge: i, rows, lean })
+        expect shape == ledge.fold(rows, lean: lean)
+        expect shape.points.first() == ledge.left and shape.points.last() == ledge.right()
+        expect (shape.length() - F64(row_size(ledge.span, rows)) * 16.0).abs() < 0.01
+        expect not crosses_itself(shape.points)
+      }
     }
   }
 }
@@ -76,7 +98,7 @@ test "all along each route, the crab stands on the fold that its ledge has" {
     game.beat(command)
     if game.crab.flight is not none { continue }
     ledge = game.crab.spot.ledge
-    ground = game.reef.shape(Fold { ledge, rows: game.crab.yarn.rows_on(ledge) })
+    ground = game.reef.shape(Fold(game.crab.yarn, ledge))
     expect ground.nearest_to(game.position()).distance_to(game.position()) < 0.01
   }
 }

@@ -19,7 +19,7 @@ pub fn a_pass_makes_the_fold_that_it_shows(
     == reef.end(crab.yarn, ledge, way.opposite())
   claim result
 
-  next = Fold { ledge, rows: crab.yarn.rows_on(ledge) + 1 }
+  next = Fold { ledge, rows: crab.yarn.rows_on(ledge) + 1, lean: crab.yarn.lean_of(ledge) }
   stitches = row_size(reef.ledges[ledge].span, next.rows)
   ball = crab.yarn.ball
   if ball < stitches { return true }

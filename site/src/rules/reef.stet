@@ -1,9 +1,9 @@
 // A level's ledges, with every fold that they could take worked out in advance. Which fold a ledge
-// has now depends on the rows in the yarn, so the yarn is passed to most of what's here.
+// has now depends on the rows and markers in the yarn, so that's passed to most of what's here.
 import ./curve { Curve }
 import ./ledge { Ledge }
 import ./point { Point, Way }
-import ./yarn { Yarn, row_size }
+import ./yarn { Yarn, marker_count, row_size }
 
 // There's nothing to land on below the abyss, or above the sky.
 pub const abyss = 800.0
@@ -12,31 +12,39 @@ const sky = -3000.0
 // A place to stand, which is `at` steps from a ledge's left end.
 pub data Spot { ledge: Int, at: Int }
 
-// Names the shape that a ledge has with this many rows.
-pub data Fold { ledge: Int, rows: Int }
+// Names the shape that a ledge has with this many rows, and this many notches of lean to the right.
+pub data Fold { ledge: Int, rows: Int, lean: Int }
 
-pub type Reef { pub readonly ledges: List<Ledge>, shapes: List<List<Curve>> }
+// The fold that a ledge has now.
+pub fn Fold.new(yarn: Yarn, ledge: Int) -> Fold {
+  Fold { ledge, rows: yarn.rows_on(ledge), lean: yarn.lean_of(ledge) }
+}
+
+const leans: List<Int> = List.filled_by(2 * marker_count + 1, i => i - marker_count)
+
+pub type Reef { pub readonly ledges: List<Ledge>, shapes: List<List<List<Curve>>> }
 
 pub fn Reef.new(ledges: [Ledge], yarn_length: Int) -> Reef {
   Reef { ledges, shapes: ledges.map(ledge => shapes_of(ledge, yarn_length)) }
 }
 
-// The last of these is one that the yarn can't finish, which is only ever a hint.
-fn shapes_of(ledge: Ledge, yarn_length: Int) -> List<Curve> {
-  var shapes: List<Curve> = [ledge.fold(0)], spent = 0
+// These go by rows, and then by lean. The yarn can't finish the last row, which is only ever a
+// hint.
+fn shapes_of(ledge: Ledge, yarn_length: Int) -> List<List<Curve>> {
+  var shapes: List<List<Curve>> = [ledge.folds(0, leans)], spent = 0
   while ledge.ground != :rock and spent <= yarn_length {
     spent += row_size(ledge.span, shapes.size)
-    shapes.push(ledge.fold(shapes.size))
+    shapes.push(ledge.folds(shapes.size, leans))
   }
 
   shapes
 }
 
-pub fn Reef.shape(self, fold: Fold) -> read Curve { @shapes[fold.ledge][fold.rows] }
-
-pub fn Reef.surface(self, yarn: Yarn, ledge: Int) -> read Curve {
-  @shape(Fold { ledge, rows: yarn.rows_on(ledge) })
+pub fn Reef.shape(self, fold: Fold) -> read Curve {
+  @shapes[fold.ledge][fold.rows][fold.lean + marker_count]
 }
+
+pub fn Reef.surface(self, yarn: Yarn, ledge: Int) -> read Curve { @shape(Fold(yarn, ledge)) }
 
 pub fn Reef.is_fabric(self, ledge: Int) -> Bool { @ledges[ledge].ground != :rock }
 

@@ -27,6 +27,7 @@ fn Recording.follow(edit self, leg: Leg) {
     :left(steps) => @give(:walk(:left), steps)
     :right(steps) => @give(:walk(:right), steps)
     :wait(beats) => @give(:rest, beats)
+    :mark => @give(:mark, 1)
     :pace(rows) => for _ in 0..rows { @cross() }
     :make(move) => {
       @give(:launch(move), 1)

@@ -1,14 +1,15 @@
-// The proof that the same steps always make the same folds. It compares two tries whose crabs are
-// alike, though their clocks, their bleach and their hazards may all differ.
+// The proof that the same steps and marks always make the same folds. It compares two tries whose
+// crabs are alike, though their clocks, their bleach and their hazards may all differ.
 import ./crab { Crab }
 import ./game { Command, Game }
-import ./reef { Reef }
+import ./reef { Fold, Reef }
 
 // These two work out what a beat does to a crab from the crab and the reef alone, and `Game.beat`
 // claims to agree with them.
 pub fn after_command(take crab: Crab, reef: Reef, command: Command) -> Crab {
   if command is :walk(way) { crab.walk(reef, way) }
   if command is :launch(move) { crab.launch(reef, move) }
+  if command == :mark { crab.mark(reef) }
   crab
 }
 
@@ -25,9 +26,8 @@ spec fn are_in_step(one: Game, other: Game) -> Bool {
 }
 
 spec fn have_same_folds(one: Game, other: Game) -> Bool {
-  identical(one.reef, other.reef) and every ledge: Int {
-    one.crab.yarn.rows_on(ledge) == other.crab.yarn.rows_on(ledge)
-  }
+  identical(one.reef, other.reef)
+    and every ledge: Int { Fold(one.crab.yarn, ledge) == Fold(other.crab.yarn, ledge) }
 }
 
 // Any command, on the ground or in flight, leaves the two tries with the same folds. The crabs stay
