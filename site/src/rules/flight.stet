@@ -30,14 +30,13 @@ pub fn hook(reef: Reef, yarn: Yarn, from: Spot) -> Flight? {
   claim if result is some(flight) { flight.landing is not none and flight.path.size >= 2 }
 
   start = reef.point(yarn, from)
-  var above = List<Spot>()
+  var above = List<(Spot, Point)>()
   for ledge in 0..reef.ledges.size {
     if ledge == from.ledge or reef.are_joined(ledge, from.ledge) { continue }
-    above.append(reef.spots(yarn, ledge).filter(spot => reef.point(yarn, spot).y < start.y))
+    above.append(reef.footholds(yarn, ledge).filter(((_, at)) => at.y < start.y))
   }
 
-  nearest = try above.min_by(spot => reef.point(yarn, spot).distance_to(start))
-  end = reef.point(yarn, nearest)
+  (nearest, end) = try above.min_by(((_, at)) => at.distance_to(start))
   if end.distance_to(start) > claw_reach { return none }
   Flight { move: :hook, path: [start, start.toward(end, 0.5), end], landing: nearest }
 }

@@ -44,7 +44,10 @@ pub fn Reef.shape(self, fold: Fold) -> read Curve {
   @shapes[fold.ledge][fold.rows][fold.lean + marker_count]
 }
 
-pub fn Reef.surface(self, yarn: Yarn, ledge: Int) -> read Curve { @shape(Fold(yarn, ledge)) }
+pub fn Reef.surface(self, yarn: Yarn, ledge: Int) -> read Curve {
+  // Flights ask this at every stitch, so rock is spared a reading of the strand.
+  @shape(if @is_fabric(ledge) { Fold(yarn, ledge) } else { Fold { ledge, rows: 0, lean: 0 } })
+}
 
 pub fn Reef.is_fabric(self, ledge: Int) -> Bool { @ledges[ledge].ground != :rock }
 
@@ -88,6 +91,14 @@ pub fn Reef.spots(self, yarn: Yarn, ledge: Int) -> List<Spot> {
   List.filled_by(@steps(yarn, ledge) + 1, at => Spot { ledge, at })
 }
 
+// Each of a ledge's spots with its point. Looking up the fold just once saves reading the strand
+// again for each.
+pub fn Reef.footholds(self, yarn: Yarn, ledge: Int) -> List<(Spot, Point)> {
+  top = @surface(yarn, ledge)
+  steps = F64(@steps(yarn, ledge))
+  @spots(yarn, ledge).map(spot => (spot, top.at(F64(spot.at) / steps)))
+}
+
 // The spot where a straight move first meets a ledge, if it does.
 pub fn Reef.landing(self, yarn: Yarn, from: Point, to: Point) -> Spot? {
   var hits = List<(Int, Point)>()
@@ -96,7 +107,7 @@ pub fn Reef.landing(self, yarn: Yarn, from: Point, to: Point) -> Spot? {
   }
 
   (ledge, first) = try hits.min_by(((_, hit)) => hit.distance_to(from))
-  @spots(yarn, ledge).min_by(spot => @point(yarn, spot).distance_to(first))
+  @footholds(yarn, ledge).min_by(((_, at)) => at.distance_to(first))?.0
 }
 
 // How far down light gets, before a ledge or a fold stops it.
