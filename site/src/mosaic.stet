@@ -29,7 +29,7 @@ pub fn tiles(reef: Reef, yarn: Yarn) -> List<Tile> {
 
     match piece {
       :chain(link) => laid.push(chain_tile(link))
-      :row(row) => laid.append(row_tiles(reef, row, yarn.lean_of(row.ledge)))
+      :row(row) => laid.append(row_tiles(reef, row, Fold(yarn, row.ledge)))
     }
   }
 
@@ -57,30 +57,39 @@ fn chain_tile(link: Link) -> Tile {
   Tile { first, second: Post { foot: link.to - half, head: link.to + half }, fold: none }
 }
 
-// Every row takes the lean that its ledge has now, whatever that was when the row was made.
-fn row_tiles(reef: Reef, row: Row, lean: Int) -> List<Tile> {
-  posts = List.filled_by(row.made + 1, i => post(reef, row, lean, i))
-  fold = Fold { ledge: row.ledge, rows: row.number, lean }
+// Every row takes the lean of its ledge's `top` fold, whatever that was when the row was made.
+fn row_tiles(reef: Reef, row: Row, top: Fold) -> List<Tile> {
+  posts = List.filled_by(row.made + 1, i => post(reef, row, top, i))
+  fold = Fold { ..top, rows: row.number }
   List.filled_by(row.made, i => Tile { first: posts[i], second: posts[i + 1], fold })
 }
 
 // The post that is this many stitches from where a row began.
-fn post(reef: Reef, row: Row, lean: Int, stitches: Int) -> Post {
+fn post(reef: Reef, row: Row, top: Fold, stitches: Int) -> Post {
   spacing = 1.0 / F64(row.stitches)
   share = F64(if row.way == :right { stitches } else { row.stitches - stitches }) * spacing
-  below = reef.shape(Fold { ledge: row.ledge, rows: row.number - 1, lean })
+  below = reef.shape(Fold { ..top, rows: row.number - 1 })
 
   // Until the row is finished, its stitches are crowded onto the fold below.
   if row.made < row.stitches {
     half = below.up_at(share, spacing) * least_depth * 0.7
-    return Post { foot: below.at(share) - half, head: below.at(share) + half }
+    middle = tucked(reef, top, row.number - 1, below.at(share))
+    return Post { foot: middle - half, head: middle + half }
   }
 
-  fold = reef.shape(Fold { ledge: row.ledge, rows: row.number, lean })
-  head = fold.at(share)
-  foot = below.nearest_to(head)
+  fold = reef.shape(Fold { ..top, rows: row.number })
+  head = tucked(reef, top, row.number, fold.at(share))
+  foot = tucked(reef, top, row.number - 1, below.nearest_to(head))
 
   // Rows crowd together near the pins, where a tile is widened so that it can still be seen.
   padding = fold.up_at(share, spacing) * max(0.0, least_depth - head.distance_to(foot)) / 2.0
   Post { foot: foot - padding, head: head + padding }
+}
+
+// Deep ruffles cut into the rows under them. So where a point on the fold of this many rows would
+// poke out of a leaning top, it's pulled in.
+fn tucked(reef: Reef, top: Fold, rows: Int, point: Point) -> Point {
+  outline = reef.shape(top)
+  if top.lean == 0 or rows == top.rows or outline.encloses(point) { return point }
+  outline.nearest_to(point)
 }

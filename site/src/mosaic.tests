@@ -1,8 +1,10 @@
 import ./rules/crab { Crab }
+import ./rules/curve { Curve }
 import ./rules/game { Game }
 import ./rules/ledge { Ledge, Pattern }
 import ./rules/level { Level }
 import ./rules/levels
+import ./rules/point { Way }
 import ./rules/route
 
 test "the tiles follow the strand out along one row, and back along the next" {
@@ -34,6 +36,42 @@ test "each finished row's tiles reach up to the fold that was hinted at" {
 
     // A thin tile is widened to 9, which can lift its top by half of that.
     for i, tile in laid { expect tile.first.head.distance_to(corners[i]) < 4.51 }
+  }
+}
+
+// How far a point is outside a fold. One that's inside has the fold wind right round it.
+fn overhang(top: Curve, point: Point) -> F64 {
+  var turned = 0.0
+  for i, corner in top.points {
+    (from, to) = (corner - point, top.points[(i + 1) % top.points.size] - point)
+    turned += from.upright().dot(to).atan2(from.dot(to))
+  }
+
+  edge = Curve { points: top.points + [top.points[0]] }
+  if turned.abs() > 6.0 { 0.0 } else { edge.nearest_to(point).distance_to(point) }
+}
+
+test "no earlier row pokes out of a leaning fold, however late its markers go on" {
+  (pull, first_marked) = (each(Way.all), each(1, 4, 8))
+  ledge = Ledge { left: Point(352, 560), span: 10, ground: :fabric(each(Pattern.all), :right) }
+  ground = Reef([ledge], 400)
+  var crab = Crab(400)
+  for rows in 1..=10 {
+    while crab.yarn.rows_on(0) < rows {
+      if rows >= first_marked and crab.next_pull(ground) == pull { crab.mark(ground) }
+      crab.walk(ground, if rows % 2 == 1 { :right } else { :left })
+    }
+
+    if rows < first_marked { continue }
+    top = ledge.fold(rows, lean: pull.step * min(3, rows + 1 - first_marked))
+    for tile in tiles(ground, crab.yarn) {
+      // A thin tile is widened to 9, so half of that can be over the edge.
+      expect overhang(top, tile.first.head) < 4.51 and overhang(top, tile.first.foot) < 4.51
+      if tile.row() == 1 { expect (tile.first.foot.y - 560.0).abs() < 4.51 }
+      if tile.row() == rows {
+        expect top.points.any(at => at.distance_to(tile.first.head) < 4.51)
+      }
+    }
   }
 }
 

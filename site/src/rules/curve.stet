@@ -52,6 +52,21 @@ pub fn Curve.nearest_to(self, target: Point) -> Point {
   nearest
 }
 
+// Whether a point is inside the curve, once its two ends are joined.
+pub fn Curve.encloses(self, point: Point) -> Bool {
+  var is_inside = false, from = @points[@segments()]
+  for to in @points {
+    if (from.y < point.y) != (to.y < point.y) {
+      crossing = from.toward(to, (point.y - from.y) / (to.y - from.y))
+      if point.x < crossing.x { is_inside = not is_inside }
+    }
+
+    from = to
+  }
+
+  is_inside
+}
+
 // Where a straight move comes down on the curve. A move that passes through from below misses.
 pub fn Curve.landing(self, from: Point, to: Point) -> Point? {
   var hits = List<Point>()
