@@ -31,7 +31,10 @@ fn whereabouts() -> Text {
   crab = session.game.crab
   if crab.flight is not none { return "in open water" }
   if not session.game.reef.is_fabric(crab.spot.ledge) { return "on a rock" }
-  "on a ledge with {crab.yarn.rows_on(crab.spot.ledge).with_noun("row")}"
+  ledge = "on a ledge with {crab.yarn.rows_on(crab.spot.ledge).with_noun("row")}"
+  lean = crab.yarn.lean_of(crab.spot.ledge)
+  if lean == 0 { return ledge }
+  "{ledge}, leaning {lean.abs()} {if lean < 0 { "left" } else { "right" }}"
 }
 
 view Page() {

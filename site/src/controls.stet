@@ -12,6 +12,7 @@ pub table command_for_key(code: Str) -> Command? {
   "ArrowUp" or "KeyW"    => :launch(:hook)
   "ArrowDown" or "KeyS"  => :launch(:drop)
   "Space"                => :launch(:tug)
+  "KeyE"                 => :mark
   else                   => none
 }
 
@@ -27,8 +28,8 @@ pub fn Controls.press(edit self, source: Str, command: Command) {
   @release(source)
   if @taps.size < most_waiting_taps { @taps.push(command) }
 
-  // A tug undoes too much to be left waiting for its chance.
-  if command != :launch(:tug) { @held.push(Hold { source, command }) }
+  // A tug undoes too much to be left waiting for its chance, and a marker is meant for one stitch.
+  if command is not :launch(:tug) | :mark { @held.push(Hold { source, command }) }
 }
 
 pub fn Controls.release(edit self, source: Str) { @held.retain(hold => hold.source != source) }
@@ -39,8 +40,12 @@ pub fn Controls.let_go(edit self, command: Command) {
 }
 
 // A held hook or drop waits until it's `possible`, and then happens once.
-pub fn Controls.next(edit self, possible: [Move]) -> Command {
+pub fn Controls.next(edit self, possible: [Move], can_mark: Bool = false) -> Command {
   @taps.retain(tap => can_happen(tap, possible))
+
+  // A marker is judged after the steps that were tapped before it, and takes no beat if it's
+  // refused.
+  while not can_mark and @taps.first() == :mark { @taps.remove(0) }
   ready = @held.map(hold => hold.command).filter(held => can_happen(held, possible))
   command = if @taps.is_empty() {
     ready.first_where(held => held is :launch(_)) else ready.last() else Command.rest

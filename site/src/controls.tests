@@ -31,3 +31,21 @@ test "a tug that's pressed too early doesn't go off later" {
   expect controls.next([]) == :rest
   expect controls.next([:tug]) == :rest
 }
+
+test "a marker takes one beat from a held walk, and a refused one takes none and isn't tried again" {
+  can_mark = each(true, false)
+  var controls = Controls()
+  controls.press("KeyD", :walk(:right))
+  expect controls.next([]) == :walk(:right)
+  controls.press("KeyE", :mark)
+  expect controls.next([], can_mark: can_mark) == if can_mark { :mark } else { :walk(:right) }
+  expect controls.next([], can_mark: true) == :walk(:right)
+}
+
+test "a step off a pin and a marker, tapped within one beat, mark that step's stitch" {
+  var controls = Controls()
+  controls.press("KeyD", :walk(:right))
+  controls.press("KeyE", :mark)
+  expect controls.next([], can_mark: false) == :walk(:right)
+  expect controls.next([], can_mark: true) == :mark
+}

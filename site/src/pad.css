@@ -17,6 +17,7 @@
 
 .pad button.ready { background: #ffe680; color: #24123f }
 .pad button.unsafe { background: #ff5d73 }
+.pad button.pulling { background: #8ff0ff; color: #24123f }
 .pad button:active { translate: 0 2px }
 
 /* A mark tells gold from red. It sits on the corner, so that no button moves under a thumb. */
@@ -33,10 +34,12 @@
   pointer-events: none;
 }
 
-/* Each thumb gets its own buttons, and there's no Space key to name. */
+.pad button svg.left { inset: -7px auto auto -4px }
+
+/* Each thumb gets its own buttons, and there's no Space or E key to name. */
 @media (max-width: 720px), (pointer: coarse) {
   .pad { width: 100%; gap: 6px }
   .pad button { flex: 0 1 5rem; flex-direction: column; height: min(4.5rem, 13vh); padding: 0 }
   .pad button:nth-child(2) { margin-right: auto }
-  .pad button:last-child b { display: none }
+  .pad button:nth-child(n + 5) b { display: none }
 }

@@ -1,6 +1,7 @@
 // A line of advice, and buttons that show the keys and work by touch.
 import icons { Icon }
 import ./rules/game { Command, Game, Plan }
+import ./rules/point { Way }
 import ./session
 
 fn advice(game: Game) -> Text {
@@ -29,12 +30,14 @@ pub view Pad() {
       <PadButton label="Hook" cap="↑" command={:launch(:hook)}/>
       <PadButton label="Drop" cap="↓" command={:launch(:drop)}/>
       <PadButton label="Tug" cap="Space" command={:launch(:tug)}/>
+      <PadButton label="Mark" cap="E" command={:mark}/>
     </div>
   </footer>
 }
 
-// A button's name for a screen reader, which says what the move's path shows.
-fn spoken(label: Str, plan: Plan?) -> Text {
+// A button's name for a screen reader, which says what the move's path or the marker's arrow shows.
+fn spoken(label: Str, plan: Plan?, pull: Way?) -> Text {
+  if pull is some(way) { return "{label}, pulls {way.name}" }
   shown = plan else return label
   match shown.verdict {
     :safe => "{label}, safe"
@@ -47,6 +50,7 @@ view PadButton(label: Str, cap: Str, command: Command) {
   live plan = session.plans.first_where(shown => command == :launch(shown.flight.move))
   live is_safe = @plan?.verdict == :safe
   live is_unsafe = @plan?.verdict == :unsafe
+  live pull = if command == :mark { session.pull } else { none }
 
   // A click that has no count came from a keyboard or a screen reader, with no press before it.
   fn tap(event: PointerEvent) {
@@ -55,22 +59,31 @@ view PadButton(label: Str, cap: Str, command: Command) {
     session.release(label)
   }
 
+  // Enter clicks again and again while it's held, and one press is one attempt at a marker.
+  fn ignore_held(event: KeyEvent) {
+    if command == :mark and event.repeat and event.key == "Enter" { event.prevent_default() }
+  }
+
   // Listening for moves makes the button hear a release that happens outside it.
   <button
     class="plain"
     class.ready={@is_safe or @is_unsafe}
     class.unsafe={@is_unsafe}
-    aria-label={spoken(label, @plan)}
+    class.pulling={@pull is not none}
+    aria-label={spoken(label, @plan, @pull)}
     on.pointerdown={if event.button == 0 { session.press(label, command) }}
     on.pointermove={}
     on.pointerup={session.release(label)}
     on.pointercancel={session.release(label)}
     on.contextmenu.prevent={}
     on.click={tap(event)}
+    on.keydown={ignore_held(event)}
   >
     <b>{cap}</b>
     {label}
     if @is_safe { <Icon class="tick" name={icons.check}/> }
     if @is_unsafe { <Icon class="cross" name={icons.x}/> }
+    if @pull == :left { <Icon class="left" name={icons.arrow_left}/> }
+    if @pull == :right { <Icon class="right" name={icons.arrow_right}/> }
   </button>
 }

@@ -1,5 +1,7 @@
 import test_tabs { BrowserTab, css, role, wait }
-import ./playing { move_buttons, played_by_keys, yarn_sum }
+import ./playing {
+  hold, move_buttons, open_game, played_by_keys, pull_shown, spare_markers, yarn_sum,
+}
 import ./rules/level { Level }
 import ./rules/levels
 import ./rules/point { Way }
@@ -103,4 +105,56 @@ test "a tug short of the sun has a gold button, and the crab plays on" with test
   tab.press("space")
   wait(2500ms)
   expect yarn_sum(tab) == "28 in reef + 372 on ball = 400" and tab.count(css(".ending")) == 0
+}
+
+fn tap_keys(tab: BrowserTab, key: Str, times: Int = 1) {
+  for _ in 0..times {
+    tab.press(key)
+    wait(250ms)
+  }
+}
+
+test "E is refused on the pin and halfway, and a step later it leans the fold" with test_tabs {
+  set_time_limit(120s)
+  tab = open_game()
+  for _ in 0..2 {
+    tap_keys(tab, "right", times: 8)
+    tap_keys(tab, "e")
+    expect pull_shown(tab) is none and spare_markers(tab) == 3
+  }
+
+  tap_keys(tab, "right")
+  expect pull_shown(tab) == :right
+  tap_keys(tab, "e")
+  expect spare_markers(tab) == 2 and yarn_sum(tab) == "37 in reef + 183 on ball = 220"
+  tap_keys(tab, "right")
+  tap_keys(tab, "e")
+  expect pull_shown(tab) is none and spare_markers(tab) == 2
+  tap_keys(tab, "right", times: 6)
+  expect tab.is_visible(role(:img, "The crab is on a ledge with 1 row, leaning 1 right"))
+  expect yarn_sum(tab) == "44 in reef + 176 on ball = 220"
+  tab.press("r")
+  expect spare_markers(tab) == 3
+}
+
+test "E or the Mark button takes one beat from a crab that's walking" with test_tabs {
+  tab = open_game()
+  tab.key_down("right")
+  wait(1s)
+  expect pull_shown(tab) == :left
+  each(tab.press("e"), tab.click("Mark, pulls left"), tab.press_in("Mark, pulls left", "enter"))
+  wait(500ms)
+  expect spare_markers(tab) == 2 and yarn_sum(tab) == "37 in reef + 183 on ball = 220"
+}
+
+test "a press that's refused isn't tried again, however long it's held" with test_tabs {
+  key = each("e", "enter")
+  tab = open_game()
+  tab.focus("Mark")
+  tab.key_down(key)
+  hold(tab, "right", 1s)
+  tab.key_repeat(key)
+  wait(250ms)
+  expect pull_shown(tab) == :left and spare_markers(tab) == 3
+  expect yarn_sum(tab) == "32 in reef + 188 on ball = 220"
 }

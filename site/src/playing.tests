@@ -3,6 +3,7 @@ import test_tabs { BrowserTab, TestColor, css, open_blank_tab, wait }
 import ./rules/flight { Move }
 import ./rules/game { Command, Game }
 import ./rules/level { Leg, Level }
+import ./rules/point { Way }
 import ./rules/route
 
 // A tab whose pixels are the sea's units, and whose frames are three beats apart.
@@ -29,6 +30,21 @@ pub fn seen_at(tab: BrowserTab, x: F64, y: F64) -> TestColor {
 
 pub fn yarn_sum(tab: BrowserTab) -> Text { tab.texts(css(".sum")).join("") }
 pub fn lead(tab: BrowserTab) -> Text { tab.texts(css(".lead")).join("") }
+
+pub fn spare_markers(tab: BrowserTab) -> Int {
+  shown = tab.count(css(".markers .spare"))
+  expect tab.name_of(css(".markers")) == shown.with_noun("spare marker")
+  shown
+}
+
+// The way that the Mark button points. Its light and its name have to agree with its arrow.
+pub fn pull_shown(tab: BrowserTab) -> Way? {
+  button = ".pad button:nth-child(6)"
+  pull = Way.all.first_where(way => tab.count(css("{button} svg.{way.name}")) == 1)
+  expect tab.is_visible(css("{button}.pulling")) == (pull is not none)
+  expect tab.name_of(css(button)) == (pull.map(way => "Mark, pulls {way.name}") else "Mark")
+  pull
+}
 
 // The color of the Hook, Drop and Tug buttons, each with what a screen reader calls it.
 pub fn move_buttons(tab: BrowserTab) -> List<Text> {
@@ -121,6 +137,8 @@ pub fn played_by_keys(level: Level, legs: [Leg]) -> BrowserTab {
     expect yarn_sum(tab) == "{yarn.in_reef()} in reef + {yarn.ball} on ball = {level.yarn}"
     expect lead(tab) == "Bleach {stroke.game.lead()} behind"
     expect move_buttons(tab) == buttons_for(stroke.game)
+    expect spare_markers(tab) == yarn.spare_markers
+    expect pull_shown(tab) == stroke.game.crab.next_pull(stroke.game.reef)
   }
 
   tab

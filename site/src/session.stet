@@ -44,6 +44,9 @@ pub live is_steering = @mode == :playing and @ending is none
 // Where each move would lead from where the crab stands, even one that it can't pay for.
 pub live plans = @game.plans()
 
+// The way that a marker would pull, unless it would be refused.
+pub live pull = if @game.outcome is none { @game.crab.next_pull(@game.reef) } else { none }
+
 fn title_game(commands: [Command]) -> Game {
   var shown = Game(levels.all[title_level])
   for command in commands[..title_beats] { shown.beat(command) }
@@ -141,7 +144,7 @@ fn beat() {
 fn next_command() -> Command {
   if @mode != :playing { return @script.get(@game.beats) else :rest }
   possible = @plans.filter(plan => plan.verdict != :refused).map(plan => plan.flight.move)
-  @controls.next(possible)
+  @controls.next(possible, can_mark: @pull is not none)
 }
 
 fn record_finish() {
