@@ -5,6 +5,7 @@ import ./rules/reef { Fold }
 pub type Event =
   | stitched(made: Int)
   | stepped
+  | marked
   | buckled(Fold)
   | ripped(ledge: Int)
   | landed
@@ -26,6 +27,7 @@ fn yarn_event(before: Game, after: Game) -> Event? {
   rows = now.rows_on(ledge)
   if rows > was.rows_on(ledge) { return :buckled(Fold(now, ledge)) }
   if rows < was.rows_on(ledge) { return :ripped(ledge) }
+  if now.spare_markers < was.spare_markers { return :marked }
   if now.ball == was.ball or before.crab.flight is not none { return none }
   if now.working_row() is some(row) { :stitched(row.made) } else { :stepped }
 }

@@ -1,5 +1,5 @@
 // Lays out the strand as tiles, in the order that the bleach will reach them.
-import ./rules/point { Point }
+import ./rules/point { Point, Way }
 import ./rules/reef { Fold, Reef }
 import ./rules/yarn { Link, Row, Yarn, stitches_in }
 
@@ -34,6 +34,26 @@ pub fn tiles(reef: Reef, yarn: Yarn) -> List<Tile> {
   }
 
   laid
+}
+
+// A marker that's `along` stitches from the start of the strand, and so on that tile.
+pub data Marker { along: Int, pull: Way? }
+
+pub fn markers(yarn: Yarn) -> List<Marker> {
+  var found = List<Marker>(), start = 0
+  for i, piece in yarn.strand {
+    if piece is :row(row) and row.marker is some(stitch) {
+      is_left_behind = row.made < row.stitches and i < yarn.strand.size - 1
+      found.push(Marker {
+        along: start + stitch - 1,
+        pull: if is_left_behind { none } else { row.pull() },
+      })
+    }
+
+    start += stitches_in(piece)
+  }
+
+  found
 }
 
 // Yarn that spans a gap in the mosaic, `along` stitches from the start of the strand.

@@ -2,9 +2,8 @@ import ./rules/crab { Crab }
 import ./rules/curve { Curve }
 import ./rules/game { Game }
 import ./rules/ledge { Ledge, Pattern }
-import ./rules/level { Level }
+import ./rules/level { Leg, Level }
 import ./rules/levels
-import ./rules/point { Way }
 import ./rules/route
 
 test "the tiles follow the strand out along one row, and back along the next" {
@@ -106,4 +105,20 @@ test "the strand is unbroken up to the crab, whichever flight of a route the bal
       short.beat(:rest)
     }
   }
+}
+
+test "each marker is on the tile of its stitch, and one that was left behind has no pull" {
+  legs: List<Leg> = [
+    :right(11), :mark, :right(13), :left(2), :mark, :left(17), :pace(3), :left(1), :mark, :left(14),
+    :make(:hook),
+  ]
+  (played, last_pull) = each((10, some(Way.right)), (11, none))
+  game = route.played(Level { ..levels.all[0], route: legs[..played] })
+
+  // The first, second and sixth rows begin after 28, 44 and 148 stitches.
+  expect markers(game.crab.yarn) == [
+    Marker { along: 30, pull: :left },
+    Marker { along: 45, pull: :right },
+    Marker { along: 148, pull: last_pull },
+  ]
 }

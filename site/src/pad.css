@@ -34,8 +34,6 @@
   pointer-events: none;
 }
 
-.pad button svg.left { inset: -7px auto auto -4px }
-
 /* Each thumb gets its own buttons, and there's no Space or E key to name. */
 @media (max-width: 720px), (pointer: coarse) {
   .pad { width: 100%; gap: 6px }

@@ -19,6 +19,7 @@ pub fn play(event: events.Event) {
   match event {
     :stitched(made) => notes([run[made % run.size]], volume: 0.05, seconds: 0.14)
     :stepped => notes([-5], volume: 0.03, seconds: 0.04)
+    :marked => notes([24, 19], gap: 0.03, volume: 0.07, seconds: 0.08)
     :buckled(fold) => notes([-12, -5, 4].map(note => note + run[fold.rows % run.size]))
     :ripped(_) => notes([19, 16, 12, 7, 4, 0, -5, -12], gap: 0.022)
     :landed => notes([-17], seconds: 0.15)

@@ -8,11 +8,13 @@ import ../scene { Scene }
 import ./pen { Pen }
 import ./stitches
 
-// A ghost of the fold, with a bead for each stitch that lights up as the stitch is made.
-pub fn fold(pen: Pen, game: Game) {
+// A ghost of the fold, with a bead for each stitch that lights up as the stitch is made. A dark
+// edge sets it off from any tiles behind it.
+pub fn fold(pen: Pen, game: Game, is_edged: Bool = false) {
   hint = game.crab.hint(game.reef) else return
   ghost = game.reef.shape(hint)
   pen.shape(ghost.points, "rgb(255 255 255 / 0.12)")
+  if is_edged { pen.line(ghost.points, 6, "rgb(36 18 63 / 0.7)") }
   pen.line(ghost.points, 1.2, "rgb(255 255 255 / 0.5)")
   working = game.crab.yarn.working_row()
   for i in 0..ghost.segments() {

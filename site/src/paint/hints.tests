@@ -26,8 +26,8 @@ fn share_of(row: Int, made: F64, stitches: Int) -> F64 {
 }
 
 // The shape comes from the ledge itself, and not from the hint that the painter is given.
-fn expect_ghost(tab: BrowserTab, ledge: Ledge, row: Int, made: Int) {
-  (below, ghost) = (ledge.fold(row - 1), ledge.fold(row))
+fn expect_ghost(tab: BrowserTab, ledge: Ledge, row: Int, made: Int, lean: Int = 0) {
+  (below, ghost) = (ledge.fold(row - 1), ledge.fold(row, lean: lean))
   stitches = ghost.segments()
 
   // The crab is drawn a step behind the rules.
@@ -80,6 +80,18 @@ test "each row of a curl has its ghost, even the one that the yarn runs out in" 
   // The way to the pin took 22 stitches and ten rows took 355, which left 63 for a row of 85.
   expect yarn_sum(tab) == "440 in reef + 0 on ball = 440"
   expect_ghost(tab, curl, 11, 63)
+}
+
+test "the ghost leans as soon as a marker goes on, and straightens when that's unpicked" {
+  set_time_limit(120s)
+  hump = levels.all[0].ledges[1]
+  tab = open_game()
+  for row in 1..=3 { hold(tab, key_for_row(row), 2s) }
+  hold(tab, "left", 500ms)
+  hold(tab, "e", 250ms)
+  expect_ghost(tab, hump, 4, 6, lean: 1)
+  hold(tab, "right", 250ms)
+  expect_ghost(tab, hump, 4, 3)
 }
 
 test "a refused move's label gives its whole cost, and not what the ball is short by" {

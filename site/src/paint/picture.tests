@@ -11,6 +11,7 @@ with test_tabs
 
 fn is_white(color: TestColor) -> Bool { min(color.r, min(color.g, color.b)) > 225 }
 fn is_warm(color: TestColor) -> Bool { color.r > 220 and color.g < 200 }
+fn is_marker(color: TestColor) -> Bool { (color.r, color.g, color.b) == (143, 240, 255) }
 fn is_gray(color: TestColor) -> Bool { color.r == color.g == color.b and 100 < color.r < 200 }
 
 test "the tiles turn white one by one, from the start of the strand" {
@@ -122,4 +123,19 @@ test "a tug leaves a loose thread, from the end of the strand to where the crab 
 
   // It runs from the pin at (288, 480) to (381, 326), and the bleach has just passed it.
   expect 20.any_below(i => is_white(seen_at(tab, 330.0 + F64(i), 400)))
+}
+
+test "a marker is drawn on its stitch, and rises with it into the leaning fold" {
+  tab = open_game()
+  hold(tab, "right", 1500ms)
+  tab.press("e")
+  wait(250ms)
+  hold(tab, "right", 250ms)
+
+  // It's on the tenth of 16 stitches, which are crowded 14 apart from the pin at 448.
+  expect is_marker(seen_at(tab, 581, 566)) and is_marker(seen_at(tab, 593, 560))
+  hold(tab, "right", 2s)
+  game = route.played(Level { ..levels.all[0], route: [:right(18), :mark, :right(6)] })
+  stitch = mosaic.tiles(game.reef, game.crab.yarn)[37].center()
+  expect is_marker(seen_at(tab, stitch.x, stitch.y + 6.0)) and not is_marker(seen_at(tab, 581, 566))
 }

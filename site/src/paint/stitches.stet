@@ -8,6 +8,7 @@ import ../scene { Scene, spark_seconds }
 import ./pen { Pen }
 
 const grout = "#24123f"
+const marker_color = "#8ff0ff"
 const row_hues = [332, 12, 36, 52, 150, 182, 208, 262, 298]
 
 // How pale the stitches just ahead of the bleach have turned.
@@ -56,6 +57,21 @@ fn paint_thread(pen: Pen, thread: Thread, bleached: Int) {
   pallor = if thread.along <= bleached { 1.0 } else { 0.0 }
   sag = thread.from.toward(thread.to, 0.7) + Point(0, 18)
   pen.bow(thread.from, sag, thread.to, 2, color(0, thread.along, pallor))
+}
+
+// Each marker is a ring on its stitch, with a point on the side that it pulls to.
+pub fn markers(pen: Pen, game: Game, scene: Scene) {
+  for marker in mosaic.markers(game.crab.yarn) {
+    center = scene.tiles[marker.along].center()
+    if marker.pull is some(way) {
+      arrow = [Point(5, -7.5), Point(19, 0), Point(5, 7.5)]
+      pen.shape(arrow.map(corner => center + corner * F64(way.step)), marker_color)
+      pen.stroke(2, grout)
+    }
+
+    pen.disc(center, 10, grout)
+    pen.ring(center, 6, 4, marker_color)
+  }
 }
 
 pub fn sparks(pen: Pen, scene: Scene) {
