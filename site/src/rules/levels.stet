@@ -6,7 +6,7 @@ import ./point { Point, Way }
 
 pub const all: List<Level> = [
   casting_on(), stair_stitch(), over_the_top(), frogging(), short_ball(), pincushion(),
-  buying_time(), parasol(), jelly_tide(), binding_off(),
+  buying_time(), parasol(), jelly_tide(), place_marker(), binding_off(),
 ]
 
 fn rock(x: F64, y: F64, span: u8) -> Ledge { Ledge { left: Point(x, y), span, ground: :rock } }
@@ -183,6 +183,23 @@ fn jelly_tide() -> Level {
     cool_water: Point(1195, 309),
     route: [
       :right(2), :pace(4), :right(17), :make(:tug), :pace(4), :right(13), :wait(36), :make(:tug),
+    ],
+  }
+}
+
+fn place_marker() -> Level {
+  Level {
+    name: "Place Marker",
+    tip: "Mark a stitch with E near the right pin, once in each row. That leans the hump to the low shelf.",
+    yarn: 200,
+    bleach_speed: 1,
+    head_start: 20,
+    ledges: [rock(0, 560, 28), fabric(448, 560, 14, :hump), rock(672, 350, 5), rock(512, 307, 11)],
+    pearl: Point(752, 448),
+    cool_water: Point(560, 271),
+    route: [
+      :right(20), :mark, :right(4), :left(4), :mark, :left(15), :right(15), :mark, :right(8),
+      :pace(2), :left(18), :make(:hook), :make(:hook), :left(7),
     ],
   }
 }

@@ -5,9 +5,13 @@ import ./levels
 import ./reef { Fold }
 import ./route
 
+pub fn level_named(name: Str) -> Level {
+  levels.all.first_where(level => level.name == name) else panic("there's no such level")
+}
+
 // A new try that has walked to the first ledge that takes rows, and then gone on by these legs.
 fn after(legs: [Leg], name: Str = "Casting On") -> Game {
-  level = levels.all.first_where(listed => listed.name == name) else panic("there's no such level")
+  level = level_named(name)
   to_the_pin = Leg.right(Int(level.ledges[0].span) - level.head_start)
   route.played(Level { ..level, route: [to_the_pin] + legs })
 }
