@@ -44,7 +44,7 @@ test "finishing a level leads to the next, and is remembered" {
   expect tab.is_visible("Continue at level 2")
   tab.click("Levels")
   expect tab.texts(css(".levels small"))[..2] == ["Best 11.8 s", "Not finished"]
-  expect tab.is_visible("0 of 11 pearls")
+  expect tab.is_visible("0 of 12 pearls")
 }
 
 test "a tug that falls short ends the try, and Space starts another" {
@@ -223,7 +223,7 @@ test "the list counts the pearls that have been saved" {
   tab = open_game()
   tab.store(:local, "progress", `{"finished":{"Frogging":{"beats":90,"has_pearl":true}}}`)
   tab.click("Levels")
-  expect tab.is_visible("1 of 11 pearls")
+  expect tab.is_visible("1 of 12 pearls")
   expect tab.texts(css(".levels small"))[2..5]
     == ["Not finished", "Best 7.5 s, pearl", "Not finished"]
 }
@@ -246,7 +246,7 @@ test "a fling through the pearl is counted at the end" {
   hold(tab, "right", 3500ms)
   expect tab.has_text(css(".ending"), "with the pearl")
   tab.click("Levels")
-  expect tab.is_visible("1 of 11 pearls")
+  expect tab.is_visible("1 of 12 pearls")
 }
 
 test "R restarts from the pause screen, which lists it" {

@@ -6,7 +6,7 @@ import ./point { Point, Way }
 
 pub const all: List<Level> = [
   casting_on(), stair_stitch(), over_the_top(), frogging(), short_ball(), pincushion(),
-  buying_time(), parasol(), jelly_tide(), place_marker(), binding_off(),
+  buying_time(), parasol(), jelly_tide(), place_marker(), lean_to(), binding_off(),
 ]
 
 fn rock(x: F64, y: F64, span: u8) -> Ledge { Ledge { left: Point(x, y), span, ground: :rock } }
@@ -200,6 +200,24 @@ fn place_marker() -> Level {
     route: [
       :right(20), :mark, :right(4), :left(4), :mark, :left(15), :right(15), :mark, :right(8),
       :pace(2), :left(18), :make(:hook), :make(:hook), :left(7),
+    ],
+  }
+}
+
+fn lean_to() -> Level {
+  Level {
+    name: "Lean-To",
+    tip: "These stairs are too steep for shade. Lean them right into a long roof, and don't dawdle.",
+    yarn: 350,
+    bleach_speed: 3,
+    head_start: 12,
+    ledges: [rock(0, 560, 18), fabric(288, 560, 12, :stairs), rock(480, 560, 36)],
+    sunbeams: [Sunbeam { left: 520, right: 776, heat: 468 }],
+    pearl: Point(664, 388),
+    cool_water: Point(980, 524),
+    route: [
+      :right(16), :mark, :right(4), :left(4), :mark, :left(13), :right(14), :mark, :right(7),
+      :pace(4), :left(24), :right(24), :right(30),
     ],
   }
 }

@@ -104,3 +104,27 @@ test "an empty ball can still mark, and spare markers don't save a stranded crab
   stranded = after([:pace(10), :right(57), :make(:drop)], name: "Over the Top")
   expect stranded.outcome == :stranded and gauge(stranded) == (440, 0, 3)
 }
+
+test "Lean-To's route walks in the leaning shade, and comes within four seconds of the bleach" {
+  var game = Game(level_named("Lean-To")), shaded_steps = 0, close_calls = 0
+  beam = game.level.sunbeams[0]
+  for command in route.commands(game) {
+    game.beat(command)
+    if game.crab.spot.ledge != 2 or game.sun_heat() is not none { continue }
+    if beam.left <= game.position().x <= beam.right { shaded_steps += 1 }
+    var resting = copy game
+    for _ in 0..48 { resting.beat(:rest) }
+    if resting.outcome == :bleached and game.is_close_call() { close_calls += 1 }
+  }
+
+  // Unmarked, seven rows shade only six of those steps.
+  expect shaded_steps == 12 and close_calls > 0
+}
+
+test "an eighth row gets a slow crab through Lean-To, even with only two markers" {
+  legs: List<Leg> = [
+    :right(9), :mark, :right(5), :left(1), :mark, :left(16), :pace(6), :wait(240), :right(38),
+    :make(:drop), :right(20),
+  ]
+  expect after(legs, name: "Lean-To").outcome == :cooled
+}

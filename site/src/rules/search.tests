@@ -68,5 +68,5 @@ test "the search finds unmarked ways by a hook, a tug, a long lead and a roof" {
 
 test "the search finds no way through a markers' level without them" {
   set_time_limit(240s)
-  expect not can_finish("Place Marker", [])
+  expect not can_finish(each("Place Marker", "Lean-To"), [])
 }
