@@ -44,7 +44,7 @@ test "finishing a level leads to the next, and is remembered" {
   expect tab.is_visible("Continue at level 2")
   tab.click("Levels")
   expect tab.texts(css(".levels small"))[..2] == ["Best 11.8 s", "Not finished"]
-  expect tab.is_visible("0 of 12 pearls")
+  expect tab.is_visible("0 of 13 pearls")
 }
 
 test "a tug that falls short ends the try, and Space starts another" {
@@ -223,9 +223,29 @@ test "the list counts the pearls that have been saved" {
   tab = open_game()
   tab.store(:local, "progress", `{"finished":{"Frogging":{"beats":90,"has_pearl":true}}}`)
   tab.click("Levels")
-  expect tab.is_visible("1 of 12 pearls")
+  expect tab.is_visible("1 of 13 pearls")
   expect tab.texts(css(".levels small"))[2..5]
     == ["Not finished", "Best 7.5 s, pearl", "Not finished"]
+}
+
+test "a player who had finished the ten old levels keeps them, and has three new ones to play" {
+  old_levels = [
+    "Casting On", "Stair Stitch", "Over the Top", "Frogging", "Short Ball", "Pincushion",
+    "Buying Time", "Parasol", "Jelly Tide", "Binding Off",
+  ]
+  bests =
+    List.filled_by(10, i => "\"{old_levels[i]}\":\{\"beats\":{12 * (i + 1)},\"has_pearl\":true}")
+  tab = open_game()
+  tab.store(:local, "progress", "\{\"finished\":\{{bests.join(",")}}}")
+  tab.reload()
+  expect tab.is_visible("Continue at level 10")
+  tab.click("Levels")
+  expect tab.is_visible("10 of 13 pearls")
+  results = tab.texts(css(".levels small"))
+  expect results[..9] == List.filled_by(9, i => "Best {i + 1}.0 s, pearl")
+  expect results[9..] == ["Not finished", "Not finished", "Not finished", "Best 10.0 s, pearl"]
+  tab.click(css(".levels b", text: "Binding Off"))
+  expect tab.texts(css("h1")) == ["13 Binding Off"]
 }
 
 test "random clicks and keys don't break the page" {
@@ -246,7 +266,7 @@ test "a fling through the pearl is counted at the end" {
   hold(tab, "right", 3500ms)
   expect tab.has_text(css(".ending"), "with the pearl")
   tab.click("Levels")
-  expect tab.is_visible("1 of 12 pearls")
+  expect tab.is_visible("1 of 13 pearls")
 }
 
 test "R restarts from the pause screen, which lists it" {

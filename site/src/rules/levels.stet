@@ -6,7 +6,7 @@ import ./point { Point, Way }
 
 pub const all: List<Level> = [
   casting_on(), stair_stitch(), over_the_top(), frogging(), short_ball(), pincushion(),
-  buying_time(), parasol(), jelly_tide(), place_marker(), lean_to(), binding_off(),
+  buying_time(), parasol(), jelly_tide(), place_marker(), lean_to(), zigzag(), binding_off(),
 ]
 
 fn rock(x: F64, y: F64, span: u8) -> Ledge { Ledge { left: Point(x, y), span, ground: :rock } }
@@ -218,6 +218,28 @@ fn lean_to() -> Level {
     route: [
       :right(16), :mark, :right(4), :left(4), :mark, :left(13), :right(14), :mark, :right(7),
       :pace(4), :left(24), :right(24), :right(30),
+    ],
+  }
+}
+
+fn zigzag() -> Level {
+  Level {
+    name: "Zigzag",
+    tip: "Lean six rows right and tug from the top. That frees your markers, to lean the stairs left.",
+    yarn: 220,
+    bleach_speed: 2,
+    head_start: 9,
+    ledges: [
+      rock(-64, 590, 10), fabric(96, 590, 14, :hump), fabric(976, 420, 12, :stairs),
+      rock(1104, 205, 8),
+    ],
+    pearl: Point(660, 280),
+    cool_water: Point(1200, 169),
+    route: [
+      :right(13), :mark, :right(4), :left(4), :mark, :left(15), :right(15), :mark, :right(8),
+      :pace(3), :right(27), :wait(6), :make(:tug), :left(5), :right(3), :mark, :right(11),
+      :left(13), :mark, :left(4), :right(7), :mark, :right(14), :pace(2), :left(17), :make(:hook),
+      :right(3),
     ],
   }
 }

@@ -128,3 +128,17 @@ test "an eighth row gets a slow crab through Lean-To, even with only two markers
   ]
   expect after(legs, name: "Lean-To").outcome == :cooled
 }
+
+test "Zigzag's route leans one ledge right, and then another left with the same three markers" {
+  var game = Game(level_named("Zigzag")), seen = List<(Int, Int, Int)>()
+  for command in route.commands(game) {
+    yarn = game.crab.yarn
+    if command is :launch(_) {
+      seen.push((yarn.lean_of(1), yarn.lean_of(2), yarn.spare_markers))
+    }
+
+    game.beat(command)
+  }
+
+  expect seen == [(3, 0, 0), (0, -3, 0)]
+}

@@ -1,7 +1,9 @@
 // A bounded search for any way through a level, which shows that some levels need their markers.
 // It tries every step, move and allowed marker by the game's own rules, and never stands still. It
-// only goes on from a place that it has been in if it now has more yarn or a longer lead.
+// only goes on from a place that it has been in if it now has more yarn, or in a sunlit level a
+// longer lead. Other levels are searched with no bleach, which can only help the crab.
 import ./game { Command, Game }
+import ./level { Level }
 import ./markers { level_named }
 import ./point { Way }
 import ./reef { Spot }
@@ -41,7 +43,9 @@ fn place_of(game: Game) -> Place {
 // Whether it finds the cool water, using only markers that pull in these ways.
 fn can_finish(name: Str, pulls: [Way]) -> Bool {
   var seen = Map<Place, Best>(), waiting = Deque<Game>()
-  waiting.push_back(Game(level_named(name)))
+  level = level_named(name)
+  is_sunlit = not level.sunbeams.is_empty()
+  waiting.push_back(Game(if is_sunlit { level } else { Level { ..level, bleach_speed: 0 } }))
   for _ in 0..most_positions {
     game = waiting.pop_front() else return false
     may_mark = game.crab.next_pull(game.reef) is some(pull) and pulls.has(pull)
@@ -51,9 +55,10 @@ fn can_finish(name: Str, pulls: [Way]) -> Bool {
       while next.crab.flight is not none and next.outcome is none { next.beat(:rest) }
       if next.outcome == :cooled { return true }
       if next.outcome is not none { continue }
+      lead = if is_sunlit { next.lead() } else { 0 }
       edit best = seen.get_or_insert(place_of(next), Best {})
-      if next.crab.yarn.ball <= best.ball and next.lead() <= best.lead { continue }
-      best = Best { ball: max(best.ball, next.crab.yarn.ball), lead: max(best.lead, next.lead()) }
+      if next.crab.yarn.ball <= best.ball and lead <= best.lead { continue }
+      best = Best { ball: max(best.ball, next.crab.yarn.ball), lead: max(best.lead, lead) }
       waiting.push_back(next)
     }
   }
@@ -68,5 +73,11 @@ test "the search finds unmarked ways by a hook, a tug, a long lead and a roof" {
 
 test "the search finds no way through a markers' level without them" {
   set_time_limit(240s)
-  expect not can_finish(each("Place Marker", "Lean-To"), [])
+  expect not can_finish(each("Place Marker", "Lean-To", "Zigzag"), [])
+}
+
+test "the search only gets through Zigzag with markers that pull both ways" {
+  set_time_limit(240s)
+  pulls: List<Way> = each([Way.left], [Way.right], [Way.left, Way.right])
+  expect can_finish("Zigzag", pulls) == (pulls.size == 2)
 }
