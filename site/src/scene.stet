@@ -2,12 +2,16 @@
 import math { pi, tau }
 import ./events { Event }
 import ./mosaic { Tile }
+import ./rules/curve { Curve }
 import ./rules/game { Game, Plan, beats_per_second }
 import ./rules/point { Point }
 import ./rules/reef { Fold }
 import ./scatter { heading, scatter }
 
 pub const spark_seconds = 1.1
+
+// Whatever is this near the focus, to either side, is well inside even a phone's window.
+const sure_sight = 220.0
 
 // A loose fleck, in the color of a row. It flies off, or with no velocity it's drawn to the crab.
 pub data Spark { start: Point, velocity: Point?, row: Int, born: F64 }
@@ -113,9 +117,25 @@ pub fn Scene.advance(edit self, game: Game, plans: [Plan], seconds: F64) {
 fn Scene.interest(self, game: Game, plans: [Plan]) -> Point {
   if game.beats == 0 and @seconds < 0.7 { return game.level.cool_water }
   if @is_moving() { return @crab() }
-  tug = plans.first_where(plan => plan.flight.move == :tug) else return @crab()
-  end = tug.flight.path.last() else @to
-  @to + Point(((end.x - @to.x) / 2.0).clamp(-220.0, 220.0), 0)
+  tug = plans.first_where(plan => plan.flight.move == :tug)
+  end = tug?.flight.path.last() else @to
+  var x = @to.toward(end, 0.5).x
+
+  // At a pin, the ghost comes before any fling but a gold one.
+  is_pacing = tug?.verdict != :safe and game.crab.is_at_an_end(game.reef)
+  if is_pacing and game.crab.hint(game.reef) is some(hint) {
+    x = in_sight_of(game.reef.shape(hint), x)
+  }
+
+  Point(x.clamp(@to.x - sure_sight, @to.x + sure_sight), @to.y)
+}
+
+// The nearest focus to `x` that shows all of a ghost, or its middle if it's too wide to be sure.
+fn in_sight_of(ghost: Curve, x: F64) -> F64 {
+  across = ghost.points.map(point => point.x).sorted()
+  (left, right) = (across[0], across[across.size - 1])
+  (middle, slack) = ((left + right) / 2.0, max(0.0, sure_sight - (right - left) / 2.0))
+  x.clamp(middle - slack, middle + slack)
 }
 
 fn slope(game: Game) -> F64 {

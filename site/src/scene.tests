@@ -1,3 +1,5 @@
+import ./camera { Camera }
+import ./rules/game { Verdict }
 import ./rules/level { Level }
 import ./rules/levels
 import ./rules/route
@@ -18,6 +20,25 @@ test "the camera looks halfway along a fling that's being aimed" {
   // Three rows fling the crab from the pin at 480 to the stitch at 816.
   game = route.played(Level { ..levels.all[3], route: [:right(4), :pace(3)] })
   expect settled(game).focus.distance_to(Point(648, 480)) < 1.0
+}
+
+// Whether a phone shows the crab and all of its ghost, once the camera has come to rest.
+fn phone_shows_ghost(game: Game) -> Bool {
+  camera = Camera(Point(390, 800), game.level.top(), settled(game).focus)
+  ghost = game.reef.shape(game.crab.hint(game.reef) else panic("there's no ghost"))
+  ghost.points.all(point => 0.0 < camera.on_screen(point).x < 390.0)
+    and 30.0 < camera.on_screen(game.position()).x < 360.0
+}
+
+test "at a pin, a phone keeps the ghost in view rather than follow a red or gray fling" {
+  (level, steps, rows, verdict) = each(
+    (levels.all[0], 8, 3, Verdict.unsafe),
+    (levels.all[0], 8, 6, Verdict.unsafe),
+    (levels.all[2], 6, 8, Verdict.unsafe),
+    (Level { ..levels.all[0], yarn: 45 }, 8, 1, Verdict.refused),
+  )
+  game = route.played(Level { ..level, route: [:right(steps), :pace(rows)] })
+  expect game.plans().map(plan => plan.verdict) == [verdict] and phone_shows_ghost(game)
 }
 
 test "the scene's tiles keep up with the strand, through rows, unpicking and tugs" {
