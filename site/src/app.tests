@@ -159,6 +159,20 @@ test "it fits a phone, where an interrupted touch stops the crab" {
   expect yarn_sum(tab) == "27 in reef + 193 on ball = 220"
 }
 
+test "all six buttons fit side by side on a phone, each wide enough for a thumb" {
+  width = each(320, 390)
+  tab = open_game()
+  tab.resize(width, 800)
+  boxes = tab.bounding_boxes(css(".pad button"))
+  var edge = 0.0
+  for box in boxes {
+    expect box.x >= edge and box.width >= 44.0 and box.y == boxes[0].y
+    edge = box.x + box.width
+  }
+
+  expect boxes.size == 6 and edge <= F64(width)
+}
+
 test "an empty ball is pointed out, and walking back unpicks some as the advice says" {
   set_time_limit(120s)
   tab = open_game()

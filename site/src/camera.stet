@@ -38,6 +38,9 @@ pub fn Camera.new(window: Point, sea_top: F64, focus: Point) -> Camera {
 pub fn Camera.size(self) -> Point { @window / @scale }
 pub fn Camera.on_screen(self, point: Point) -> Point { (point - @corner) * @scale }
 
+// How much to enlarge writing by, so that it doesn't shrink with the sea.
+pub fn Camera.label_zoom(self) -> F64 { max(1.0, 1.0 / @scale) }
+
 // Moves a point sideways, if it has to, so that `margin` on each side of it is in the window.
 pub fn Camera.slid_into_view(self, point: Point, margin: F64) -> Point {
   Point(max(@corner.x + margin, min(point.x, @corner.x + @size().x - margin)), point.y)

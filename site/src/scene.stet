@@ -117,7 +117,7 @@ pub fn Scene.advance(edit self, game: Game, plans: [Plan], seconds: F64) {
 fn Scene.interest(self, game: Game, plans: [Plan]) -> Point {
   if game.beats == 0 and @seconds < 0.7 { return game.level.cool_water }
   if @is_moving() { return @crab() }
-  tug = plans.first_where(plan => plan.flight.move == :tug)
+  tug: read Plan? = plans.first_where(plan => plan.flight.move == :tug)
   end = tug?.flight.path.last() else @to
   var x = @to.toward(end, 0.5).x
 

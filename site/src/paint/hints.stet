@@ -45,13 +45,15 @@ pub fn flight(pen: Pen, plan: Plan, scene: Scene, camera: Camera) {
   move = plan.flight.move
   is_faint = move != :hook and scene.is_moving()
   pen.context.global_alpha = if is_faint { 0.4 } else { 1.0 }
-  color = color_of(plan.verdict)
+  (color, zoom) = (color_of(plan.verdict), camera.label_zoom())
   for point in plan.flight.path { pen.disc(point, 2.6, color) }
   if plan.verdict == :refused {
-    tag(pen, camera.slid_into_view(price_center(plan.flight), 104), 90, price(plan.flight), color)
+    center = camera.slid_into_view(price_center(plan.flight), 104.0 * zoom)
+    tag(pen, center, zoom, 90, price(plan.flight), color)
   } else if plan.verdict == :safe and not is_faint and plan.flight.path.last() is some(end) {
     pen.ring(end, 10.0 + 2.0 * (scene.seconds * 6.0).sin(), 2.5, color)
-    tag(pen, end + Point(0, if move == :hook { -46.0 } else { 30.0 }), 22, key_name(move), color)
+    center = end + Point(0, if move == :hook { -46.0 } else { 30.0 }) * zoom
+    tag(pen, center, zoom, 22, key_name(move), color)
   }
 
   pen.context.global_alpha = 1
@@ -71,10 +73,12 @@ fn price_center(refused: Flight) -> Point {
   }
 }
 
-fn tag(pen: Pen, center: Point, half_width: F64, words: Str, color: Str) {
-  pen.line([center - Point(half_width, 0), center + Point(half_width, 0)], 22, color)
+fn tag(pen: Pen, center: Point, zoom: F64, half_width: F64, words: Str, color: Str) {
+  pen.place(center, stretch: Point(zoom, zoom))
+  pen.line([Point(-half_width, 0), Point(half_width, 0)], 22, color)
   pen.context.font = "bold 13px system-ui, sans-serif"
   pen.context.text_align = :center
   pen.context.fill_style = "#24123f"
-  pen.context.fill_text(words, center.x, center.y + 4.5)
+  pen.context.fill_text(words, 0, 4.5)
+  pen.restore()
 }

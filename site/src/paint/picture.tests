@@ -116,6 +116,18 @@ test "a drop that the ball can't pay for has a gray path and a label, and its ke
   expect yarn_sum(tab) == "399 in reef + 1 on ball = 400"
 }
 
+test "a label is as large on a phone as on a laptop" {
+  set_time_limit(240s)
+  tab = played_by_keys(levels.all[0], [:right(8), :pace(6), :right(30)])
+  tab.resize(390, 800)
+  wait(2s)
+
+  // The hook's gray price is 22 high when its words are 13. This column crosses it near its end.
+  gray =
+    List.filled_by(90, i => 330.0 + F64(i)).filter(y => is_gray(tab.color_at(css("canvas"), 14, y)))
+  expect 21.0 <= gray[gray.size - 1] - gray[0] + 1.0 <= 22.0
+}
+
 test "a tug leaves a loose thread, from the end of the strand to where the crab took off" {
   set_time_limit(120s)
   tab = played_by_keys(levels.all[3], [:right(4), :pace(4), :right(16), :make(:tug), :wait(12)])
