@@ -5,7 +5,9 @@ import ../playing {
 import ../mosaic
 import ../rules/level { Level }
 import ../rules/levels
+import ../rules/point { Point }
 import ../rules/route
+import ../scatter { heading }
 
 with test_tabs
 
@@ -150,4 +152,24 @@ test "a marker is drawn on its stitch, and rises with it into the leaning fold" 
   game = route.played(Level { ..levels.all[0], route: [:right(18), :mark, :right(6)] })
   stitch = mosaic.tiles(game.reef, game.crab.yarn)[37].center()
   expect is_marker(seen_at(tab, stitch.x, stitch.y + 6.0)) and not is_marker(seen_at(tab, 581, 566))
+}
+
+test "50 seconds into watching Binding Off, the cool water is clear of the toolbar" {
+  set_time_limit(240s)
+  tab = open_game()
+  choose_level(tab, "Binding Off")
+
+  // A small window is quicker to paint.
+  tab.resize(320, 240)
+  tab.press("v")
+  wait(49750ms)
+  tab.resize(1280, 710)
+  wait(250ms)
+
+  // The whirl's inmost ring is white, and its edge is 44 from its middle.
+  ring = List.filled_by(10, i => Point(1190, 104) + heading(F64(i) / 10.0) * 9.0)
+  expect ring.count(at => is_white(tab.color_at(css("canvas"), at.x, at.y))) >= 5
+  for button in tab.bounding_boxes(css(".toolbar button")) {
+    expect button.y + button.height < 104.0 - 44.0
+  }
 }

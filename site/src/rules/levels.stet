@@ -212,7 +212,7 @@ fn lean_to() -> Level {
     bleach_speed: 3,
     head_start: 12,
     ledges: [rock(0, 560, 18), fabric(288, 560, 12, :stairs), rock(480, 560, 36)],
-    sunbeams: [Sunbeam { left: 520, right: 776, heat: 468 }],
+    sunbeams: [Sunbeam { left: 500, right: 744, heat: 936 }],
     pearl: Point(664, 388),
     cool_water: Point(980, 524),
     route: [

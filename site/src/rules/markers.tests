@@ -117,8 +117,8 @@ test "Lean-To's route walks in the leaning shade, and comes within four seconds 
     if resting.outcome == :bleached and game.is_close_call() { close_calls += 1 }
   }
 
-  // Unmarked, seven rows shade only six of those steps.
-  expect shaded_steps == 12 and close_calls > 0
+  // Unmarked, seven rows shade only seven of those steps.
+  expect shaded_steps == 13 and close_calls > 0
 }
 
 test "an eighth row gets a slow crab through Lean-To, even with only two markers" {

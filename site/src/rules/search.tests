@@ -1,7 +1,8 @@
 // A bounded search for any way through a level, which shows that some levels need their markers.
-// It tries every step, move and allowed marker by the game's own rules, and never stands still. It
-// only goes on from a place that it has been in if it now has more yarn, or in a sunlit level a
-// longer lead. Other levels are searched with no bleach, which can only help the crab.
+// It tries every step, move and allowed marker by the game's own rules, except that the bleach only
+// moves in the sun, which can only help the crab. It goes on from a place that it has been in only
+// if it now has more yarn. But in a sunlit level, wasting yarn can buy a lead, so there it keeps
+// the longest lead for each size of ball.
 import ./game { Command, Game }
 import ./level { Level }
 import ./markers { level_named }
@@ -10,7 +11,7 @@ import ./reef { Spot }
 import ./yarn { buckled_ledge }
 
 // A search that gets to this many fails its test, so none stops short.
-const most_positions = 200_000
+const most_positions = 500_000
 
 const unmarked: List<Command> = [
   :walk(:left), :walk(:right), :launch(:hook), :launch(:drop), :launch(:tug),
@@ -26,8 +27,6 @@ data Place {
   spare_markers: Int,
 }
 
-data Best { ball: Int = -1, lead: Int = -1 }
-
 fn place_of(game: Game) -> Place {
   yarn = game.crab.yarn
   Place {
@@ -42,10 +41,10 @@ fn place_of(game: Game) -> Place {
 
 // Whether it finds the cool water, using only markers that pull in these ways.
 fn can_finish(name: Str, pulls: [Way]) -> Bool {
-  var seen = Map<Place, Best>(), waiting = Deque<Game>()
+  var seen = Map<(Place, Int), Int>(), waiting = Deque<Game>()
   level = level_named(name)
   is_sunlit = not level.sunbeams.is_empty()
-  waiting.push_back(Game(if is_sunlit { level } else { Level { ..level, bleach_speed: 0 } }))
+  waiting.push_back(Game(Level { ..level, bleach_speed: 0 }))
   for _ in 0..most_positions {
     game = waiting.pop_front() else return false
     may_mark = game.crab.next_pull(game.reef) is some(pull) and pulls.has(pull)
@@ -55,10 +54,11 @@ fn can_finish(name: Str, pulls: [Way]) -> Bool {
       while next.crab.flight is not none and next.outcome is none { next.beat(:rest) }
       if next.outcome == :cooled { return true }
       if next.outcome is not none { continue }
-      lead = if is_sunlit { next.lead() } else { 0 }
-      edit best = seen.get_or_insert(place_of(next), Best {})
-      if next.crab.yarn.ball <= best.ball and lead <= best.lead { continue }
-      best = Best { ball: max(best.ball, next.crab.yarn.ball), lead: max(best.lead, lead) }
+      ball = next.crab.yarn.ball
+      (size, score) = if is_sunlit { (ball, next.lead()) } else { (0, ball) }
+      edit best = seen.get_or_insert((place_of(next), size), -1)
+      if score <= best { continue }
+      best = score
       waiting.push_back(next)
     }
   }
@@ -67,17 +67,17 @@ fn can_finish(name: Str, pulls: [Way]) -> Bool {
 }
 
 test "the search finds unmarked ways by a hook, a tug, a long lead and a roof" {
-  set_time_limit(240s)
+  set_time_limit(300s)
   expect can_finish(each("Casting On", "Frogging", "Buying Time", "Parasol"), [])
 }
 
 test "the search finds no way through a markers' level without them" {
-  set_time_limit(240s)
+  set_time_limit(300s)
   expect not can_finish(each("Place Marker", "Lean-To", "Zigzag"), [])
 }
 
 test "the search only gets through Zigzag with markers that pull both ways" {
-  set_time_limit(240s)
+  set_time_limit(300s)
   pulls: List<Way> = each([Way.left], [Way.right], [Way.left, Way.right])
   expect can_finish("Zigzag", pulls) == (pulls.size == 2)
 }
