@@ -9,8 +9,9 @@ const least_gap = 20.0
 // One side of a tile.
 pub data Post { foot: Point, head: Point }
 
-// `fold` is the one that the tile's row makes, and a chain stitch has none.
-pub data Tile { first: Post, second: Post, fold: Fold? }
+// `fold` is the one that the tile's row makes, and a chain stitch has none. `hem` has any corners
+// on the way back from its second foot to its first.
+pub data Tile { first: Post, second: Post, fold: Fold?, hem: List<Point> = [] }
 
 // The number of the tile's row, or 0 for a chain stitch.
 pub fn Tile.row(self) -> Int { @fold?.rows else 0 }
@@ -81,7 +82,17 @@ fn chain_tile(link: Link) -> Tile {
 fn row_tiles(reef: Reef, row: Row, top: Fold) -> List<Tile> {
   posts = List.filled_by(row.made + 1, i => post(reef, row, top, i))
   fold = Fold { ..top, rows: row.number }
-  List.filled_by(row.made, i => Tile { first: posts[i], second: posts[i + 1], fold })
+  List.filled_by(row.made, i => {
+    (first, second) = (posts[i], posts[i + 1])
+    Tile { first, second, fold, hem: hem(reef, top, row.number - 1, second.foot, first.foot) }
+  })
+}
+
+// Leaning deepens the hollows in the fold of this many rows, so a tile that spans one reaches in.
+fn hem(reef: Reef, top: Fold, rows: Int, from: Point, to: Point) -> List<Point> {
+  if top.lean == 0 or from.distance_to(to) < least_gap { return [] }
+  corners = reef.shape(Fold { ..top, rows }).corners_between(from, to)
+  corners.map(corner => tucked(reef, top, rows, corner))
 }
 
 // The post that is this many stitches from where a row began.

@@ -66,10 +66,27 @@ test "no earlier row pokes out of a leaning fold, however late its markers go on
     for tile in tiles(ground, crab.yarn) {
       // A thin tile is widened to 9, so half of that can be over the edge.
       expect overhang(top, tile.first.head) < 4.51 and overhang(top, tile.first.foot) < 4.51
+      expect tile.hem.all(corner => overhang(top, corner) < 0.01)
       if tile.row() == 1 { expect (tile.first.foot.y - 560.0).abs() < 4.51 }
       if tile.row() == rows {
         expect top.points.any(at => at.distance_to(tile.first.head) < 4.51)
       }
+    }
+  }
+}
+
+test "a leaning hump's tiles leave no hole wider than a thin tile" {
+  zigzag = levels.all[11]
+  game = route.played(Level { ..zigzag, route: zigzag.route[..10] })
+  top = zigzag.ledges[1].fold(6, lean: 3)
+  outlines = tiles(game.reef, game.crab.yarn).map(tile => Curve {
+    points: [tile.first.foot, tile.first.head, tile.second.head, tile.second.foot] + tile.hem,
+  })
+
+  for x in 90..410 by 6 {
+    for y in 380..590 by 6 {
+      point = Point(F64(x), F64(y))
+      if overhang(top, point) == 0.0 { expect outlines.any(tile => overhang(tile, point) < 4.5) }
     }
   }
 }

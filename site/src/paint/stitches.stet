@@ -47,7 +47,7 @@ pub fn color(row: Int, stitch: Int, pallor: F64) -> Text {
 
 fn paint_tile(pen: Pen, tile: Tile, height: F64, fill: Str) {
   heads = [tile.first, tile.second].map(post => post.foot.toward(post.head, height))
-  pen.shape([tile.first.foot, heads[0], heads[1], tile.second.foot], fill)
+  pen.shape([tile.first.foot, heads[0], heads[1], tile.second.foot] + tile.hem, fill)
   pen.stroke(1.7, grout)
   middle = heads[0].toward(tile.second.foot, 0.5)
   pen.line(heads.map(head => head.toward(middle, 0.4)), 1.6, "rgb(255 255 255 / 0.45)")
@@ -64,7 +64,7 @@ pub fn markers(pen: Pen, game: Game, scene: Scene) {
   for marker in mosaic.markers(game.crab.yarn) {
     center = scene.tiles[marker.along].center()
     if marker.pull is some(way) {
-      arrow = [Point(5, -7.5), Point(19, 0), Point(5, 7.5)]
+      arrow = [Point(5, -9), Point(22, 0), Point(5, 9)]
       pen.shape(arrow.map(corner => center + corner * F64(way.step)), marker_color)
       pen.stroke(2, grout)
     }

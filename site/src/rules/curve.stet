@@ -52,6 +52,22 @@ pub fn Curve.nearest_to(self, target: Point) -> Point {
   nearest
 }
 
+// The corners that are passed on the way from the one nearest a point to the one nearest another.
+pub fn Curve.corners_between(self, from: Point, to: Point) -> List<Point> {
+  (first, last) = (@nearest_corner(from), @nearest_corner(to))
+  if first == last { return [] }
+  if first < last { @points[first + 1..last] } else { @points[last + 1..first].reversed() }
+}
+
+fn Curve.nearest_corner(self, target: Point) -> Int {
+  var nearest = 0
+  for i, corner in @points {
+    if corner.distance_to(target) < @points[nearest].distance_to(target) { nearest = i }
+  }
+
+  nearest
+}
+
 // Whether a point is inside the curve, once its two ends are joined.
 pub fn Curve.encloses(self, point: Point) -> Bool {
   var is_inside = false, from = @points[@segments()]
