@@ -80,6 +80,41 @@ test "pacing matches a plain count of the steps" (walks: List<i8>) {
   expect crab.yarn.in_reef() == 4 + finished + loose
 }
 
+test "marking matches a plain count of the steps" (walks: List<i8>) {
+  // The crab tries a marker after each walk. The model has it `marker` steps from the left pin.
+  var crab = after([4]), at = 0, rows = 0, size = 12, lean = 0, spare = 3
+  var marker: Int? = none
+  for walk in walks.first_items(12) {
+    steps = Int(walk) % 16
+    for _ in 0..steps.abs() {
+      crab.walk(sample, if steps < 0 { :left } else { :right })
+      at = (at + steps.sign()).clamp(-4, size)
+      if marker is some(place) and (if rows % 2 == 0 { at < place } else { at > place }) {
+        marker = none
+        spare += 1
+      }
+
+      if at != (if rows % 2 == 0 { size } else { 0 }) { continue }
+      if marker.take() is some(place) { lean += (2 * place - size).sign() }
+      rows += 1
+      size += rows + 2
+      if at > 0 { at = size }
+    }
+
+    crab.mark(sample)
+    if 0 < at < size and 2 * at != size and marker is none and spare > 0 {
+      marker = at
+      spare -= 1
+    }
+
+    pull = marker.map(place => (2 * place - size).sign()) else 0
+    expect (crab.yarn.lean_of(1), crab.yarn.spare_markers) == (lean, spare)
+    if at > 0 {
+      expect crab.hint(sample) == Fold { ledge: 1, rows: rows + 1, lean: lean + pull }
+    }
+  }
+}
+
 fn moved(take crab: Crab, move: Move) -> Crab {
   crab.launch(sample, move)
   while crab.flight is not none and not crab.has_sunk() { crab.fly() }

@@ -4,15 +4,19 @@ import ./level { Level }
 import ./levels
 import ./yarn { row_size }
 
-// A strand for each fold, with the ledge that it's on.
-fn every_fold(level: Level) -> List<(Int, Yarn)> {
+// A strand for each fold that has this lean, with the ledge that it's on.
+fn every_fold(level: Level, lean: Int) -> List<(Int, Yarn)> {
   var found = List<(Int, Yarn)>()
   for i, ledge in level.ledges {
     var yarn = Yarn(level.yarn)
     while ledge.ground != :rock and yarn.ball >= row_size(ledge.span, yarn.rows_on(i) + 1) {
       yarn.begin_row(i, ledge.span, :right)
-      while yarn.working_row() is not none { yarn.crochet() }
-      found.push((i, yarn))
+      while yarn.working_row() is not none {
+        if yarn.next_pull()?.step == (lean - yarn.lean_of(i)).sign() { yarn.mark() }
+        yarn.crochet()
+      }
+
+      if yarn.lean_of(i) == lean { found.push((i, yarn)) }
     }
   }
 
@@ -41,7 +45,7 @@ test "from every spot, a drop goes to the first ledge below, unless that's the c
   set_time_limit(120s)
   level = levels.all[each(0..levels.all.size)]
   sea = Reef(level.ledges, level.yarn)
-  for (_, yarn) in every_fold(level) {
+  for (_, yarn) in every_fold(level, each(-3..=3)) {
     for ledge in 0..level.ledges.size {
       for spot in sea.spots(yarn, ledge) {
         below = ledge_under(sea, yarn, sea.point(yarn, spot))
@@ -60,7 +64,7 @@ test "in any direction, a stitch of flight lands where the first of its parts to
   set_time_limit(120s)
   level = levels.all[each(0..levels.all.size)]
   sea = Reef(level.ledges, level.yarn)
-  for (ledge, yarn) in every_fold(level) {
+  for (ledge, yarn) in every_fold(level, each(-3..=3)) {
     for spot in sea.spots(yarn, ledge) {
       // The odd shares keep the joints between the parts off the ground itself.
       along = heading(F64(spot.at) * 0.382 + 0.1) * stitch_length
