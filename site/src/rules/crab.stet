@@ -3,7 +3,7 @@
 import ./flight { Flight, Move }
 import ./point { Point, Way }
 import ./reef { Fold, Reef, Spot }
-import ./yarn { Link, Yarn, stitches_in }
+import ./yarn { Link, Row, Yarn, stitches_in }
 
 // While it's in flight, `spot` is where it took off, and `flown` is how far along the path it is.
 pub type Crab {
@@ -75,6 +75,17 @@ pub fn Crab.walk(edit self, reef: Reef, way: Way) {
   claim (@yarn.ball - old @yarn.ball).abs() == 1
     or (@spot == old @spot and identical(@yarn, old @yarn))
 
+  // A step that's taken goes one spot along, or else to the ledge's end.
+  claim if @yarn.ball != old @yarn.ball {
+    reef.step_start(old @yarn, old @spot, way) is some(start)
+      and @spot.ledge == start.ledge
+      and if start.at + way.step == reef.end(old @yarn, start.ledge, way).at {
+        @spot == reef.end(@yarn, start.ledge, way)
+      } else {
+        @spot.at == start.at + way.step
+      }
+  }
+
   // A step off a pin begins the ledge's next row.
   claim if old @flight is none and reef.step_start(old @yarn, old @spot, way) is some(start) {
     is_pin =
@@ -82,9 +93,27 @@ pub fn Crab.walk(edit self, reef: Reef, way: Way) {
     if is_pin and old @yarn.ball > 0 {
       @yarn.working_row() is some(row)
         and (row.ledge, row.way, row.made) == (start.ledge, way, 1)
+        and row.marker is none
         and row.number == (old @yarn).rows_on(start.ledge) + 1
         and row.stitches == reef.steps(old @yarn, start.ledge)
     }
+  }
+
+  // Between the pins, a step adds a stitch to the row in hand, or takes one back. A marker stays on
+  // for just as long as its stitch does.
+  claim if old @flight is none
+      and not old @is_at_an_end(reef)
+      and old @yarn.working_row() is some(row)
+      and (way != row.way or old @yarn.ball > 0) {
+    made = row.made + if way == row.way { 1 } else { -1 }
+    @yarn.ball == old @yarn.ball + row.made - made
+      and if 0 < made < row.stitches {
+        @yarn.working_row() is some(next)
+          and (next.ledge, next.number, next.way, next.stitches)
+            == (row.ledge, row.number, row.way, row.stitches)
+          and next.made == made
+          and next.marker == if row.marker == made + 1 { none } else { row.marker }
+      }
   }
 
   // Walking never takes the crab off the ground.
@@ -128,6 +157,19 @@ fn retraces(yarn: Yarn, link: Link, way: Way) -> Bool {
 
 // The way that a marker would pull if the crab clipped one on now, unless it would be refused.
 pub fn Crab.next_pull(self, reef: Reef) -> Way? {
+  // A marker is refused in just these cases, and otherwise pulls toward the nearer pin.
+  spec is_off_pins = @spot.at != 0 and @spot.at != reef.steps(@yarn, @spot.ledge)
+  claim if @flight is none
+      and is_off_pins
+      and @yarn.spare_markers > 0
+      and @yarn.working_row() is some(row)
+      and row.marker is none
+      and 2 * row.made != row.stitches {
+    result == if 2 * row.made > row.stitches { row.way } else { row.way.opposite() }
+  } else {
+    result is none
+  }
+
   if @flight is none and not @is_at_an_end(reef) { @yarn.next_pull() } else { none }
 }
 
@@ -137,6 +179,28 @@ pub fn Crab.is_at_an_end(self, reef: Reef) -> Bool {
 }
 
 pub fn Crab.mark(edit self, reef: Reef) {
+  // It neither moves nor turns the crab, costs no yarn, and leaves the ground as it was.
+  claim (@spot, @facing) == old (@spot, @facing) and identical(@flight, old @flight)
+  claim @yarn.length == old @yarn.length and @yarn.ball == old @yarn.ball
+  claim every ledge: Int { Fold(@yarn, ledge) == Fold(old @yarn, ledge) }
+
+  // The marker goes on the latest stitch of the row in hand.
+  claim if old @next_pull(reef) is not none {
+    old @yarn.working_row() is some(row)
+      and @yarn.working_row() is some(marked)
+      and marked.marker == row.made
+      and Row { ..marked, marker: none } == row
+  }
+
+  // The hint leans a notch at once, the way that was promised. A refusal changes nothing.
+  claim if old @next_pull(reef) is some(way) {
+    @yarn.spare_markers == old @yarn.spare_markers - 1
+      and old @hint(reef) is some(before)
+      and @hint(reef) == Fold { ..before, lean: before.lean + way.step }
+  } else {
+    identical(self, old self)
+  }
+
   if @next_pull(reef) is not none { @yarn.mark() }
 }
 
@@ -210,7 +274,7 @@ pub fn Crab.launch(edit self, reef: Reef, move: Move) {
 // Carries a flight on by a stitch.
 pub fn Crab.fly(edit self) {
   claim @yarn.length == old @yarn.length
-  claim every ledge: Int { @yarn.rows_on(ledge) == (old @yarn).rows_on(ledge) }
+  claim every ledge: Int { Fold(@yarn, ledge) == Fold(old @yarn, ledge) }
 
   // Every stitch of the way comes off the ball, so yarn never stretches.
   claim old @flown <= @flown <= old @flown + 1

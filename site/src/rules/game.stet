@@ -114,7 +114,7 @@ pub fn Game.beat(edit self, command: Command) {
   }
 
   claim if old @outcome is none {
-    every ledge: Int { @crab.yarn.rows_on(ledge) == commanded.yarn.rows_on(ledge) }
+    every ledge: Int { Fold(@crab.yarn, ledge) == Fold(commanded.yarn, ledge) }
   }
 
   // Time alone changes nothing about a crab that's on the ground, or the folds that it has made.

@@ -90,7 +90,26 @@ pub fn Yarn.rows_on(self, ledge: Int) -> Int {
 }
 
 // How many notches a ledge leans to the right. A lean to the left is negative.
-pub fn Yarn.lean_of(self, ledge: Int) -> Int { @strand.sum(piece => notches(piece, ledge)) }
+pub fn Yarn.lean_of(self, ledge: Int) -> Int {
+  // It's the markers that pull right in the ledge's finished rows, less those that pull left.
+  claim result
+    == @strand.count(piece => pulls(piece, ledge, :right))
+      - @strand.count(piece => pulls(piece, ledge, :left))
+
+  // No notch comes free, so there's never a lean that the reef has no fold for.
+  claim result.abs() <= 3 - @spare_markers
+
+  @strand.sum(piece => notches(piece, ledge))
+}
+
+// Whether a piece is one of a ledge's finished rows, with a marker that's nearer the pin this way.
+spec fn pulls(piece: Piece, ledge: Int, way: Way) -> Bool {
+  piece is :row(row)
+    and row.ledge == ledge
+    and row.made == row.stitches
+    and row.marker is some(stitch)
+    and if row.way == way { 2 * stitch > row.stitches } else { 2 * stitch < row.stitches }
+}
 
 // The unfinished row at the end of the strand.
 pub fn Yarn.working_row(self) -> Row? {
@@ -101,6 +120,7 @@ pub fn Yarn.chain(edit self, link: Link) {
   require @ball > 0
   claim @length == old @length and @ball == old @ball - 1
   claim every ledge: Int { @rows_on(ledge) == (old self).rows_on(ledge) }
+  claim every ledge: Int { @lean_of(ledge) == (old self).lean_of(ledge) }
 
   @strand.push(:chain(link))
   @ball -= 1
@@ -111,8 +131,10 @@ pub fn Yarn.begin_row(edit self, ledge: Int, span: Size, way: Way) {
   require @ball > 0
   claim @length == old @length and @ball == old @ball - 1
   claim every other: Int { @rows_on(other) == (old self).rows_on(other) }
+  claim every other: Int { @lean_of(other) == (old self).lean_of(other) }
   claim @working_row() is some(row)
     and (row.ledge, row.way, row.made) == (ledge, way, 1)
+    and row.marker is none
     and row.number == @rows_on(ledge) + 1
     and row.stitches == row_size(span, row.number)
 
@@ -130,6 +152,13 @@ pub fn Yarn.crochet(edit self) {
     @rows_on(ledge) == (old self).rows_on(ledge) + if is_finished { 1 } else { 0 }
   }
 
+  // Only then does its marker pull.
+  claim old @working_row() is some(row) and every ledge: Int {
+    is_finished = ledge == row.ledge and row.made + 1 == row.stitches
+    @lean_of(ledge)
+      == (old self).lean_of(ledge) + if is_finished { row.pull()?.step else 0 } else { 0 }
+  }
+
   working = @working_row() else panic("there's no row to add to")
   @strand.pop()
   @strand.push(:row(Row { ..working, made: working.made + 1 }))
@@ -145,6 +174,14 @@ pub fn Yarn.next_pull(self) -> Way? {
 // Clips a marker onto the working row's latest stitch.
 pub fn Yarn.mark(edit self) {
   require @next_pull() is not none
+  claim @length == old @length and @ball == old @ball and @spare_markers == old @spare_markers - 1
+  claim old @working_row() is some(row)
+    and @working_row() is some(marked)
+    and marked.marker == row.made
+    and Row { ..marked, marker: none } == row
+  claim every ledge: Int {
+    @rows_on(ledge) == (old self).rows_on(ledge) and @lean_of(ledge) == (old self).lean_of(ledge)
+  }
 
   working = @working_row() else panic("there's no row to mark")
   @strand.pop()
@@ -156,6 +193,11 @@ pub fn Yarn.mark(edit self) {
 pub fn Yarn.unpick(edit self) {
   claim @length == old @length
   claim every ledge: Int { @rows_on(ledge) == (old self).rows_on(ledge) }
+  claim every ledge: Int { @lean_of(ledge) == (old self).lean_of(ledge) }
+
+  // A marker comes back just when it's on that very stitch.
+  spec is_freed = old @working_row() is some(row) and row.marker == row.made
+  claim @spare_markers == old @spare_markers + if is_freed { 1 } else { 0 }
 
   last = @strand.last() else return
   if buckled_ledge(last) is not none { return }
@@ -190,7 +232,9 @@ pub spec fn Yarn.has_latest_row_on(self, ledge: Int) -> Bool {
 pub fn Yarn.rip(edit self, ledge: Int) {
   claim @length == old @length
   claim every other: Int {
-    other == ledge or @rows_on(other) == (old self).rows_on(other)
+    other == ledge
+      or (@rows_on(other) == (old self).rows_on(other)
+        and @lean_of(other) == (old self).lean_of(other))
   }
 
   // The strand is cut back to where one of this ledge's rows began, so the way there is kept.
