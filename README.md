@@ -1,6 +1,6 @@
 # Too Much Floor
 
-A platform game in ten levels, about a crab who can't jump. It crochets extra stitches into a pinned
+A platform game in thirteen levels, about a crab who can't jump. It crochets extra stitches into a pinned
 ledge until the ground buckles into humps, stairs, bridges and roofs, and has to reach cool water
 before the bleach creeps up its yarn. It's a web page that draws on a canvas, written in Stet, whose
 pages are experimental. It has only been tried in Chromium.
@@ -84,6 +84,10 @@ latest stitch of the row in hand. It takes a beat, costs no yarn, and neither mo
 - A marker becomes spare just when its stitch is unpicked or ripped out, so locked-in rows keep theirs.
   One in a row that's left unfinished stays there, and pulls nothing.
 - Bleach doesn't affect markers, and spare ones don't save a stranded crab.
+- A chain isn't part of a fold, so one that was trailed over it stays put when it leans.
+
+Levels 10 to 12 need markers. Place Marker leans a hump to a shelf, Lean-To leans stairs into a roof,
+and Zigzag leans one ledge right and then another left, with the markers that its tug gave back.
 
 ## The rules that it keeps
 
@@ -93,17 +97,25 @@ These are proved:
   below nothing. A step that moves the crab makes or unpicks exactly one stitch.
 - **Every stitch of a flight comes off the ball,** so yarn never stretches. A move is made just when
   the ball can pay for its whole path, and a refused one leaves the crab and its yarn as they were.
-- **The same steps make the same fold.** A step, a hook, a drop or a tug leaves every ledge with the
-  same rows whatever the time is, and wherever the bleach and the hazards are. So does a whole try,
-  however long the crab stands still between its steps, until something ends it.
+- **Markers in the reef plus spare markers always make three,** and the spare ones never go below
+  none. Walking back takes a marker off just when it unpicks that stitch.
+- **Every ledge leans by just what its finished rows' markers say,** each toward its nearer pin.
+- A marker is refused in just the cases above, and then the crab is as it was. Otherwise it goes on
+  the latest stitch and leans the hint a notch, and the crab's place and facing, the ball and the
+  ground don't change.
+- **The same steps and marks make the same fold.** A step, a mark, a hook, a drop or a tug leaves every
+  ledge with the same rows and lean whatever the time is, and wherever the bleach and the hazards are.
+  So does a whole try, however long the crab stands still between its steps, until something ends it.
 - **A fold is hinted at before it forms.** From a row's first stitch to its last, the hint names that
-  ledge and that number of rows, even if the crab goes back and forth. No other fold ever forms.
+  ledge and that number of rows, even if the crab marks or goes back and forth. No fold forms but the
+  one that was hinted at on the beat before, lean included. A tug leaves the fold of the rows it spares.
 - **Every level can be finished with the yarn provided,** and with its pearl. The compiler plays a
   route through each by the game's own rules, with all of its hazards. A level only counts as
   finished at its cool water. That says nothing of how hard a person will find it.
 - With enough yarn, a pass from pin to pin makes one row, with more stitches than the row under it.
 - Only a tug takes rows away. It works just when the crab is on the ledge that has the latest row,
-  and can pay for the fling. It rips out every row there that isn't locked in, and none elsewhere.
+  and can pay for the fling. It rips out every row there that isn't locked in, and changes no
+  other ledge.
 - With an empty ball, a crab on the ground gets nowhere except by unpicking or tugging.
 - A try ends as "Out of yarn" only if no keys could move the crab or change its yarn, and it hasn't
   been cooled, stung or bleached on that beat. No try goes on once the crab is found to be stranded.
@@ -121,16 +133,24 @@ These are proved:
 
 The proofs stop at these points:
 
-- To them, a fold is a ledge and a number of rows. Apart from playing the ten routes, they say nothing
-  of its shape, of where a flight goes, or of what's in reach or in the sun.
+- To them, a fold is a ledge, a number of rows and a lean. Apart from playing the thirteen routes, they
+  say nothing of its shape, of where a flight goes, or of what's in reach or in the sun.
 - They don't cover the keys, the clock that drives the beats, the drawing or the saving.
 - They cover the calls that return. Some indexes and sums are only checked as the game runs, such as
   looking up a fold's shape, so it isn't proved that the game never panics.
 
 These are only tested:
 
-- Every fold that a level's yarn allows is pinned at both ends, and is as long as its stitches. The
-  crab walks on that shape, and a row's tiles reach up to it.
+- Every fold that a level's yarn allows, at every lean, is pinned at both ends, is as long as its
+  stitches, and never crosses itself. The crab walks on that shape, and a row's tiles reach up to it.
+- From four rows up, each notch moves every pattern sideways, and part of it by more than a stitch.
+  Up to ten rows, no tile's corner is further outside a leaning fold than half a thin tile.
+- **No way through levels 10 to 12 is found without markers,** nor through Zigzag with markers that
+  pull only one way. The search tries every step, hook, drop and tug, and the bleach only moves in the
+  sun. It goes on from each spot, facing and set of folds only with the most yarn that has got there,
+  or in Lean-To with the longest lead for each size of ball. Its limit is 500,000 positions, and it
+  runs out of new ones before that. It does find ways through four old levels, and through Zigzag
+  when it may lean both ways.
 - A tug flings the crab further for each row. A move lands where its path ended.
 - **A crab that takes a gold path and then stands still has finished, or is in play a second after
   landing,** and one that takes a red path has lost by then. The game finds a path's color by playing
@@ -140,13 +160,17 @@ These are only tested:
 - The tiles and threads make one unbroken strand up to the crab, even with too short a ball.
 - Wherever a shorter ball would run out on a level's route, the advice names just what works, or else
   the try is over.
-- V plays the route that's proved. The tests watch it in two levels.
-- All ten routes finish through the arrow keys and Space in Chromium. The test times each key to the
-  beat, and checks the gauge and the buttons against the rules after each one.
+- V plays the route that's proved. The tests watch it in three levels.
+- All thirteen routes finish through the arrow keys, Space and E in Chromium. The test times each key
+  to the beat, and checks the gauge and the buttons against the rules after each one.
 - The ghost is drawn as the next fold, with a lit bead for each stitch that's made. The tests read its
   beads at every third stitch of a hump's first six rows, and once in each later row of a curl.
-- The canvas shows the tiles, the bleach, the paths, the shade and the jellyfish where the rules have
-  them. The tests read a few pixels of each.
+  They read a leaning ghost once.
+- The canvas shows the tiles, the markers, the bleach, the paths, the shade and the jellyfish where
+  the rules have them. The tests read a few pixels of each.
+- On a phone, the six buttons fit, and a path's label keeps its 13 pixels. At a pin the camera shows
+  the ghost before any fling but a gold one, though the tip of a very long roof can still be cut off.
+  In a tall level it looks up to keep the cool water clear of the toolbar, once the crab is near enough.
 - Sunlight, stings, taking the pearl, touch, pausing, saving, and the figures on the page.
 
 Nothing checks how the sounds sound, or how the flourishes look.

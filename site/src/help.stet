@@ -24,6 +24,10 @@ pub view Help() {
       "Your latest rows rip back onto the ball, and fling you along the dots. That leaves the bleach less yarn to get through."
     </p>
     <p>
+      <b>"Mark with E. "</b>
+      "A marker on your latest stitch leans the fold a notch toward the nearer pin, once you finish the row. You have three, and a row takes one, anywhere but on a pin or exactly halfway. Unpick or rip out its stitch to get it back."
+    </p>
+    <p>
       <b>"Follow the gold. "</b>
       "Gold dots, and a tick on the button, mean that you'd finish, or land and last a second standing still. Red dots and a cross mean that you wouldn't, though you can still go."
     </p>

@@ -1,6 +1,6 @@
 import test_tabs { BrowserTab, css, role, wait }
 import ./playing {
-  hold, move_buttons, open_game, played_by_keys, pull_shown, spare_markers, yarn_sum,
+  hold, lead, move_buttons, open_game, played_by_keys, pull_shown, spare_markers, yarn_sum,
 }
 import ./rules/level { Level }
 import ./rules/levels
@@ -157,4 +157,10 @@ test "a press that's refused isn't tried again, however long it's held" with tes
   wait(250ms)
   expect pull_shown(tab) == :left and spare_markers(tab) == 3
   expect yarn_sum(tab) == "32 in reef + 188 on ball = 220"
+}
+
+test "a refused marker doesn't count as the first move, so the bleach still waits" with test_tabs {
+  tab = open_game()
+  hold(tab, "e", 2s)
+  expect lead(tab) == "Bleach 20 behind"
 }
