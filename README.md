@@ -9,6 +9,14 @@ pages are experimental. It has only been tried in Chromium.
     stet prove          # proves the claims
     stet test           # runs the tests, some of which need Chromium
 
+## An open question
+
+**Should Place Marker and Zigzag change, so that their tight balls can be 30 stitches shorter too?**
+Every level has to be finishable on the yarn provided, with its pearl. With 30 fewer, a search finds no
+way through Zigzag at all, and none through Place Marker that takes the pearl. So their tight balls are
+the shortest on which it finds one: Place Marker's is 177 (23 shorter), and Zigzag's is 195 (25 shorter).
+If a tight Place Marker needn't allow its pearl, 170 would do there.
+
 ## The owner's decisions
 
 The brief doesn't settle these, so its owner has.
@@ -88,6 +96,21 @@ latest stitch of the row in hand. It takes a beat, costs no yarn, and neither mo
 
 Levels 10 to 12 need markers. Place Marker leans a hump to a shelf, Lean-To leans stairs into a roof,
 and Zigzag leans one ledge right and then another left, with the markers that its tug gave back.
+
+## The tight ball
+
+The list of levels has a "Tight ball" switch, which is off whenever the page is opened. A try that
+starts while it's on has 30 fewer stitches on its ball, or 23 fewer in Place Marker and 25 in Zigzag.
+All else is as usual, and the gauge shows the shorter total and "Tight".
+
+- The switch counts from the next try, however that's started. One that's under way keeps its ball,
+  even if the crab hasn't moved yet.
+- "Show me how" goes by the switch. In Short Ball and Zigzag it takes a thriftier way on a tight ball.
+  The crab behind the title always has its usual ball.
+- Reaching the cool water on a tight ball earns that level a knot, with or without the pearl. The card
+  says so each time, and the list shows the knot beside the best time. Watching earns nothing.
+- A tight try's time and pearl count as any other's do. No try loses a knot, a pearl or a best time.
+- Knots are kept in the browser. Results that were saved before there were knots have none.
 
 ## The rules that it keeps
 
