@@ -22,6 +22,7 @@ pub data Plan { flight: Flight, verdict: Verdict }
 
 pub type Game {
   pub readonly level: Frozen<Level>,
+  pub readonly is_tight: Bool,
   pub readonly reef: Frozen<Reef>,
   pub readonly crab: Crab,
   pub readonly beats: Int = 0,
@@ -31,7 +32,7 @@ pub type Game {
   bleach: Int = 0,
 }
   // The length that the reef and the ball add up to is the one that the level provides.
-  claim @crab.yarn.length == @level.yarn
+  claim @crab.yarn.length == @level.yarn_for(@is_tight)
   // The bleach is always somewhere on the strand.
   claim 0 <= @bleach <= (@crab.yarn.length - @crab.yarn.ball) * beats_per_second
   // The bleach doesn't end a try while there's a bright stitch left.
@@ -41,18 +42,21 @@ pub type Game {
   // The clock is running by the time that the crab leaves the ground.
   claim @beats > 0 or (@beats == 0 and @crab.flight is none)
 
-pub fn Game.new(level: Level) -> Game {
+pub fn Game.new(level: Level, is_tight: Bool = false) -> Game {
   // A try starts with nothing won, so a route has to earn the pearl and the cool water.
   claim result.outcome is none and not result.has_pearl
-  claim result.crab.yarn.length == level.yarn and result.beats == 0 and result.bleach == 0
+  claim result.beats == 0 and result.bleach == 0
+
+  // It has the level's whole yarn, unless a tight ball was asked for.
+  claim result.is_tight == is_tight and result.crab.yarn.length == level.yarn_for(is_tight)
 
   // It's played on the level as given, with all of its hazards.
   claim identical(result.level, Frozen.of(level)) and identical(result.reef.ledges, level.ledges)
 
   reef = Reef(level.ledges, level.yarn)
-  var crab = Crab(level.yarn)
+  var crab = Crab(level.yarn_for(is_tight))
   for _ in 0..level.head_start { crab.walk(reef, :right) }
-  Game { level: Frozen.of(level), reef: Frozen.of(reef), crab }
+  Game { level: Frozen.of(level), is_tight, reef: Frozen.of(reef), crab }
 }
 
 pub fn Game.position(self) -> Point { @crab.position(@reef) }
@@ -62,7 +66,7 @@ pub fn Game.bleached(self) -> Int { @bleach / beats_per_second }
 
 // How many bright stitches lie between the bleach and the crab.
 pub fn Game.lead(self) -> Int {
-  claim result >= 0 and @bleached() + result + @crab.yarn.ball == @level.yarn
+  claim result >= 0 and @bleached() + result + @crab.yarn.ball == @level.yarn_for(@is_tight)
 
   @crab.yarn.in_reef() - @bleached()
 }
@@ -86,6 +90,9 @@ pub fn Game.is_close_call(self) -> Bool { @beats > 0 and @lead() <= 4 * @bleach_
 
 pub fn Game.beat(edit self, command: Command) {
   claim identical(@level, old @level) and identical(@reef, old @reef)
+
+  // A try keeps the ball that it began with.
+  claim @is_tight == old @is_tight and @crab.yarn.length == old @crab.yarn.length
 
   // No fold forms but the one that was hinted at before the beat, lean included.
   claim every ledge: Int {

@@ -107,6 +107,10 @@ fn short_ball() -> Level {
       :right(1), :pace(3), :wait(4), :make(:tug), :right(6), :pace(3), :right(7), :wait(4),
       :make(:tug), :pace(3), :left(10), :make(:hook), :right(7),
     ],
+    tight_route: [
+      :right(1), :pace(3), :wait(4), :make(:tug), :right(6), :pace(3), :right(7), :wait(4),
+      :make(:tug), :pace(3), :left(8), :right(1), :wait(4), :make(:tug),
+    ],
   }
 }
 
@@ -192,6 +196,8 @@ fn place_marker() -> Level {
     name: "Place Marker",
     tip: "Mark a stitch with E near the right pin, once in each row. That leans the hump to the low shelf.",
     yarn: 200,
+    // On any less, no way is known that takes the pearl.
+    tight_cut: 23,
     bleach_speed: 1,
     head_start: 20,
     ledges: [rock(0, 560, 28), fabric(448, 560, 14, :hump), rock(672, 350, 5), rock(512, 307, 11)],
@@ -227,6 +233,8 @@ fn zigzag() -> Level {
     name: "Zigzag",
     tip: "Lean six rows right and tug from the top. That frees your markers, to lean the stairs left.",
     yarn: 220,
+    // On any less, no way is known to the cool water.
+    tight_cut: 25,
     bleach_speed: 2,
     head_start: 9,
     ledges: [
@@ -238,6 +246,12 @@ fn zigzag() -> Level {
     route: [
       :right(13), :mark, :right(4), :left(4), :mark, :left(15), :right(15), :mark, :right(8),
       :pace(3), :right(27), :wait(6), :make(:tug), :left(5), :right(3), :mark, :right(11),
+      :left(13), :mark, :left(4), :right(7), :mark, :right(14), :pace(2), :left(17), :make(:hook),
+      :right(3),
+    ],
+    tight_route: [
+      :right(13), :mark, :right(4), :left(4), :mark, :left(15), :right(15), :mark, :right(8),
+      :pace(3), :right(24), :wait(6), :make(:tug), :left(2), :right(3), :mark, :right(11),
       :left(13), :mark, :left(4), :right(7), :mark, :right(14), :pace(2), :left(17), :make(:hook),
       :right(3),
     ],

@@ -88,7 +88,7 @@ test "at every beat of each route, every move does what its plan said" {
 
 // This is proved too, but a test says which level has broken, and can be run as JavaScript.
 test "each level's route gets the pearl and the cool water" {
-  game = route.played(all[each(0..all.size)])
+  game = route.played(all[each(0..all.size)], is_tight: each(false, true))
   expect game.outcome == :cooled and game.has_pearl
 }
 

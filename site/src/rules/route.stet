@@ -7,13 +7,13 @@ pub fn commands(start: Game) -> List<Command> {
   require start.beats == 0
 
   var recording = Recording { game: start }
-  for leg in start.level.route { recording.follow(leg) }
+  for leg in start.level.route_for(start.is_tight) { recording.follow(leg) }
   recording.commands
 }
 
 // The game after the route's commands, from a fresh start and by the same rules as anyone's.
-pub fn played(level: Level) -> Game {
-  var game = Game(level)
+pub fn played(level: Level, is_tight: Bool = false) -> Game {
+  var game = Game(level, is_tight: is_tight)
   for command in commands(game) { game.beat(command) }
   game
 }
