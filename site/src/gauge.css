@@ -9,6 +9,8 @@
 
 .supplies { grid-column: 1 / -1; display: flex; gap: 10px }
 
+.tight { color: #ffd23f; line-height: 14px }
+
 .bar {
   flex: 1;
   display: flex;

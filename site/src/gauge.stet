@@ -1,5 +1,5 @@
 // The whole length of yarn as one bar: white, then bright in the reef, then what's on the ball.
-// The spare markers are beside it.
+// The spare markers are beside it, and so is a word for a tight ball.
 import ./rules/game { Game }
 import ./rules/yarn { marker_count }
 
@@ -8,6 +8,7 @@ pub view Gauge(game: Game) {
 
   <section class="gauge" aria-label="Yarn">
     <div class="supplies">
+      if game.is_tight { <b class="tight">"Tight"</b> }
       <div class="bar" aria-hidden="true">
         <div class="white" style.flex-grow="{game.bleached()}"></div>
         <div class="bright" style.flex-grow="{game.lead()}"></div>

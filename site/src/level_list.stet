@@ -1,6 +1,7 @@
 // The dialog that lists the levels. Any of them can be played, in any order.
 import widgets/dialog { Dialog }
 import ./progress { Best, time_taken }
+import ./rules/level { full_cut }
 import ./rules/levels
 import ./session
 
@@ -9,10 +10,28 @@ fn summary(best: Best?) -> Text {
   "Best {time_taken(found.beats)}{if found.has_pearl { ", pearl" } else { "" }}"
 }
 
+fn tight_ball_hint() -> Text {
+  spared = levels.all.filter(listed => listed.tight_cut < full_cut)
+  cuts = spared.map(listed => "{listed.tight_cut} in {listed.name}").join(", ")
+  "From your next try, play with {full_cut} fewer stitches ({cuts})."
+}
+
 pub view LevelList() {
   <Dialog aria-label="The levels" on.close={session.close_menu()}>
     <h2>"The reef"</h2>
     <p>"{session.progress.pearls()} of {levels.all.size} pearls"</p>
+    <label class="tight-ball">
+      <input
+        type="checkbox"
+        role="switch"
+        aria-label="Tight ball"
+        aria-describedby="tight-ball-hint"
+        checked={session.wants_tight_ball}
+        on.change={session.set_tight_ball(checked)}
+      />
+      "Tight ball"
+      <small id="tight-ball-hint">{tight_ball_hint()}</small>
+    </label>
     <div class="levels">
       for i, level in levels.all key i {
         best = session.progress.finished.get(level.name)

@@ -73,6 +73,20 @@ pub fn choose_level(tab: BrowserTab, name: Str) {
   tab.click(css(".levels b", text: name))
 }
 
+// Opens the list, flips its "Tight ball" switch, and closes it again.
+pub fn flip_tight_ball(tab: BrowserTab) {
+  tab.click("Levels")
+  tab.click("Tight ball")
+  tab.click("Close")
+}
+
+// A small window is quicker to paint. Each frame is a beat, and the keys move between frames.
+pub fn go_beat_by_beat(tab: BrowserTab) {
+  tab.resize(320, 240)
+  tab.set_frame_rate(12)
+  wait(1040ms)
+}
+
 table key_for(command: Command) -> Str? {
   :rest          => none
   :walk(:left)   => "left"
@@ -120,21 +134,20 @@ fn buttons_for(game: Game) -> List<Text> {
 
 // A tab in which these legs of a level have just been played, with each key timed to the beat. The
 // gauge and the buttons are checked against the rules after each key.
-pub fn played_by_keys(level: Level, legs: [Leg]) -> BrowserTab {
+pub fn played_by_keys(level: Level, legs: [Leg], is_tight: Bool = false) -> BrowserTab {
   tab = open_game()
+  if is_tight { flip_tight_ball(tab) }
   choose_level(tab, level.name)
-
-  // A small window is quicker to paint. Each frame is a beat, and the keys move between frames.
-  tab.resize(320, 240)
-  tab.set_frame_rate(12)
-  wait(1040ms)
+  go_beat_by_beat(tab)
+  start = Game(Level { ..level, route: legs, tight_route: none }, is_tight: is_tight)
+  total = level.yarn_for(is_tight)
   var beats = 0
-  for stroke in strokes(Game(Level { ..level, route: legs })) {
+  for stroke in strokes(start) {
     time = 1s * (beats + stroke.beats) / 12 - 1s * beats / 12
     beats += stroke.beats
     if key_for(stroke.command) is some(key) { hold(tab, key, time) } else { wait(time) }
     yarn = stroke.game.crab.yarn
-    expect yarn_sum(tab) == "{yarn.in_reef()} in reef + {yarn.ball} on ball = {level.yarn}"
+    expect yarn_sum(tab) == "{yarn.in_reef()} in reef + {yarn.ball} on ball = {total}"
     expect lead(tab) == "Bleach {stroke.game.lead()} behind"
     expect move_buttons(tab) == buttons_for(stroke.game)
     expect spare_markers(tab) == yarn.spare_markers

@@ -27,6 +27,10 @@ pub type Menu = levels | help
 pub var mode = Mode.title
 pub var level_index = 0
 pub var menu: Menu? = none
+
+// Whether the next try will have a tight ball. The one that's under way keeps its own.
+pub var wants_tight_ball = false
+
 var script = route.commands(Game(levels.all[title_level]))
 pub var game = title_game(@script)
 pub var scene = Scene(@game)
@@ -56,7 +60,7 @@ fn title_game(commands: [Command]) -> Game {
 pub fn play(index: Int) {
   @mode = :playing
   @level_index = index
-  @game = Game(levels.all[index])
+  @game = Game(levels.all[index], is_tight: @wants_tight_ball)
   @scene = Scene(@game)
   @controls = Controls()
   @ending = none
@@ -80,6 +84,8 @@ pub fn open(chosen: Menu) {
 }
 
 pub fn close_menu() { @menu = none }
+
+pub fn set_tight_ball(is_wanted: Bool) { @wants_tight_ball = is_wanted }
 
 pub fn press(source: Str, command: Command) { @controls.press(source, command) }
 pub fn release(source: Str) { @controls.release(source) }
