@@ -34,6 +34,9 @@ pub view Ending(outcome: Outcome) {
   <section class="panel ending" role="status" on.keydown={ignore_held(event)}>
     <h2>{headline(outcome)}</h2>
     <p>{detail(outcome)}</p>
+    if outcome == :cooled and session.game.is_tight {
+      <p>"That was a tight ball, so you've earned a knot."</p>
+    }
     if outcome == :cooled and is_last {
       <p>
         "That's the top of the reef. You have {session.progress.pearls()} of its {levels.all.size} pearls."

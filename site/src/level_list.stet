@@ -7,13 +7,15 @@ import ./session
 
 fn summary(best: Best?) -> Text {
   found = best else return "Not finished"
-  "Best {time_taken(found.beats)}{if found.has_pearl { ", pearl" } else { "" }}"
+  pearl = if found.has_pearl { ", pearl" } else { "" }
+  knot = if found.has_knot { ", knot" } else { "" }
+  "Best {time_taken(found.beats)}{pearl}{knot}"
 }
 
 fn tight_ball_hint() -> Text {
   spared = levels.all.filter(listed => listed.tight_cut < full_cut)
   cuts = spared.map(listed => "{listed.tight_cut} in {listed.name}").join(", ")
-  "From your next try, play with {full_cut} fewer stitches ({cuts})."
+  "From your next try, have {full_cut} fewer stitches ({cuts}), and finish to earn a knot."
 }
 
 pub view LevelList() {

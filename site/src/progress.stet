@@ -1,10 +1,24 @@
 // The player's best tries, which are kept in the browser by each level's name.
 import json { Json }
-import ./rules/game { beats_per_second }
+import ./rules/game { Game, beats_per_second }
 import ./rules/levels
 
-pub data Best { beats: Int, has_pearl: Bool }
+pub data Best { beats: Int, has_pearl: Bool, has_knot: Bool = false }
 pub Best is Json
+
+// What a try has earned, which is nothing until it reaches the cool water.
+pub fn earned_by(game: Game) -> Best? {
+  claim (result is not none) == (game.outcome == :cooled)
+  claim if result is some(best) {
+    best.beats == game.beats and best.has_pearl == game.has_pearl
+  }
+
+  // A finish earns a knot just when it was made with less yarn than the level usually gives.
+  claim if result is some(best) { best.has_knot == (game.crab.yarn.length < game.level.yarn) }
+
+  if game.outcome != :cooled { return none }
+  Best { beats: game.beats, has_pearl: game.has_pearl, has_knot: game.is_tight }
+}
 
 pub data Progress { finished: Map<Text, Best> = Map() }
 pub Progress is Json
@@ -14,12 +28,14 @@ pub fn Progress.record(edit self, name: Str, latest: Best) {
   claim @finished.get(name) is some(kept)
     and kept.beats <= latest.beats
     and (kept.has_pearl or not latest.has_pearl)
+    and (kept.has_knot or not latest.has_knot)
 
-  // A worse try never costs a pearl or a best time.
+  // A worse try never costs a knot, a pearl or a best time.
   claim every level, before in old @finished {
     @finished.get(level) is some(after)
       and after.beats <= before.beats
       and (after.has_pearl or not before.has_pearl)
+      and (after.has_knot or not before.has_knot)
   }
 
   // Nothing is kept that a try at that level didn't earn.
@@ -27,11 +43,13 @@ pub fn Progress.record(edit self, name: Str, latest: Best) {
     before = (old @finished).get(level)
     (after.beats == before?.beats or (level == name and after.beats == latest.beats))
       and (not after.has_pearl or before?.has_pearl == true or (level == name and latest.has_pearl))
+      and (not after.has_knot or before?.has_knot == true or (level == name and latest.has_knot))
   }
 
   edit best = @finished.get_or_insert(name, latest)
   best.beats = min(best.beats, latest.beats)
   best.has_pearl = best.has_pearl or latest.has_pearl
+  best.has_knot = best.has_knot or latest.has_knot
 }
 
 pub fn Progress.pearls(self) -> Int {

@@ -2,7 +2,7 @@
 import storage
 import ./controls { Controls }
 import ./events
-import ./progress { Best, Progress }
+import ./progress { Progress, earned_by }
 import ./rules/game { Command, Game, Outcome, beats_per_second }
 import ./rules/levels
 import ./rules/route
@@ -155,6 +155,6 @@ fn next_command() -> Command {
 
 fn record_finish() {
   name = @game.level.name
-  latest = Best { beats: @game.beats, has_pearl: @game.has_pearl }
+  latest = earned_by(@game) else panic("the try hasn't finished")
   @saved.change(it => it.record(name, latest))
 }

@@ -13,8 +13,9 @@ test "with the switch on, a level starts with the usual stitches laid and 30 few
   tab.set_frame_rate(4)
   tab.click("Levels")
   expect not is_switched_on(tab)
-  expect tab.texts(css(".tight-ball small"))
-    == ["From your next try, play with 30 fewer stitches (23 in Place Marker, 25 in Zigzag)."]
+  expect tab.texts(css(".tight-ball small")) == [
+    "From your next try, have 30 fewer stitches (23 in Place Marker, 25 in Zigzag), and finish to earn a knot.",
+  ]
   tab.click("Tight ball")
   tab.click(css(".levels b", text: "Casting On"))
   expect shows_tight(tab) and yarn_sum(tab) == "20 in reef + 170 on ball = 190"
@@ -83,7 +84,10 @@ test "on a phone, a tap flips the switch, and the list and the gauge fit" {
   tab.resize(390, 800)
   tab.set_frame_rate(4)
   tab.visit("/")
+  longest = `{"finished":{"Casting On":{"beats":1234,"has_pearl":true,"has_knot":true}}}`
+  tab.store(:local, "progress", longest)
   tab.tap("Levels")
+  expect tab.is_visible("Best 102.8 s, pearl, knot")
   tab.tap(css(".tight-ball"))
   expect is_switched_on(tab) and tab.bounding_box(css(".tight-ball")).height >= 44.0
   expect not tab.overflows_horizontally(css("dialog"))
