@@ -15,3 +15,14 @@ test "each level can be finished through the keys, with its pearl" {
   tab.press("l")
   expect tab.texts(css(".levels .finished.pearl b")) == [level.name]
 }
+
+// On any other level, a tight ball takes the same keys and has stitches to spare.
+test "each level with its own tight route or cut can be finished through the keys on that ball" {
+  set_time_limit(300s)
+  level = each(levels.all.filter(listed => listed.tight_route is not none or listed.tight_cut < 30))
+  tab = played_by_keys(level, level.route_for(true), is_tight: true)
+  wait(1s)
+  tab.press("l")
+  expect tab.texts(css(".levels .finished.pearl b")) == [level.name]
+  expect tab.has_text(css(".levels .finished"), "pearl, knot")
+}
