@@ -43,8 +43,8 @@ The brief doesn't settle these, so its owner has.
 | E | Mark the latest stitch, to lean the fold toward the nearer pin. It works as you walk. |
 | R, V, L, M, P | Restart, watch the level being done, choose a level, mute, and pause. They work while paused too. |
 
-The buttons on the screen do the same by touch. Each level has a pearl that you needn't fetch. Pearls
-and best times are kept in the browser.
+The buttons on the screen do the same by touch. Each level has a pearl that you needn't fetch. Pearls,
+knots and best times are kept in the browser.
 
 A dotted ghost shows the next fold, and a dotted path shows each move:
 
@@ -116,8 +116,9 @@ All else is as usual, and the gauge shows the shorter total and "Tight".
 
 These are proved:
 
-- **Yarn in the reef plus yarn on the ball is always the level's length,** and the ball never goes
-  below nothing. A step that moves the crab makes or unpicks exactly one stitch.
+- **Yarn in the reef plus yarn on the ball is always the level's length,** less its cut on a tight
+  ball, and the ball never goes below nothing. A try keeps the length that it began with. A step that
+  moves the crab makes or unpicks exactly one stitch.
 - **Every stitch of a flight comes off the ball,** so yarn never stretches. A move is made just when
   the ball can pay for its whole path, and a refused one leaves the crab and its yarn as they were.
 - **Markers in the reef plus spare markers always make three,** and the spare ones never go below
@@ -132,9 +133,10 @@ These are proved:
 - **A fold is hinted at before it forms.** From a row's first stitch to its last, the hint names that
   ledge and that number of rows, even if the crab marks or goes back and forth. No fold forms but the
   one that was hinted at on the beat before, lean included. A tug leaves the fold of the rows it spares.
-- **Every level can be finished with the yarn provided,** and with its pearl. The compiler plays a
-  route through each by the game's own rules, with all of its hazards. A level only counts as
-  finished at its cool water. That says nothing of how hard a person will find it.
+- **Every level can be finished with the yarn provided,** and with its pearl, on the usual ball and
+  on the tight one. The compiler plays a route through each by the game's own rules, with all of its
+  hazards. A level only counts as finished at its cool water. That says nothing of how hard a person
+  will find it.
 - With enough yarn, a pass from pin to pin makes one row, with more stitches than the row under it.
 - Only a tug takes rows away. It works just when the crab is on the ledge that has the latest row,
   and can pay for the fling. It rips out every row there that isn't locked in, and changes no
@@ -151,12 +153,14 @@ These are proved:
   Finding one is only tested.
 - A pearl that has been taken stays taken, and a try that has ended stays as it ended.
 - The mosaic has as many tiles as the reef has stitches.
-- Recording a try never loses a pearl or a best time, whether it's the new try's or an old one's, and
-  never saves one that no try at that level had.
+- **A try earns a knot just when it reaches the cool water on a shorter ball than usual.** That the
+  switch gives it that ball, and that watching earns nothing, are only tested.
+- Recording a try never loses a knot, a pearl or a best time, whether it's the new try's or an old
+  one's, and never saves one that no try at that level had.
 
 The proofs stop at these points:
 
-- To them, a fold is a ledge, a number of rows and a lean. Apart from playing the thirteen routes, they
+- To them, a fold is a ledge, a number of rows and a lean. Apart from playing the levels' routes, they
   say nothing of its shape, of where a flight goes, or of what's in reach or in the sun.
 - They don't cover the keys, the clock that drives the beats, the drawing or the saving.
 - They cover the calls that return. Some indexes and sums are only checked as the game runs, such as
@@ -174,6 +178,10 @@ These are only tested:
   or in Lean-To with the longest lead for each size of ball. Its limit is 500,000 positions, and it
   runs out of new ones before that. It does find ways through four old levels, and through Zigzag
   when it may lean both ways.
+- The same search, with any markers, finds a way with the pearl through Place Marker and Zigzag on
+  their tight balls, and none on one stitch fewer. That doesn't prove that there's none.
+- Each level's tight ball has the length given above. All along its route, a usual try that's told the
+  same has the same stitches, markers and bleach.
 - A tug flings the crab further for each row. A move lands where its path ended.
 - **A crab that takes a gold path and then stands still has finished, or is in play a second after
   landing,** and one that takes a red path has lost by then. The game finds a path's color by playing
@@ -183,9 +191,10 @@ These are only tested:
 - The tiles and threads make one unbroken strand up to the crab, even with too short a ball.
 - Wherever a shorter ball would run out on a level's route, the advice names just what works, or else
   the try is over.
-- V plays the route that's proved. The tests watch it in three levels.
+- V plays the route that's proved. The tests watch it in three levels, and in three on a tight ball.
 - All thirteen routes finish through the arrow keys, Space and E in Chromium. The test times each key
-  to the beat, and checks the gauge and the buttons against the rules after each one.
+  to the beat, and checks the gauge and the buttons against the rules after each one. So do the tight
+  routes of Casting On, Short Ball, Place Marker and Zigzag.
 - The ghost is drawn as the next fold, with a lit bead for each stitch that's made. The tests read its
   beads at every third stitch of a hump's first six rows, and once in each later row of a curl.
   They read a leaning ghost once.
@@ -194,6 +203,8 @@ These are only tested:
 - On a phone, the six buttons fit, and a path's label keeps its 13 pixels. At a pin the camera shows
   the ghost before any fling but a gold one, though the tip of a very long roof can still be cut off.
   In a tall level it looks up to keep the cool water clear of the toolbar, once the crab is near enough.
+- The switch works by Space and by touch, and counts from the next try. The list and the gauge fit a
+  phone 390 wide, and results from before there were knots still open.
 - Sunlight, stings, taking the pearl, touch, pausing, saving, and the figures on the page.
 
 Nothing checks how the sounds sound, or how the flourishes look.
@@ -203,7 +214,8 @@ Nothing checks how the sounds sound, or how the flourishes look.
 It's all in site/src. rules/ is the game, and knows nothing of the page: read yarn, ledge, crab and
 game, in that order. session.stet runs it at twelve beats a second, scene.stet smooths between the
 beats, and paint/ draws it. To add a level, put it in rules/levels.stet with a route, and
-`stet prove` will refuse it until the route works.
+`stet prove` will refuse it until the route works on both balls. If it takes too much yarn for the tight
+one, give the level a `tight_route`, or failing that a smaller `tight_cut`.
 
 Most claims stand beside the code that they're about. Those that span many beats have their own files
 in rules/, which are pacing, same_steps, stranded and winnable.

@@ -39,6 +39,10 @@ pub view Help() {
       <b>"Reach the cool blue whirl, "</b>
       "with the pearl if you can. Urchins and jellyfish sting. Off your stitches, sunlight makes the bleach race."
     </p>
+    <p>
+      <b>"Earn a knot. "</b>
+      "Turn on Tight ball in the list of levels, and from your next try your ball is 30 stitches shorter, or nearly 30 where a level can't spare them all. Then reach the cool water, with or without the pearl."
+    </p>
     <shortcuts.Sheet commands={toolbar.tools}/>
   </Dialog>
 }
