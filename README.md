@@ -114,57 +114,58 @@ All else is as usual, and the gauge shows the shorter total and "Tight".
 
 ## The rules that it keeps
 
-These are proved:
+The game runs in beats, twelve to a second, and the crab does one thing on each. These are proved:
 
-- **Yarn in the reef plus yarn on the ball is always the level's length,** less its cut on a tight
-  ball, and the ball never goes below nothing. A try keeps the length that it began with. A step that
-  moves the crab makes or unpicks exactly one stitch.
-- **Every stitch of a flight comes off the ball,** so yarn never stretches. A move is made just when
-  the ball can pay for its whole path, and a refused one leaves the crab and its yarn as they were.
+- **Yarn in the reef plus yarn on the ball is always the length that the try began with.** That's the
+  level's usual ball or its tight one. The ball never goes below nothing.
+- A step that moves the crab makes or unpicks exactly one stitch. The mosaic has a tile for every
+  stitch in the reef.
+- **Every hook, drop and tug is paid for,** at a stitch for each dot that it moves along its path. It's
+  refused just when it has no path or the ball can't pay for it all, and then the crab is as it was.
+- Walking never takes the crab off the ground. A hook or a drop always has a ledge to land on.
+- With enough yarn, a pass from pin to pin makes one row, with more stitches than the row under it.
+- Only a tug takes rows away. It works just when the crab is on the ledge that has the latest row, and
+  can pay for the fling. It rips out every row there that isn't locked in, and changes no other ledge.
+  A crab that has come to a pin along a rock still counts as on the rock.
+- **A fold is hinted at before it forms.** From a row's first stitch to its last, the hint, which is
+  drawn as the ghost, is that ledge's next fold, even if the crab marks or goes back and forth.
+  Finishing the row makes the fold that was last hinted at, lean included.
+- **The same steps and marks make the same fold,** and so do the same hooks, drops and tugs. Until the
+  try ends, it doesn't matter how long the crab waits, or where the bleach and the hazards are.
 - **Markers in the reef plus spare markers always make three,** and the spare ones never go below
   none. Walking back takes a marker off just when it unpicks that stitch.
-- **Every ledge leans by just what its finished rows' markers say,** each toward its nearer pin.
-- A marker is refused in just the cases above, and then the crab is as it was. Otherwise it goes on
-  the latest stitch and leans the hint a notch, and the crab's place and facing, the ball and the
-  ground don't change.
-- **The same steps and marks make the same fold.** A step, a mark, a hook, a drop or a tug leaves every
-  ledge with the same rows and lean whatever the time is, and wherever the bleach and the hazards are.
-  So does a whole try, however long the crab stands still between its steps, until something ends it.
-- **A fold is hinted at before it forms.** From a row's first stitch to its last, the hint names that
-  ledge and that number of rows, even if the crab marks or goes back and forth. No fold forms but the
-  one that was hinted at on the beat before, lean included. A tug leaves the fold of the rows it spares.
+- A marker is refused in just the cases under "Stitch markers", and then the crab is as it was.
+  Otherwise it goes on the latest stitch and leans the hint a notch. It costs no yarn, doesn't move or
+  turn the crab, and leaves the ground as it is.
+- **Only the markers in a ledge's finished rows lean it,** each by a notch toward its nearer pin.
+- With an empty ball, a crab on the ground gets nowhere except by unpicking or tugging.
+- A try ends as "Out of yarn" only if no keys could move the crab or change its yarn, and nothing else
+  has ended it on that beat. That it always ends when the crab is stranded is only tested.
+- The bleach waits for the first move, and then creeps along the yarn at the level's speed or a
+  sunbeam's. It only goes back if white stitches are taken out. It ends the try when no bright stitch
+  is left, and no sooner.
+- A try is won just when a beat leaves the crab at the cool water. Short of that, the crab is stung
+  just when a beat leaves it where the game finds an urchin or a jellyfish.
+- A pearl that has been taken stays taken, and a try that has ended stays as it ended.
 - **Every level can be finished with the yarn provided,** and with its pearl, on the usual ball and
   on the tight one. The compiler plays a route through each by the game's own rules, with all of its
-  hazards. A level only counts as finished at its cool water. That says nothing of how hard a person
-  will find it.
-- With enough yarn, a pass from pin to pin makes one row, with more stitches than the row under it.
-- Only a tug takes rows away. It works just when the crab is on the ledge that has the latest row,
-  and can pay for the fling. It rips out every row there that isn't locked in, and changes no
-  other ledge.
-- With an empty ball, a crab on the ground gets nowhere except by unpicking or tugging.
-- A try ends as "Out of yarn" only if no keys could move the crab or change its yarn, and it hasn't
-  been cooled, stung or bleached on that beat. No try goes on once the crab is found to be stranded.
-  That every stranded crab is found is only tested.
-- Walking never starts a flight. A hook or a drop always has a ledge to land on, and never sinks.
-- The bleach keeps its place on the strand, unless that stitch is ripped out or unpicked, and creeps
-  on from there at the level's speed or a sunbeam's. It waits for the first move, never gets past the
-  end of the strand, and ends the try when no bright stitch is left, and no sooner.
-- Short of the cool water, the crab is stung just when an urchin or a jellyfish is found within range.
-  Finding one is only tested.
-- A pearl that has been taken stays taken, and a try that has ended stays as it ended.
-- The mosaic has as many tiles as the reef has stitches.
+  hazards. That says nothing of how hard a person will find it.
 - **A try earns a knot just when it reaches the cool water on a shorter ball than usual.** That the
   switch gives it that ball, and that watching earns nothing, are only tested.
-- Recording a try never loses a knot, a pearl or a best time, whether it's the new try's or an old
-  one's, and never saves one that no try at that level had.
+- Adding a finish to the results keeps the better time, and any pearl or knot from either. It changes
+  no other level's results, and adds nothing that wasn't earned.
 
 The proofs stop at these points:
 
-- To them, a fold is a ledge, a number of rows and a lean. Apart from playing the levels' routes, they
-  say nothing of its shape, of where a flight goes, or of what's in reach or in the sun.
-- They don't cover the keys, the clock that drives the beats, the drawing or the saving.
-- They cover the calls that return. Some indexes and sums are only checked as the game runs, such as
-  looking up a fold's shape, so it isn't proved that the game never panics.
+- They know a fold only by its ledge, its number of rows and its lean. Apart from the levels' routes,
+  they say nothing of its shape, of where a path goes, or of what's in reach or in the sun.
+- They count a path's dots, and not its length. A hook costs two stitches, and can reach nearly three.
+- Finding the pearl, an urchin or a jellyfish within range is only tested. It isn't proved that a
+  fast flight meets whatever it passes partway through a beat.
+- They don't cover the keys, the clock that drives the beats, the drawing, or keeping results in the
+  browser. REVIEWS.md has a case where the crab is out of sight, and two where saved results are lost.
+- It isn't proved that the game never stops with an error. Some things, such as looking up a fold's
+  shape, are only checked as it runs.
 
 These are only tested:
 
