@@ -9,14 +9,6 @@ pages are experimental. It has only been tried in Chromium.
     stet prove          # proves the claims
     stet test           # runs the tests, some of which need Chromium
 
-## An open question
-
-**Should Place Marker and Zigzag change, so that their tight balls can be 30 stitches shorter too?**
-Every level has to be finishable on the yarn provided, with its pearl. With 30 fewer, a search finds no
-way through Zigzag at all, and none through Place Marker that takes the pearl. So their tight balls are
-the shortest on which it finds one: Place Marker's is 177 (23 shorter), and Zigzag's is 195 (25 shorter).
-If a tight Place Marker needn't allow its pearl, 170 would do there.
-
 ## The owner's decisions
 
 The brief doesn't settle these, so its owner has.
@@ -31,6 +23,10 @@ The brief doesn't settle these, so its owner has.
 - **A fling catches on any side of a fold,** even its underside, and the crab clings there.
 - **The steering letters go by their place on the keyboard, and win over a shortcut on the same key.**
   On Colemak, R is where QWERTY has S, so in play it drops, and doesn't restart.
+- **Every level allows its pearl on both balls.** So Place Marker and Zigzag stay as they are, with
+  tight balls of 177 and 195.
+- **A crab that comes to a pin along a rock is still on the rock.**
+- **A hook costs two stitches, however far it reaches.**
 
 ## Playing
 
@@ -126,7 +122,6 @@ The game runs in beats, twelve to a second, and the crab does one thing on each.
 - With enough yarn, a pass from pin to pin makes one row, with more stitches than the row under it.
 - Only a tug takes rows away. It works just when the crab is on the ledge that has the latest row, and
   can pay for the fling. It rips out every row there that isn't locked in, and changes no other ledge.
-  A crab that has come to a pin along a rock still counts as on the rock.
 - **A fold is hinted at before it forms.** From a row's first stitch to its last, the hint, which is
   drawn as the ghost, is that ledge's next fold, even if the crab marks or goes back and forth.
   Finishing the row makes the fold that was last hinted at, lean included.
@@ -159,7 +154,7 @@ The proofs stop at these points:
 
 - They know a fold only by its ledge, its number of rows and its lean. Apart from the levels' routes,
   they say nothing of its shape, of where a path goes, or of what's in reach or in the sun.
-- They count a path's dots, and not its length. A hook costs two stitches, and can reach nearly three.
+- They count a path's dots, and not its length.
 - Finding the pearl, an urchin or a jellyfish within range is only tested. It isn't proved that a
   fast flight meets whatever it passes partway through a beat.
 - They don't cover the keys, the clock that drives the beats, the drawing, or keeping results in the
