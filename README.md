@@ -71,6 +71,12 @@ The brief left these open, and this is what the game does:
 - Urchins and jellyfish end the try. Sunlight speeds up the bleach, unless the crab is on fabric or
   in the shade.
 
+## The view
+
+- **A crab that's on the ground and in play is wholly in the window.** Where its ground goes past the
+  side of the level, the view slides along with it. It follows a flight there too.
+- A level opens on its cool water, from as far back as it takes to show the crab as well.
+
 ## Stitch markers
 
 Every try starts with three spare markers, which are shown by the gauge. Marking clips one onto the
@@ -158,7 +164,7 @@ The proofs stop at these points:
 - Finding the pearl, an urchin or a jellyfish within range is only tested. It isn't proved that a
   fast flight meets whatever it passes partway through a beat.
 - They don't cover the keys, the clock that drives the beats, the drawing, or keeping results in the
-  browser. REVIEWS.md has a case where the crab is out of sight, and two where saved results are lost.
+  browser. REVIEWS.md has two cases where saved results are lost.
 - It isn't proved that the game never stops with an error. Some things, such as looking up a fold's
   shape, are only checked as it runs.
 
@@ -196,6 +202,8 @@ These are only tested:
   They read a leaning ghost once.
 - The canvas shows the tiles, the markers, the bleach, the paths, the shade and the jellyfish where
   the rules have them. The tests read a few pixels of each.
+- The whole crab is in the window at every corner of every fold that a level allows, in six sizes of
+  window. On every frame of the routes and of random play it's in there too, and the view doesn't jump.
 - On a phone, the six buttons fit, and a path's label keeps its 13 pixels. At a pin the camera shows
   the ghost before any fling but a gold one, though the tip of a very long roof can still be cut off.
   In a tall level it looks up to keep the cool water clear of the toolbar, once the crab is near enough.

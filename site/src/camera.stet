@@ -9,10 +9,30 @@ const usual_depth = 540.0
 // Any smaller than this, and the stitches can't be told apart.
 const least_scale = 0.6
 
+// An opening may shrink the sea further, though never to nothing in a window with no room at all.
+const least_opening_scale = 0.1
+
+// No part of the crab is this far from its feet, whichever way up it is.
+const crab_reach = 72.0
+
+// What the view goes by. The `focus` lags behind the `crab`, and looks ahead of it. `opening` is 1
+// while a level opens on its cool water, and then fades to 0.
+pub data Aim { focus: Point, crab: Point, opening: F64 = 0.0 }
+
+// A stretch of the sea, either across or down.
+data Span { from: F64, to: F64 }
+
+fn Span.around(middle: F64, reach: F64) -> Span {
+  Span { from: middle - reach, to: middle + reach }
+}
+
+// The nearest place to `start` at which a view of this length can begin, and still have it all.
+fn Span.kept_in(self, start: F64, length: F64) -> F64 { min(@from, max(start, @to - length)) }
+
 // `corner` is the point in the sea that's at the top left of the window.
 pub data Camera { corner: Point, scale: F64, window: Point }
 
-pub fn Camera.new(window: Point, sea_top: F64, focus: Point, cool_water: Point) -> Camera {
+pub fn Camera.new(window: Point, sea_top: F64, aim: Aim, cool_water: Point) -> Camera {
   // These leave room for the bars that style.css puts over the canvas.
   (above, below) = if window.x <= 720.0 {
     (110.0, 180.0)
@@ -21,21 +41,38 @@ pub fn Camera.new(window: Point, sea_top: F64, focus: Point, cool_water: Point) 
   }
 
   height = window.y - above - below
-  scale = max(least_scale, min(window.x / sea_width, height / usual_depth))
+  scale = scale_for(Point(window.x, height), aim, cool_water)
   (across, down) = (window.x / scale, height / scale)
   spare = sea_width - across
-  left = if spare <= 0.0 { spare / 2.0 } else { (focus.x - across / 2.0).clamp(0.0, spare) }
+  left = if spare <= 0.0 { spare / 2.0 } else { (aim.focus.x - across / 2.0).clamp(0.0, spare) }
   lowest = sea_floor - down
   top = if lowest <= sea_top {
     lowest + (sea_top - lowest) / 3.0
   } else {
-    usual = focus.y - down * 0.7
+    usual = aim.focus.y - down * 0.7
     hidden = usual - (cool_water.y - cool_water_radius)
     (usual - look_up(hidden, down * 0.18)).clamp(sea_top, lowest)
   }
 
-  // A crab that crochets its way out of the top of the level stays in sight.
-  Camera { corner: Point(left, min(top, focus.y - 60.0) - above / scale), scale, window }
+  // A crab that crochets its way out of the top of the level stays below the bars.
+  corner = Point(left, min(top, aim.focus.y - 60.0) - above / scale)
+  Camera { corner, scale, window }.with_crab_at(aim.crab)
+}
+
+// A level opens on its cool water, from as far back as it takes to show the crab too.
+fn scale_for(room: Point, aim: Aim, cool_water: Point) -> F64 {
+  usual = max(least_scale, min(room.x / sea_width, room.y / usual_depth))
+  (apart, ends) = (cool_water - aim.crab, crab_reach + cool_water_radius)
+  for_both = min(room.x / (apart.x.abs() + ends), room.y / (apart.y.abs() + ends))
+  usual * (for_both.clamp(least_opening_scale, usual) / usual).pow(aim.opening)
+}
+
+// Moves the view just far enough to have the whole crab in the window, unless it sinks through the
+// floor. That's past the sides of the sea wherever the ground is.
+fn Camera.with_crab_at(self, feet: Point) -> Camera {
+  left = Span.around(feet.x, crab_reach).kept_in(@corner.x, @size().x)
+  top = Span.around(min(feet.y, sea_floor), crab_reach).kept_in(@corner.y, @size().y)
+  Camera { ..self, corner: Point(left, top) }
 }
 
 // How far to look up, when the cool water's top is `hidden` above the foot of the bars. If there
@@ -51,35 +88,4 @@ pub fn Camera.label_zoom(self) -> F64 { max(1.0, 1.0 / @scale) }
 // Moves a point sideways, if it has to, so that `margin` on each side of it is in the window.
 pub fn Camera.slid_into_view(self, point: Point, margin: F64) -> Point {
   Point(max(@corner.x + margin, min(point.x, @corner.x + @size().x - margin)), point.y)
-}
-
-test "a point near either side of the window slides in, and any other stays" {
-  (x, slid) = each((-30.0, 70.0), (600.0, 600.0), (1250.0, 1210.0))
-  camera = Camera(Point(1280, 710), 90, Point(600, 560), Point(920, 334))
-  expect camera.slid_into_view(Point(x, 400), 70) == Point(slid, 400)
-}
-
-test "a laptop shows the whole width, wherever the crab is" {
-  camera = Camera(Point(1280, 710), 90, Point(each(0.0, 1280.0), 560), Point(920, 334))
-  expect camera.scale == 1.0 and camera.on_screen(Point(0, 90)) == Point(0, 60)
-}
-
-test "the crab is always in the window, clear of the bars" {
-  window = each(Point(390, 800), Point(844, 390), Point(1920, 950))
-  crab = Point(each(0.0, 600.0, 1280.0), each(-700.0, 200.0, 600.0))
-  sea_top = each(90.0, -500.0)
-  cool_water = Point(1190, sea_top + each(120.0, 280.0))
-  seen = Camera(window, sea_top, crab, cool_water).on_screen(crab)
-  expect 0.0 <= seen.x <= window.x + 0.01 and 60.0 < seen.y < window.y - 70.0
-}
-
-test "from Binding Off's third floor up, the cool water is below the bars, and the view never jumps" {
-  water = Point(1190, -201)
-  heights = List.filled_by(800, i => F64(i) - 200.0)
-  tops =
-    heights.map(y => Camera(Point(1280, 710), -321, Point(112, y), water).on_screen(water).y - 44.0)
-  for i in 1..tops.size {
-    expect heights[i] > 220.0 or tops[i] >= 60.0
-    expect 0.0 <= tops[i - 1] - tops[i] < 2.0
-  }
 }

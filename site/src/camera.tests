@@ -12,6 +12,43 @@ const windows: List<Point> = [
   Point(667, 375),
 ]
 
+// The view once its focus has caught up with the crab.
+fn settled(window: Point, sea_top: F64, crab: Point, cool_water: Point) -> Camera {
+  Camera(window, sea_top, Aim { focus: crab, crab }, cool_water)
+}
+
+test "a point near either side of the window slides in, and any other stays" {
+  (x, slid) = each((-30.0, 70.0), (600.0, 600.0), (1250.0, 1210.0))
+  camera = settled(Point(1280, 710), 90, Point(600, 560), Point(920, 334))
+  expect camera.slid_into_view(Point(x, 400), 70) == Point(slid, 400)
+}
+
+test "a laptop shows the whole width, unless the crab is right at its side" {
+  camera = settled(Point(1280, 710), 90, Point(each(72.0, 1208.0), 560), Point(920, 334))
+  expect camera.scale == 1.0 and camera.on_screen(Point(0, 90)) == Point(0, 60)
+}
+
+test "the crab is always in the window, clear of the bars" {
+  window = each(Point(390, 800), Point(844, 390), Point(1920, 950))
+  crab = Point(each(0.0, 600.0, 1280.0), each(-700.0, 200.0, 600.0))
+  sea_top = each(90.0, -500.0)
+  cool_water = Point(1190, sea_top + each(120.0, 280.0))
+  seen = settled(window, sea_top, crab, cool_water).on_screen(crab)
+  expect 0.0 <= seen.x <= window.x + 0.01 and 60.0 < seen.y < window.y - 70.0
+}
+
+test "from Binding Off's third floor up, the cool water is below the bars, and the view never jumps" {
+  water = Point(1190, -201)
+  heights = List.filled_by(800, i => F64(i) - 200.0)
+  tops = heights.map(
+    y => settled(Point(1280, 710), -321, Point(112, y), water).on_screen(water).y - 44.0
+  )
+  for i in 1..tops.size {
+    expect heights[i] > 220.0 or tops[i] >= 60.0
+    expect 0.0 <= tops[i - 1] - tops[i] < 2.0
+  }
+}
+
 // The far side of a full ball is the furthest part of the crab from its feet.
 fn shows_whole_crab(camera: Camera, feet: Point) -> Bool {
   (seen, reach) = (camera.on_screen(feet), 71.0 * camera.scale)
@@ -43,14 +80,24 @@ test "on any ledge or fold, the whole crab is in the window, wherever the focus 
   for feet in all_ground(level) {
     for window in windows {
       for focus in [feet, feet + Point(220, 200), feet - Point(220, 200), level.cool_water] {
-        expect shows_whole_crab(Camera(window, level.top(), focus, level.cool_water), feet)
+        camera = Camera(window, level.top(), Aim { focus, crab: feet }, level.cool_water)
+        expect shows_whole_crab(camera, feet)
       }
     }
   }
 }
 
 fn camera_on(game: Game, scene: Scene, window: Point) -> Camera {
-  Camera(window, game.level.top(), scene.focus, game.level.cool_water)
+  Camera(window, game.level.top(), scene.aim(), game.level.cool_water)
+}
+
+test "a level opens with its cool water in the window, as well as the crab" {
+  game = Game(levels.all[each(0..levels.all.size)])
+  camera = camera_on(game, Scene(game), each(windows))
+  (water, radius) = (camera.on_screen(game.level.cool_water), 43.9 * camera.scale)
+  expect radius <= water.x <= camera.window.x - radius
+  expect radius <= water.y <= camera.window.y - radius
+  expect shows_whole_crab(camera, game.position())
 }
 
 // Plays a try from its first frame, at 20 frames to a beat, so that a jump stands out from a pan.
@@ -65,7 +112,7 @@ fn expect_steady_view(take game: Game, commands: [Command], window: Point) {
       was_at = camera.on_screen(scene.crab())
       camera = camera_on(game, scene, window)
       expect game.crab.flight is not none or shows_whole_crab(camera, scene.crab())
-      expect camera.on_screen(scene.crab()).distance_to(was_at) < 16.0 * camera.scale
+      expect camera.on_screen(scene.crab()).distance_to(was_at) < 9.0
     }
 
     before = copy game

@@ -1,5 +1,6 @@
 // What moves smoothly between the game's beats. Nothing here has any effect on the rules.
 import math { pi, tau }
+import ./camera { Aim }
 import ./events { Event }
 import ./mosaic { Tile }
 import ./rules/curve { Curve }
@@ -20,8 +21,9 @@ pub type Scene {
   pub readonly seconds: F64 = 0.0,
   // The angle of the ground under the crab.
   pub readonly tilt: F64 = 0.0,
-  // What the camera follows.
+  // What the camera follows, and how much is left of the level's opening view.
   pub readonly focus: Point,
+  opening: F64,
   pub readonly tiles: List<Tile>,
   pub readonly sparks: List<Spark> = [],
   // The latest fold to form and the latest ledge to snap straight, each with its time.
@@ -36,6 +38,7 @@ pub fn Scene.new(game: Game) -> Scene {
   at = game.position()
   Scene {
     focus: if game.beats == 0 { game.level.cool_water } else { at },
+    opening: if game.beats == 0 { 1.0 } else { 0.0 },
     from: at,
     to: at,
     tiles: mosaic.tiles(game.reef, game.crab.yarn),
@@ -44,6 +47,8 @@ pub fn Scene.new(game: Game) -> Scene {
 
 // Where the crab is drawn, on its way to where the last beat put it.
 pub fn Scene.crab(self) -> Point { @from.toward(@to, @beat_share()) }
+
+pub fn Scene.aim(self) -> Aim { Aim { focus: @focus, crab: @crab(), opening: @opening } }
 
 // How much of the time between two beats has gone by.
 pub fn Scene.beat_share(self) -> F64 { min(1.0, (@seconds - @last_beat) * F64(beats_per_second)) }
@@ -110,12 +115,15 @@ pub fn Scene.advance(edit self, game: Game, plans: [Plan], seconds: F64) {
     turn * min(1.0, 14.0 * seconds)
   }
 
-  @focus = @focus.toward(@interest(game, plans), min(1.0, 3.0 * seconds))
+  // A level opens on its cool water.
+  if game.beats == 0 and @seconds < 0.7 { return }
+  ease = min(1.0, 3.0 * seconds)
+  @focus = @focus.toward(@interest(game, plans), ease)
+  @opening -= @opening * ease
 }
 
-// A level opens on its cool water. After that, a crab that stops to aim is shown with its target.
+// A crab that stops to aim is shown with its target.
 fn Scene.interest(self, game: Game, plans: [Plan]) -> Point {
-  if game.beats == 0 and @seconds < 0.7 { return game.level.cool_water }
   if @is_moving() { return @crab() }
   tug: read Plan? = plans.first_where(plan => plan.flight.move == :tug)
   end = tug?.flight.path.last() else @to

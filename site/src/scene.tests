@@ -24,7 +24,7 @@ test "the camera looks halfway along a fling that's being aimed" {
 
 // Whether a phone shows the crab and all of its ghost, once the camera has come to rest.
 fn phone_shows_ghost(game: Game) -> Bool {
-  camera = Camera(Point(390, 800), game.level.top(), settled(game).focus, game.level.cool_water)
+  camera = Camera(Point(390, 800), game.level.top(), settled(game).aim(), game.level.cool_water)
   ghost = game.reef.shape(game.crab.hint(game.reef) else panic("there's no ghost"))
   ghost.points.all(point => 0.0 < camera.on_screen(point).x < 390.0)
     and 30.0 < camera.on_screen(game.position()).x < 360.0

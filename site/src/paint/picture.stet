@@ -16,7 +16,7 @@ pub fn paint(canvas: HTMLCanvasElement, game: Game, scene: Scene, plans: [Plan])
   seconds = scene.seconds
   (width, height) = Window.size()
   camera =
-    Camera(Point(F64(width), F64(height)), game.level.top(), scene.focus, game.level.cool_water)
+    Camera(Point(F64(width), F64(height)), game.level.top(), scene.aim(), game.level.cool_water)
   pen = pen_for(canvas, camera) else return
   sea.backdrop(pen, camera, game.level.cool_water, seconds)
   for ledge in game.level.ledges { ledges.support(pen, ledge) }
