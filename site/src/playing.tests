@@ -1,10 +1,12 @@
 // Helpers for the page tests.
 import test_tabs { BrowserTab, TestColor, css, open_blank_tab, wait }
+import ./camera { Camera }
 import ./rules/flight { Move }
 import ./rules/game { Command, Game }
 import ./rules/level { Leg, Level }
-import ./rules/point { Way }
+import ./rules/point { Point, Way }
 import ./rules/route
+import ./scene { Scene }
 
 // A tab whose pixels are the sea's units, and whose frames are three beats apart.
 pub fn open_game() -> BrowserTab {
@@ -161,4 +163,14 @@ pub fn played_by_keys(level: Level, legs: [Leg], is_tight: Bool = false) -> Brow
 pub fn enlarge(tab: BrowserTab) {
   tab.resize(1280, 710)
   wait(167ms)
+}
+
+// Resizes a tab that has got to this game, lets its view come to rest, and returns that view.
+pub fn view_at_rest(tab: BrowserTab, game: Game, width: Int, height: Int) -> Camera {
+  tab.resize(width, height)
+  tab.set_frame_rate(4)
+  wait(1500ms)
+  var scene = Scene(game)
+  for _ in 0..3 { scene.advance(game, game.plans(), 1) }
+  Camera(Point(F64(width), F64(height)), game.level.top(), scene.aim(), game.level.cool_water)
 }

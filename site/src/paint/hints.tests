@@ -1,7 +1,8 @@
-import test_tabs { BrowserTab, TestColor, wait }
-import ../playing { choose_level, hold, open_game, seen_at, yarn_sum }
+import test_tabs { BrowserTab, TestColor, css, wait }
+import ../mosaic
+import ../playing { choose_level, hold, open_game, played_by_keys, seen_at, view_at_rest, yarn_sum }
 import ../rules/ledge { Ledge }
-import ../rules/level { Level }
+import ../rules/level { Leg, Level }
 import ../rules/levels
 import ../rules/route
 
@@ -92,6 +93,76 @@ test "the ghost leans as soon as a marker goes on, and straightens when that's u
   expect_ghost(tab, hump, 4, 6, lean: 1)
   hold(tab, "right", 250ms)
   expect_ghost(tab, hump, 4, 3)
+}
+
+// The crab's body, eyes, ball and hook are within these circles, with a bead's width to spare.
+fn is_behind_crab(game: Game, bead: Point) -> Bool {
+  (up, offset) = (game.reef.up(game.crab.yarn, game.crab.spot), bead - game.position())
+  at = Point(-offset.dot(up.upright()) * F64(game.crab.facing.step), offset.dot(up))
+  parts = [(0.0, 10.0, 35.0), (4.0, 37.0, 18.0), (-23.0, 42.0, 25.0), (32.0, 30.0, 20.0)]
+  parts.any(((x, y, radius)) => at.distance_to(Point(x, y)) < radius)
+}
+
+// What's painted over a ghost on purpose: the crab, the pins, the markers, the pearl and the paths.
+fn is_covered(game: Game, bead: Point) -> Bool {
+  (tiles, yarn) = (mosaic.tiles(game.reef, game.crab.yarn), game.crab.yarn)
+  cords = game.level.ledges.filter(ledge => ledge.ground != :rock)
+  is_behind_crab(game, bead)
+    or cords.any(cord => bead.distance_to(cord.fold(0).nearest_to(bead)) < 12.0)
+    or mosaic.markers(yarn).any(marker => bead.distance_to(tiles[marker.along].center()) < 24.0)
+    or bead.distance_to(game.level.pearl) < 40.0
+    or game.plans().any(plan => plan.flight.path.any(dot => bead.distance_to(dot) < 9.0))
+}
+
+fn is_dark(color: TestColor) -> Bool { max(color.r, max(color.g, color.b)) < 130 }
+
+// Reads each bead that isn't covered, which has to have something dark on both sides to set it off.
+fn plain_beads(tab: BrowserTab, game: Game) -> List<Bead> {
+  camera = view_at_rest(tab, game, 1280, 720)
+  ghost = game.reef.shape(game.crab.hint(game.reef) else panic("there's no ghost"))
+  (stitches, working) = (ghost.segments(), game.crab.yarn.working_row())
+  var found = List<Bead>()
+  for i in 0..stitches {
+    bead = ghost.at((F64(i) + 0.5) / F64(stitches))
+    if is_covered(game, bead) { continue }
+    up = (ghost.points[i + 1] - ghost.points[i]).unit().upright()
+    across = List
+      .filled_by(25, step => camera.on_screen(bead + up * F64(step - 12) / 2.0))
+      .map(at => tab.color_at(css("canvas"), at.x, at.y))
+    order = if working?.way == :left { stitches - 1 - i } else { i }
+    wanted = if order < (working?.made else 0) { Bead.lit } else { Bead.waiting }
+    expect bead_of(across[12]) == wanted and across[..12].any(is_dark) and across[13..].any(is_dark)
+    found.push(wanted)
+  }
+
+  found
+}
+
+fn binding_off_after(legs: [Leg]) -> Game { route.played(Level { ..levels.all[12], route: legs }) }
+
+test "the ghosts of a curl's first two rows show over the tiles of a hump that has grown past it" {
+  set_time_limit(400s)
+  to_the_curl: List<Leg> = [
+    :right(2), :pace(5), :left(13), :make(:hook), :right(24), :right(1), :mark, :right(13),
+    :left(16), :mark, :left(1), :right(1), :mark, :right(20), :pace(8), :left(47), :make(:drop),
+    :right(2),
+  ]
+  tab = played_by_keys(levels.all[12], to_the_curl)
+  expect yarn_sum(tab) == "710 in reef + 50 on ball = 760"
+  expect plain_beads(tab, binding_off_after(to_the_curl)).size >= 5
+  hold(tab, "left", 1s)
+  hold(tab, "right", 500ms)
+  expect yarn_sum(tab) == "726 in reef + 34 on ball = 760"
+  beads = plain_beads(tab, binding_off_after(to_the_curl + [Leg.left(10), :right(6)]))
+  expect beads.has(:lit) and beads.has(:waiting)
+}
+
+test "a curl's ghost shows over eleven rows of stairs, from pin to pin" {
+  set_time_limit(400s)
+  legs: List<Leg> = [:right(2), :pace(11), :left(35), :make(:hook), :left(5), :right(3)]
+  tab = played_by_keys(levels.all[12], legs)
+  expect yarn_sum(tab) == "545 in reef + 215 on ball = 760"
+  expect plain_beads(tab, binding_off_after(legs)).size >= 3
 }
 
 test "a refused move's label gives its whole cost, and not what the ball is short by" {
