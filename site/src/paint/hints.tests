@@ -1,6 +1,9 @@
 import test_tabs { BrowserTab, TestColor, css, wait }
 import ../mosaic
-import ../playing { choose_level, hold, open_game, played_by_keys, seen_at, view_at_rest, yarn_sum }
+import ../playing {
+  choose_level, hold, lead, open_game, played_by_keys, seen_at, view_at_rest, yarn_sum,
+}
+import ../rules/curve { Curve }
 import ../rules/ledge { Ledge }
 import ../rules/level { Leg, Level }
 import ../rules/levels
@@ -35,9 +38,9 @@ fn expect_ghost(tab: BrowserTab, ledge: Ledge, row: Int, made: Int, lean: Int = 
   crab = below.at(share_of(row, F64(made - 1), stitches))
   var found = 0, missed = 0
   for stitch in 0..stitches {
-    // The crab and the tiles are painted over the ghost.
+    // The crab is painted over the ghost.
     bead = ghost.at(share_of(row, F64(stitch) + 0.5, stitches))
-    if bead.distance_to(crab) < 60.0 or bead.distance_to(below.nearest_to(bead)) < 10.0 { continue }
+    if bead.distance_to(crab) < 60.0 { continue }
     wanted = if stitch < made { Bead.lit } else { Bead.waiting }
     if bead_of(seen_at(tab, bead.x, bead.y)) == wanted { found += 1 } else { missed += 1 }
   }
@@ -136,6 +139,39 @@ fn plain_beads(tab: BrowserTab, game: Game) -> List<Bead> {
   }
 
   found
+}
+
+// Whether the ghost has a bead that's on one of these tiles, with nothing painted over it.
+fn crosses(game: Game, tiles: [mosaic.Tile]) -> Bool {
+  ghost = game.reef.shape(game.crab.hint(game.reef) else return false)
+  beads = List.filled_by(ghost.segments(), i => ghost.points[i].toward(ghost.points[i + 1], 0.5))
+  tiles.any(tile => {
+    outline = Curve {
+      points: [tile.first.foot, tile.first.head, tile.second.head, tile.second.foot],
+    }
+
+    beads.any(bead => outline.encloses(bead) and not is_covered(game, bead))
+  })
+}
+
+test "every pattern's ghost is plain over bright tiles and white ones, with a marker or without" {
+  set_time_limit(400s)
+
+  // These begin with a hump, stairs, a curl and a frill.
+  level = levels.all[each(8, 1, 2, 5)]
+  to_the_pin = Leg.right(Int(level.ledges[0].span) - level.head_start)
+  legs = [to_the_pin, :pace(5), :left(12), each(Leg.mark, Leg.wait(1))]
+  game = route.played(Level { ..level, route: legs })
+  tiles = mosaic.tiles(game.reef, game.crab.yarn)
+  expect crosses(game, tiles[game.bleached() + 12..]) and crosses(game, tiles[..tiles.size - 12])
+  tab = played_by_keys(level, legs)
+  bright = plain_beads(tab, game)
+  expect bright.has(:lit) and bright.has(:waiting)
+
+  // This leaves only the row in hand bright.
+  tab.resize(320, 240)
+  wait(1s * (game.lead() - 12) / level.bleach_speed - 3s)
+  expect plain_beads(tab, game) == bright and lead(tab) == "Bleach 12 behind"
 }
 
 fn binding_off_after(legs: [Leg]) -> Game { route.played(Level { ..levels.all[12], route: legs }) }
