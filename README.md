@@ -76,6 +76,8 @@ The brief left these open, and this is what the game does:
 - **A crab that's on the ground and in play is wholly in the window.** Where its ground goes past the
   side of the level, the view slides along with it. It follows a flight there too.
 - A level opens on its cool water, from as far back as it takes to show the crab as well.
+- **No tiles hide the ghost.** It's drawn in front of them all, with a dark edge. The crab, cords,
+  markers and paths are in front of it.
 
 ## Stitch markers
 
@@ -199,7 +201,8 @@ These are only tested:
   routes of Casting On, Short Ball, Place Marker and Zigzag.
 - The ghost is drawn as the next fold, with a lit bead for each stitch that's made. The tests read its
   beads at every third stitch of a hump's first six rows, and once in each later row of a curl.
-  They read a leaning ghost once.
+  They read each pattern's ghost over bright tiles and white ones, with a marker and without, and a
+  curl's over two other ledges' folds.
 - The canvas shows the tiles, the markers, the bleach, the paths, the shade and the jellyfish where
   the rules have them. The tests read a few pixels of each.
 - The whole crab is in the window at every corner of every fold that a level allows, in six sizes of

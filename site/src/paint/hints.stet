@@ -8,22 +8,31 @@ import ../scene { Scene }
 import ./pen { Pen }
 import ./stitches
 
-// A ghost of the fold, with a bead for each stitch that lights up as the stitch is made. A dark
-// edge sets it off from any tiles behind it.
-pub fn fold(pen: Pen, game: Game, is_edged: Bool = false) {
+const ghost_edge = "rgb(36 18 63 / 0.85)"
+
+// The water that the next fold will fill. This goes behind the tiles, or they'd look bleached.
+pub fn haze(pen: Pen, game: Game) {
+  hint = game.crab.hint(game.reef) else return
+  pen.shape(game.reef.shape(hint).points, "rgb(255 255 255 / 0.12)")
+}
+
+// A ghost of the fold, with a bead for each stitch that lights up as the stitch is made. It can
+// cross any tiles, so it goes in front of them, and has a dark edge to set it off.
+pub fn fold(pen: Pen, game: Game) {
   hint = game.crab.hint(game.reef) else return
   ghost = game.reef.shape(hint)
-  pen.shape(ghost.points, "rgb(255 255 255 / 0.12)")
-  if is_edged { pen.line(ghost.points, 6, "rgb(36 18 63 / 0.7)") }
+  pen.line(ghost.points, 8, ghost_edge)
   pen.line(ghost.points, 1.2, "rgb(255 255 255 / 0.5)")
   working = game.crab.yarn.working_row()
   for i in 0..ghost.segments() {
     bead = ghost.points[i].toward(ghost.points[i + 1], 0.5)
     order = if working?.way == :left { ghost.segments() - 1 - i } else { i }
     if order < (working?.made else 0) {
-      pen.disc(bead, 3.8, stitches.color(hint.rows, i, 0))
+      pen.disc(bead, 6.5, ghost_edge)
+      pen.disc(bead, 4.8, "white")
+      pen.disc(bead, 3.6, stitches.color(hint.rows, i, 0))
     } else {
-      pen.disc(bead, 2, "rgb(255 255 255 / 0.75)")
+      pen.disc(bead, 2.3, "rgb(255 255 255 / 0.9)")
     }
   }
 }

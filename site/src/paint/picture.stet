@@ -26,11 +26,9 @@ pub fn paint(canvas: HTMLCanvasElement, game: Game, scene: Scene, plans: [Plan])
     if ledge.ground == :rock { ledges.rock(pen, ledge, seconds) }
   }
 
-  // A marked row's ghost cuts across the fold that it leans away from, so it goes in front.
-  is_ghost_in_front = game.crab.yarn.working_row()?.marker is not none
-  if not is_ghost_in_front { hints.fold(pen, game) }
+  hints.haze(pen, game)
   stitches.paint(pen, game, scene)
-  if is_ghost_in_front { hints.fold(pen, game, is_edged: true) }
+  hints.fold(pen, game)
   for i, ledge in game.level.ledges {
     if ledge.ground != :rock { ledges.cord(pen, ledge, scene.twang(i)) }
   }
