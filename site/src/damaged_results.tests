@@ -1,0 +1,46 @@
+// What the page makes of saved results that can't all be read.
+import test_tabs { BrowserTab, css }
+import ./playing { choose_level, finish_first_level, hold, open_game }
+
+with test_tabs
+
+// Opens the page again, and reads the list's Casting On, Frogging and Zigzag.
+fn listed_after_reload(tab: BrowserTab) -> List<Text> {
+  tab.reload()
+  tab.click("Levels")
+  results = tab.texts(css(".levels small"))
+  [results[0], results[3], results[11]]
+}
+
+test "a damaged result costs no other level its own, now or after later finishes" {
+  set_time_limit(240s)
+  tab = open_game()
+  damaged = `{"finished":{"Frogging":{"beats":"x","has_pearl":true},"Zigzag":{"beats":300,"has_pearl":true,"has_knot":true}}}`
+  zigzag = "Best 25.0 s, pearl, knot"
+  tab.store(:local, "progress", damaged)
+  expect listed_after_reload(tab) == ["Not finished", "Not finished", zigzag]
+  expect tab.is_visible("1 of 13 pearls")
+  tab.click(css(".levels b", text: "Casting On"))
+  finish_first_level(tab)
+  expect listed_after_reload(tab) == ["Best 11.8 s", "Not finished", zigzag]
+
+  // This way through misses the pearl, so Frogging could only have one by a guess.
+  tab.click(css(".levels b", text: "Frogging"))
+  hold(tab, "right", 1500ms)
+  hold(tab, "left", 1500ms)
+  hold(tab, "right", 1750ms)
+  tab.press("space")
+  hold(tab, "right", 4s)
+  expect listed_after_reload(tab) == ["Best 11.8 s", "Best 7.1 s", zigzag]
+  expect tab.stored(:local, "progress.replaced") == damaged
+}
+
+test "if nothing can be read, the results start afresh and the old text is kept aside" {
+  set_time_limit(120s)
+  damaged = each("no results", `{"finished":{"Frogging":{"beats":"x","has_pearl":true}}}`)
+  tab = open_game()
+  tab.store(:local, "progress", damaged)
+  finish_first_level(tab)
+  expect listed_after_reload(tab) == ["Best 11.8 s", "Not finished", "Not finished"]
+  expect tab.stored(:local, "progress.unread") == damaged
+}
