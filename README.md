@@ -116,6 +116,13 @@ All else is as usual, and the gauge shows the shorter total and "Tight".
 - A tight try's time and pearl count as any other's do. No try loses a knot, a pearl or a best time.
 - Knots are kept in the browser. Results that were saved before there were knots have none.
 
+## Damaged results
+
+- **One level's damaged result never costs another its time, pearl or knot,** even if the saved text
+  has been cut short or is no longer JSON. That level counts as not finished, and nothing is guessed.
+- The next finish saves the rest, and keeps the old text in the browser as `progress.replaced`. If no
+  result could be read, it starts afresh, and keeps the old text as `progress.unread`.
+
 ## The rules that it keeps
 
 The game runs in beats, twelve to a second, and the crab does one thing on each. These are proved:
@@ -166,7 +173,7 @@ The proofs stop at these points:
 - Finding the pearl, an urchin or a jellyfish within range is only tested. It isn't proved that a
   fast flight meets whatever it passes partway through a beat.
 - They don't cover the keys, the clock that drives the beats, the drawing, or keeping results in the
-  browser. REVIEWS.md has two cases where saved results are lost.
+  browser. REVIEWS.md has a case where an older version of the page loses knots.
 - It isn't proved that the game never stops with an error. Some things, such as looking up a fold's
   shape, are only checked as it runs.
 
@@ -212,6 +219,7 @@ These are only tested:
   In a tall level it looks up to keep the cool water clear of the toolbar, once the crab is near enough.
 - The switch works by Space and by touch, and counts from the next try. The list and the gauge fit a
   phone 390 wide, and results from before there were knots still open.
+- Of saved results with any number damaged, or cut short at any byte, just the whole ones are read.
 - Sunlight, stings, taking the pearl, touch, pausing, saving, and the figures on the page.
 
 Nothing checks how the sounds sound, or how the flourishes look.

@@ -35,6 +35,16 @@ test "a damaged result costs no other level its own, now or after later finishes
   expect tab.stored(:local, "progress.replaced") == damaged
 }
 
+test "text that was cut short keeps its whole results, and is kept aside at the next finish" {
+  set_time_limit(120s)
+  damaged = `{"finished":{"Zigzag":{"beats":300,"has_pearl":true},"Frogging":{"beats":9`
+  tab = open_game()
+  tab.store(:local, "progress", damaged, is_heard: false)
+  finish_first_level(tab)
+  expect listed_after_reload(tab) == ["Best 11.8 s", "Not finished", "Best 25.0 s, pearl"]
+  expect tab.stored(:local, "progress.replaced") == damaged
+}
+
 test "if nothing can be read, the results start afresh and the old text is kept aside" {
   set_time_limit(120s)
   damaged = each("no results", `{"finished":{"Frogging":{"beats":"x","has_pearl":true}}}`)

@@ -23,6 +23,37 @@ pub fn earned_by(game: Game) -> Best? {
 pub data Progress { finished: Map<Text, Best> = Map() }
 pub Progress is Json
 
+// Reads saved text, or just the levels' results that are whole if some of it is damaged. With none
+// of those, there's nothing to read.
+pub fn from_saved(text: Str) -> Progress? {
+  if json.try_decode<Progress>(text) is some(whole) { return whole }
+
+  // The damage may have left it no longer JSON, so each pair of braces is tried by itself.
+  var rescued = Progress {}, opened = List<Int>()
+  for at, byte in text.bytes {
+    if byte == '{' { opened.push(at) }
+    if byte != '}' { continue }
+    start = opened.pop() else continue
+    name = name_at_end_of(text[..start]) else continue
+    best = read_result(text[start..=at]) else continue
+    rescued.record(name, best)
+  }
+
+  if rescued.finished.is_empty() { none } else { rescued }
+}
+
+// A result that runs on into another level's has lost its end, so it isn't whole.
+fn read_result(text: Str) -> Best? {
+  best = try json.try_decode<Best>(text)
+  if levels.all.any(level => text.contains("\"{level.name}\":")) { none } else { best }
+}
+
+// The name in text that ends with `"name":`.
+fn name_at_end_of(text: Str) -> Str? {
+  quoted = (try text.trim().strip_suffix(":")).trim()
+  (try quoted.strip_suffix("\"")).cut_last('"').1
+}
+
 pub fn Progress.record(edit self, name: Str, latest: Best) {
   // A better try always counts.
   claim @finished.get(name) is some(kept)

@@ -28,22 +28,25 @@ fn damaged(written: Str, damage: Damage) -> Text {
   }
 }
 
-// What the page reads from saved text.
-fn read_back(text: Str) -> Progress? { json.try_decode<Progress>(text) }
-
 test "whatever the damage to some results, just the others are read, and they outlast a save" (
   results: [(Best, Damage?)],
   latest: Best,
 ) {
   var entries = List<Text>(), whole = Progress {}
   for i, (best, damage) in results {
-    name = levels.all.get(i)?.name else "Level {i + 1}"
+    name = levels.all.get(i)?.name else break
     written = json.encode(best)
     entries.push("\"{name}\":{damage.map(kind => damaged(written, kind)) else written}")
     if damage is none { whole.finished[name] = best }
   }
 
-  found = read_back("\{\"finished\":\{{entries.join(",")}}}")
+  // A last result that's cut short would take the next brace, and be the same as a whole one.
+  is_open_ended = results.get(entries.size - 1)?.1 is some(:cut_short(_))
+  text = "\{\"finished\":\{{entries.join(",")}{if is_open_ended { "" } else { "}}" }}"
+
+  // A lost end and a later lost start can cancel out, and leave text that shows no damage.
+  if whole.finished.size < entries.size and json.try_decode<Progress>(text) is not none { return }
+  found = from_saved(text)
   if whole.finished.is_empty() and not results.is_empty() {
     expect found is none
     return
@@ -53,7 +56,14 @@ test "whatever the damage to some results, just the others are read, and they ou
   var next = found else return
   next.record("Frogging", latest)
   whole.record("Frogging", latest)
-  expect read_back(json.encode(next)) == whole
+  expect from_saved(json.encode(next)) == whole
+}
+
+test "beside a damaged result, one from a later version of the page is still read" {
+  text =
+    `{"finished": {"Frogging": null, "Seam" : {"beats": 9, "has_pearl": true, "by": {"a": 1}}}}`
+  found = from_saved(text) else panic("nothing was read")
+  expect found.finished.size == 1 and found.finished["Seam"] == Best { beats: 9, has_pearl: true }
 }
 
 test "saved text that's cut short anywhere keeps just the results that came before the cut" {
@@ -66,6 +76,6 @@ test "saved text that's cut short anywhere keeps just the results that came befo
   for end in 0..=text.size {
     count = min(text[..end].bytes.count(byte => byte == '}'), levels.all.size)
     finished = Map.of(levels.all[..count], level => (level.name, saved.finished[level.name]))
-    expect read_back(text[..end]) == if count == 0 { none } else { some(Progress { finished }) }
+    expect from_saved(text[..end]) == if count == 0 { none } else { some(Progress { finished }) }
   }
 }

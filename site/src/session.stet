@@ -40,7 +40,7 @@ var unspent_seconds = 0.0
 // The outcome that's on show, which comes a moment after the game's own.
 pub var ending: Outcome? = none
 
-live saved = storage.slot("progress", Progress {})
+live saved = storage.slot("progress", Progress {}, from_text: progress.from_saved)
 pub live progress = @saved.value
 
 pub live is_steering = @mode == :playing and @ending is none
