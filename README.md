@@ -39,6 +39,9 @@ The brief doesn't settle these, so its owner has.
 | E | Mark the latest stitch, to lean the fold toward the nearer pin. It works as you walk. |
 | R, V, L, M, P | Restart, watch the level being done, choose a level, mute, and pause. They work while paused too. |
 
+A press of left or right that lasts 150 ms or less takes one step, on the next beat. One that's still
+down after 160 ms takes another on every beat, so its second comes within about a quarter of a second.
+
 The buttons on the screen do the same by touch. Each level has a pearl that you needn't fetch. Pearls,
 knots and best times are kept in the browser.
 
@@ -164,6 +167,9 @@ The game runs in beats, twelve to a second, and the crab does one thing on each.
   switch gives it that ball, and that watching earns nothing, are only tested.
 - Adding a finish to the results keeps the better time, and any pearl or knot from either. It changes
   no other level's results, and adds nothing that wasn't earned.
+- **A press of left or right takes no second step until it has been down for more than 150 ms.** Its
+  first is taken as soon as its turn comes. That the first is taken only once, and that a hold goes on
+  walking, are only tested.
 
 The proofs stop at these points:
 
@@ -172,7 +178,7 @@ The proofs stop at these points:
 - They count a path's dots, and not its length.
 - Finding the pearl, an urchin or a jellyfish within range is only tested. It isn't proved that a
   fast flight meets whatever it passes partway through a beat.
-- They don't cover the keys, the clock that drives the beats, the drawing, or keeping results in the
+- They don't cover hearing or timing the keys, the clock that drives the beats, the drawing, or keeping results in the
   browser. REVIEWS.md has a case where an older version of the page loses knots.
 - It isn't proved that the game never stops with an error. Some things, such as looking up a fold's
   shape, are only checked as it runs.
@@ -205,7 +211,9 @@ These are only tested:
 - V plays the route that's proved. The tests watch it in three levels, and in three on a tight ball.
 - All thirteen routes finish through the arrow keys, Space and E in Chromium. The test times each key
   to the beat, and checks the gauge and the buttons against the rules after each one. So do the tight
-  routes of Casting On, Short Ball, Place Marker and Zigzag.
+  routes of Casting On, Short Ball, Place Marker and Zigzag. Outside the browser, every route finishes
+  on both balls even if each hold loses a beat after its first step.
+- A short press takes one step, by key or by touch, wherever it falls between beats and frames.
 - The ghost is drawn as the next fold, with a lit bead for each stitch that's made. The tests read its
   beads at every third stitch of a hump's first six rows, and once in each later row of a curl.
   They read each pattern's ghost over bright tiles and white ones, with a marker and without, and a

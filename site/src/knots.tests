@@ -2,7 +2,7 @@
 import test_tabs { BrowserTab, css, role, wait }
 import ./playing {
   choose_level, finish_first_level, flip_tight_ball, go_beat_by_beat, hold, open_game,
-  played_by_keys, yarn_sum,
+  played_by_keys, time_for, yarn_sum,
 }
 import ./rules/levels
 
@@ -23,7 +23,11 @@ fn listed(tab: BrowserTab, index: Int) -> Text {
 
 // Holds each key in turn for so many beats, in a tab that goes beat by beat.
 fn go(tab: BrowserTab, strokes: [(Str, Int)]) {
-  for (key, beats) in strokes { hold(tab, key, 1s * beats / 12) }
+  var gone = 0
+  for (key, beats) in strokes {
+    hold(tab, key, time_for(beats, gone))
+    gone += beats
+  }
 }
 
 // From Frogging's first pin, this makes four rows, goes 16 right, tugs, and walks on.

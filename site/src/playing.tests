@@ -82,11 +82,18 @@ pub fn flip_tight_ball(tab: BrowserTab) {
   tab.click("Close")
 }
 
-// A small window is quicker to paint. Each frame is a beat, and the keys move between frames.
+// A small window is quicker to paint. Each frame is a beat. The keys move just after a frame, so
+// one that's still down two frames later is a hold, and the crab doesn't miss a beat.
 pub fn go_beat_by_beat(tab: BrowserTab) {
   tab.resize(320, 240)
   tab.set_frame_rate(12)
-  wait(1040ms)
+  wait(1003ms)
+}
+
+// How long some beats take, after those that have gone. A tab waits in whole milliseconds, so
+// rounding each wait by itself would let the keys drift from the beats.
+pub fn time_for(beats: Int, gone: Int) -> Duration {
+  Duration.from_ms(1000 * (gone + beats) / 12 - 1000 * gone / 12)
 }
 
 table key_for(command: Command) -> Str? {
@@ -145,7 +152,7 @@ pub fn played_by_keys(level: Level, legs: [Leg], is_tight: Bool = false) -> Brow
   total = level.yarn_for(is_tight)
   var beats = 0
   for stroke in strokes(start) {
-    time = 1s * (beats + stroke.beats) / 12 - 1s * beats / 12
+    time = time_for(stroke.beats, beats)
     beats += stroke.beats
     if key_for(stroke.command) is some(key) { hold(tab, key, time) } else { wait(time) }
     yarn = stroke.game.crab.yarn

@@ -1,4 +1,5 @@
 // The game that's being played, and the clock and controls that drive it.
+import browser
 import storage
 import ./controls { Controls }
 import ./events
@@ -87,7 +88,12 @@ pub fn close_menu() { @menu = none }
 
 pub fn set_tight_ball(is_wanted: Bool) { @wants_tight_ball = is_wanted }
 
-pub fn press(source: Str, command: Command) { @controls.press(source, command) }
+// A press is timed from when it's heard. On a busy page its own time may be long past, while its
+// release is still waiting to be heard.
+pub fn press(source: Str, command: Command) {
+  @controls.press(source, command, window.performance.now())
+}
+
 pub fn release(source: Str) { @controls.release(source) }
 
 task keep_time {
@@ -96,7 +102,7 @@ task keep_time {
   var last_frame = await Window.next_frame()
   loop {
     now = await Window.next_frame()
-    advance(min((now - last_frame) / 1000.0, longest_frame_seconds))
+    advance(min((now - last_frame) / 1000.0, longest_frame_seconds), now)
     last_frame = now
   }
 }
@@ -124,18 +130,18 @@ task notice_leaving {
   }
 }
 
-fn advance(seconds: F64) {
+fn advance(seconds: F64, now: F64) {
   @scene.advance(@game, @plans, seconds)
   @unspent_seconds += seconds
   while @unspent_seconds >= beat_seconds {
     @unspent_seconds -= beat_seconds
-    beat()
+    beat(now)
   }
 }
 
-fn beat() {
+fn beat(now: F64) {
   before = copy @game
-  command = next_command()
+  command = next_command(now)
   @game.beat(command)
   happened = events.between(before, @game)
   @scene.follow(@game, happened, @unspent_seconds)
@@ -147,10 +153,10 @@ fn beat() {
   if @mode == :playing and happened.has(:ended(:cooled)) { record_finish() }
 }
 
-fn next_command() -> Command {
+fn next_command(now: F64) -> Command {
   if @mode != :playing { return @script.get(@game.beats) else :rest }
   possible = @plans.filter(plan => plan.verdict != :refused).map(plan => plan.flight.move)
-  @controls.next(possible, can_mark: @pull is not none)
+  @controls.next(possible, now, can_mark: @pull is not none)
 }
 
 fn record_finish() {
