@@ -1,9 +1,12 @@
 // What the view keeps in sight, as it's read back from the page.
-import test_tabs { BrowserTab, TestColor, css, wait }
-import ./playing { played_by_keys, yarn_sum }
-import ./rules/level { Leg }
+import test_tabs { BrowserTab, css, wait }
+import ./camera { Camera }
+import ./playing { choose_level, hold, open_game, played_by_keys, view_at_rest, yarn_sum }
+import ./rules/game { Game }
+import ./rules/level { Leg, Level }
 import ./rules/levels
-import ./rules/point { Way }
+import ./rules/point { Point, Way }
+import ./rules/route
 
 with test_tabs
 
@@ -62,4 +65,44 @@ test "the view follows the crab out along a fold that leans past the right of Bi
   tab = played_by_keys(levels.all[12], legs)
   expect yarn_sum(tab) == "687 in reef + 73 on ball = 760"
   expect_whole_crab(tab, :right)
+}
+
+// Whether these heights in the sea are clear of the bars. Where the sea is in the window is read
+// from the yellow head of a pin, which is 3 below its ledge.
+fn is_between_bars(tab: BrowserTab, camera: Camera, pin: Point, top: F64, bottom: F64) -> Bool {
+  column = List.filled_by(camera.window.y.to_int_clamped(0, 999), y => F64(y))
+  head = column.filter(y => rgb_at(tab, camera.on_screen(pin).x + 2.0, y) == (255, 210, 63))
+  if head.is_empty() { return false }
+  level = (head[0] + head[head.size - 1] + 1.0) / 2.0 - 3.0 * camera.scale
+  (high, low) = (level + (top - pin.y) * camera.scale, level + (bottom - pin.y) * camera.scale)
+
+  // That reading is good to a pixel.
+  tab.bounding_boxes(css(".gauge, .toolbar")).all(box => box.y + box.height < high + 1.0)
+    and tab.bounding_boxes(css("footer p, .pad")).all(box => box.y > low - 1.0)
+}
+
+test "on a phone held sideways, Casting On shows the crab and its goal between the bars" {
+  set_time_limit(240s)
+  (width, height) = each((667, 375), (844, 390))
+  tab = open_game(has_touch: each(true, false))
+  for (key, time) in [("right", 2s), ("left", 1750ms), ("right", 2250ms), ("left", 2500ms)] {
+    hold(tab, key, time)
+  }
+
+  expect yarn_sum(tab) == "114 in reef + 106 on ball = 220"
+  game = route.played(Level { ..levels.all[0], route: [:right(8), :pace(4)] })
+  camera = view_at_rest(tab, game, width, height)
+
+  // The ghost, the pearl and the shelf are between the cool water's top and the crab's feet.
+  expect is_between_bars(tab, camera, Point(672, 560), 289, 561)
+  expect camera.on_screen(Point(400, 0)).x > 0.0 and camera.on_screen(Point(966, 0)).x < F64(width)
+}
+
+test "at the start of Zigzag, a phone held sideways has no room for both, and the crab comes first" {
+  set_time_limit(120s)
+  tab = open_game(has_touch: each(true, false))
+  choose_level(tab, "Zigzag")
+  wait(1s)
+  camera = view_at_rest(tab, Game(levels.all[11]), 844, 390)
+  expect is_between_bars(tab, camera, Point(320, 590), 525, 591)
 }

@@ -9,8 +9,9 @@ import ./rules/route
 import ./scene { Scene }
 
 // A tab whose pixels are the sea's units, and whose frames are three beats apart.
-pub fn open_game() -> BrowserTab {
+pub fn open_game(has_touch: Bool = false) -> BrowserTab {
   tab = open_blank_tab()
+  if has_touch { tab.add_touch_screen() }
   tab.resize(1280, 710)
   tab.set_frame_rate(4)
   tab.visit("/")
