@@ -87,6 +87,29 @@ test "on any ledge or fold, the whole crab is in the window, wherever the focus 
   }
 }
 
+// Where the page's gauge ends and its advice begins, in some windows, with touch and without.
+const rooms: List<(Point, F64, F64)> = [
+  (Point(667, 375), 97, 260), (Point(667, 375), 85, 260), (Point(844, 390), 56, 296),
+  (Point(844, 390), 49, 309), (Point(568, 320), 97, 213), (Point(932, 430), 56, 331),
+  (Point(320, 568), 97, 407), (Point(390, 800), 97, 662), (Point(1280, 720), 49, 639),
+]
+
+test "on any ledge or fold, the crab is between the bars, and so is the cool water if both fit" {
+  level = levels.all[each(0..levels.all.size)]
+  (window, gauge, advice) = each(rooms)
+  water = level.cool_water
+  for feet in all_ground(level) {
+    camera = settled(window, level.top(), feet, water)
+    (head, toes) = (camera.on_screen(feet - Point(0, 65)).y, camera.on_screen(feet + Point(0, 1)).y)
+    (top, bottom) =
+      (camera.on_screen(water - Point(0, 46)).y, camera.on_screen(water + Point(0, 46)).y)
+    expect gauge - 0.01 <= head and toes <= advice + 0.01
+    if max(toes, bottom) - min(head, top) <= advice - gauge {
+      expect gauge - 0.01 <= top and bottom <= advice + 0.01
+    }
+  }
+}
+
 fn camera_on(game: Game, scene: Scene, window: Point) -> Camera {
   Camera(window, game.level.top(), scene.aim(), game.level.cool_water)
 }
