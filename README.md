@@ -78,6 +78,11 @@ The brief left these open, and this is what the game does:
 
 - **A crab that's on the ground and in play is wholly in the window.** Where its ground goes past the
   side of the level, the view slides along with it. It follows a flight there too.
+- **The crab and the cool water are both between the gauge and the advice, if they fit in that height.**
+  The view eases there as the crab moves. Sideways it goes by the crab, so the water may be off the side.
+- **Where they don't fit, the crab comes first.** In play the sea is never drawn at less than 0.6 of its
+  size, or the stitches would run together. At 844 × 390, that leaves room for about 25 stitches from
+  the crab's feet to the top of the water. The start of Zigzag needs 29, so its water is behind the bars.
 - A level opens on its cool water, from as far back as it takes to show the crab as well.
 - **No tiles hide the ghost.** It's drawn in front of them all, with a dark edge. The crab, cords,
   markers and paths are in front of it.
@@ -220,11 +225,12 @@ These are only tested:
   curl's over two other ledges' folds.
 - The canvas shows the tiles, the markers, the bleach, the paths, the shade and the jellyfish where
   the rules have them. The tests read a few pixels of each.
-- The whole crab is in the window at every corner of every fold that a level allows, in six sizes of
+- The whole crab is in the window at every corner of every fold that a level allows, in eight sizes of
   window. On every frame of the routes and of random play it's in there too, and the view doesn't jump.
+- At those corners, an upright crab is between the gauge and the advice, and so is the cool water if both
+  fit. The page's own bars are read for Casting On and Zigzag, on phones held sideways.
 - On a phone, the six buttons fit, and a path's label keeps its 13 pixels. At a pin the camera shows
   the ghost before any fling but a gold one, though the tip of a very long roof can still be cut off.
-  In a tall level it looks up to keep the cool water clear of the toolbar, once the crab is near enough.
 - The switch works by Space and by touch, and counts from the next try. The list and the gauge fit a
   phone 390 wide, and results from before there were knots still open.
 - Of saved results with any number damaged, or cut short at any byte, just the whole ones are read.

@@ -99,3 +99,8 @@ main > footer p {
   .toolbar { gap: 0 }
   .toolbar button { width: 2.3rem; min-width: 0 }
 }
+
+/* A small phone held sideways has only just room for a crab and the shelf above it. */
+@media (max-width: 720px) and (max-height: 420px) {
+  main > header { row-gap: 2px; padding-top: 2px }
+}

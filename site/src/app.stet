@@ -1,5 +1,7 @@
 // Too Much Floor: a platform game about a crab who can't jump.
 import browser
+import page
+import ./camera { Margins }
 import ./controls { command_for_key }
 import ./ending { Ending }
 import ./gauge { Gauge }
@@ -12,10 +14,23 @@ import ./title { Title }
 import ./toolbar { Toolbar }
 
 fn animate(canvas: HTMLCanvasElement) {
+  var bars = Margins {}, last_frame = await Window.next_frame()
   loop {
-    _ = await Window.next_frame()
+    now = await Window.next_frame()
+
+    // The view mustn't jump when the advice gains or loses a line, or gives way to the card.
+    bars += ((measure_bars() else bars) - bars) * min(1.0, (now - last_frame) / 125.0)
+    last_frame = now
     plans = if session.mode == :title { [] } else { session.plans }
-    picture.paint(canvas, session.game, session.scene, plans)
+    picture.paint(canvas, session.game, session.scene, plans, bars)
+  }
+}
+
+fn measure_bars() -> Margins? {
+  (gauge, tools) = (try page.rect(".gauge"), try page.rect(".toolbar"))
+  Margins {
+    above: max(gauge.y + gauge.height, tools.y + tools.height),
+    below: F64(Window.size().1) - (try page.rect("main > footer")).y,
   }
 }
 

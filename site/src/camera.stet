@@ -12,15 +12,24 @@ const least_scale = 0.6
 // An opening may shrink the sea further, though never to nothing in a window with no room at all.
 const least_opening_scale = 0.1
 
+// No ground is this low, so the view lets a crab that's any lower sink out of sight.
+const sinking_depth = 600.0
+
 // No part of the crab is this far from its feet, whichever way up it is.
 const crab_reach = 72.0
 
-// What the view goes by. The `focus` lags behind the `crab`, and looks ahead of it. `opening` is 1
-// while a level opens on its cool water, and then fades to 0.
-pub data Aim { focus: Point, crab: Point, opening: F64 = 0.0 }
+// With their mirror images, these go round all that paint/crab.stet draws, whichever way it faces.
+const crab_corners = [Point(28, 1), Point(53, -26), Point(50, -43), Point(32, -65)]
+
+// The whirl is drawn a little wider than the water that counts.
+const whirl_radius = cool_water_radius + 2.0
+
+// The gap that's left between the whirl and the bars, if there's room for it.
+const whirl_gap = 10.0
 
 // A stretch of the sea, either across or down.
-data Span { from: F64, to: F64 }
+pub data Span { from: F64, to: F64 }
+pub Span is vector
 
 fn Span.around(middle: F64, reach: F64) -> Span {
   Span { from: middle - reach, to: middle + reach }
@@ -29,19 +38,44 @@ fn Span.around(middle: F64, reach: F64) -> Span {
 // The nearest place to `start` at which a view of this length can begin, and still have it all.
 fn Span.kept_in(self, start: F64, length: F64) -> F64 { min(@from, max(start, @to - length)) }
 
+// The heights that a crab takes up, measured down from its feet.
+pub fn crab_heights(tilt: F64) -> Span {
+  downs = [Point(tilt.sin(), tilt.cos()), Point(-tilt.sin(), tilt.cos())]
+  heights = downs.flat_map(down => crab_corners.map(corner => corner.dot(down))).sorted()
+  Span { from: heights[0], to: heights[heights.size - 1] }
+}
+
+// Where those heights are for a crab with its feet here.
+fn Span.at(self, feet: Point) -> Span { self + Span.around(min(feet.y, sinking_depth), 0) }
+
+// What the view goes by. `crab` and `tilt` are as it's drawn, and `focus` and `heights` ease after
+// them. `opening` is 1 while a level opens on its cool water, and then fades to 0.
+pub data Aim { crab: Point, tilt: F64, focus: Point, heights: Span, opening: F64 = 0.0 }
+
+// How many pixels of the window the bars take, down to the gauge's foot and up to the advice's top.
+pub data Margins { above: F64 = 0.0, below: F64 = 0.0 }
+pub Margins is vector
+
 // `corner` is the point in the sea that's at the top left of the window.
 pub data Camera { corner: Point, scale: F64, window: Point }
 
-pub fn Camera.new(window: Point, sea_top: F64, aim: Aim, cool_water: Point) -> Camera {
-  // These leave room for the bars that style.css puts over the canvas.
+pub fn Camera.new(
+  window: Point,
+  bars: Margins,
+  sea_top: F64,
+  aim: Aim,
+  cool_water: Point,
+) -> Camera {
+  // The usual view leaves about enough room for the bars, so its scale doesn't go by their words.
   (above, below) = if window.x <= 720.0 {
-    (110.0, 180.0)
+    (110.0, min(180.0, window.y / 3.0))
   } else {
     (60.0, min(110.0, window.y / 5.0))
   }
 
   height = window.y - above - below
-  scale = scale_for(Point(window.x, height), aim, cool_water)
+  usual_scale = max(least_scale, min(window.x / sea_width, height / usual_depth))
+  scale = opened(usual_scale, window - Point(0, bars.above + bars.below), aim, cool_water)
   (across, down) = (window.x / scale, height / scale)
   spare = sea_width - across
   left = if spare <= 0.0 { spare / 2.0 } else { (aim.focus.x - across / 2.0).clamp(0.0, spare) }
@@ -49,35 +83,41 @@ pub fn Camera.new(window: Point, sea_top: F64, aim: Aim, cool_water: Point) -> C
   top = if lowest <= sea_top {
     lowest + (sea_top - lowest) / 3.0
   } else {
-    usual = aim.focus.y - down * 0.7
-    hidden = usual - (cool_water.y - cool_water_radius)
-    (usual - look_up(hidden, down * 0.18)).clamp(sea_top, lowest)
+    (aim.focus.y - down * 0.7).clamp(sea_top, lowest)
   }
 
-  // A crab that crochets its way out of the top of the level stays below the bars.
+  // The view rises with a crab that crochets its way out of the top of the level.
   corner = Point(left, min(top, aim.focus.y - 60.0) - above / scale)
-  Camera { corner, scale, window }.with_crab_at(aim.crab)
+  Camera { corner, scale, window }.between(bars, aim, cool_water).with_whole_crab(aim)
 }
 
 // A level opens on its cool water, from as far back as it takes to show the crab too.
-fn scale_for(room: Point, aim: Aim, cool_water: Point) -> F64 {
-  usual = max(least_scale, min(room.x / sea_width, room.y / usual_depth))
-  (apart, ends) = (cool_water - aim.crab, crab_reach + cool_water_radius)
+fn opened(scale: F64, room: Point, aim: Aim, cool_water: Point) -> F64 {
+  (apart, ends) = (cool_water - aim.crab, crab_reach + whirl_radius)
   for_both = min(room.x / (apart.x.abs() + ends), room.y / (apart.y.abs() + ends))
-  usual * (for_both.clamp(least_opening_scale, usual) / usual).pow(aim.opening)
+  scale * (for_both.clamp(least_opening_scale, scale) / scale).pow(aim.opening)
 }
 
-// Moves the view just far enough to have the whole crab in the window, unless it sinks through the
-// floor. That's past the sides of the sea wherever the ground is.
-fn Camera.with_crab_at(self, feet: Point) -> Camera {
-  left = Span.around(feet.x, crab_reach).kept_in(@corner.x, @size().x)
-  top = Span.around(min(feet.y, sea_floor), crab_reach).kept_in(@corner.y, @size().y)
+// Moves the view up or down, to have the crab between the bars, and the cool water too if it fits.
+fn Camera.between(self, bars: Margins, aim: Aim, cool_water: Point) -> Camera {
+  (above, down) = (bars.above / @scale, (@window.y - bars.above - bars.below) / @scale)
+  body = aim.heights.at(aim.focus)
+  usual = body.kept_in(@corner.y + above, down)
+  best =
+    body.kept_in(Span.around(cool_water.y, whirl_radius + whirl_gap).kept_in(usual, down), down)
+
+  // The more of the water that's still hidden, the further the view goes back, so it never jumps.
+  back = (Span.around(cool_water.y, whirl_radius).kept_in(best, down) - best).abs() * 0.9
+  top = aim.heights.at(aim.crab).kept_in(best - (best - usual).clamp(-back, back), down)
+  Camera { ..self, corner: Point(@corner.x, top - above) }
+}
+
+// Moves the view just far enough to have the whole crab in the window, even past the sea's sides.
+fn Camera.with_whole_crab(self, aim: Aim) -> Camera {
+  left = Span.around(aim.crab.x, crab_reach).kept_in(@corner.x, @size().x)
+  top = crab_heights(aim.tilt).at(aim.crab).kept_in(@corner.y, @size().y)
   Camera { ..self, corner: Point(left, top) }
 }
-
-// How far to look up, when the cool water's top is `hidden` above the foot of the bars. If there
-// isn't the `room` for that under the crab, the view eases back, so that it never jumps.
-fn look_up(hidden: F64, room: F64) -> F64 { max(0.0, min(hidden, room - (hidden - room) / 2.0)) }
 
 pub fn Camera.size(self) -> Point { @window / @scale }
 pub fn Camera.on_screen(self, point: Point) -> Point { (point - @corner) * @scale }

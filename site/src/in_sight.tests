@@ -67,13 +67,16 @@ test "the view follows the crab out along a fold that leans past the right of Bi
   expect_whole_crab(tab, :right)
 }
 
-// Whether these heights in the sea are clear of the bars. Where the sea is in the window is read
-// from the yellow head of a pin, which is 3 below its ledge.
-fn is_between_bars(tab: BrowserTab, camera: Camera, pin: Point, top: F64, bottom: F64) -> Bool {
+// How far down the window a ledge is. That's read from the yellow head of its pin, 3 below it.
+fn height_seen(tab: BrowserTab, camera: Camera, pin: Point) -> F64? {
   column = List.filled_by(camera.window.y.to_int_clamped(0, 999), y => F64(y))
   head = column.filter(y => rgb_at(tab, camera.on_screen(pin).x + 2.0, y) == (255, 210, 63))
-  if head.is_empty() { return false }
-  level = (head[0] + head[head.size - 1] + 1.0) / 2.0 - 3.0 * camera.scale
+  ((try head.first()) + (try head.last()) + 1.0) / 2.0 - 3.0 * camera.scale
+}
+
+// Whether these heights in the sea are clear of the bars.
+fn is_between_bars(tab: BrowserTab, camera: Camera, pin: Point, top: F64, bottom: F64) -> Bool {
+  level = height_seen(tab, camera, pin) else return false
   (high, low) = (level + (top - pin.y) * camera.scale, level + (bottom - pin.y) * camera.scale)
 
   // That reading is good to a pixel.
@@ -105,4 +108,15 @@ test "at the start of Zigzag, a phone held sideways has no room for both, and th
   wait(1s)
   camera = view_at_rest(tab, Game(levels.all[11]), 844, 390)
   expect is_between_bars(tab, camera, Point(320, 590), 525, 591)
+}
+
+test "the view stays where it is when the advice gives way to the card" {
+  set_time_limit(120s)
+  tab = open_game()
+  camera = view_at_rest(tab, Game(levels.all[0]), 667, 375)
+  before = height_seen(tab, camera, Point(672, 560))
+  hold(tab, "right", 250ms)
+  wait(25s)
+  expect tab.is_visible("Bleached!")
+  expect before is not none and height_seen(tab, camera, Point(672, 560)) == before
 }

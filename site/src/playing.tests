@@ -1,6 +1,6 @@
 // Helpers for the page tests.
 import test_tabs { BrowserTab, TestColor, css, open_blank_tab, wait }
-import ./camera { Camera }
+import ./camera { Camera, Margins }
 import ./rules/flight { Move }
 import ./rules/game { Command, Game }
 import ./rules/level { Leg, Level }
@@ -180,5 +180,7 @@ pub fn view_at_rest(tab: BrowserTab, game: Game, width: Int, height: Int) -> Cam
   wait(1500ms)
   var scene = Scene(game)
   for _ in 0..3 { scene.advance(game, game.plans(), 1) }
-  Camera(Point(F64(width), F64(height)), game.level.top(), scene.aim(), game.level.cool_water)
+  above = tab.bounding_boxes(css(".gauge, .toolbar")).map(box => box.y + box.height).sorted()[1]
+  bars = Margins { above, below: F64(height) - tab.bounding_box(css("footer p")).y }
+  Camera(Point(F64(width), F64(height)), bars, game.level.top(), scene.aim(), game.level.cool_water)
 }

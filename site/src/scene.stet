@@ -1,6 +1,6 @@
 // What moves smoothly between the game's beats. Nothing here has any effect on the rules.
 import math { pi, tau }
-import ./camera { Aim }
+import ./camera { Aim, Span, crab_heights }
 import ./events { Event }
 import ./mosaic { Tile }
 import ./rules/curve { Curve }
@@ -21,8 +21,10 @@ pub type Scene {
   pub readonly seconds: F64 = 0.0,
   // The angle of the ground under the crab.
   pub readonly tilt: F64 = 0.0,
-  // What the camera follows, and how much is left of the level's opening view.
+  // What the camera follows, how far above and below that the crab goes, and how much is left of
+  // the level's opening view.
   pub readonly focus: Point,
+  heights: Span,
   opening: F64,
   pub readonly tiles: List<Tile>,
   pub readonly sparks: List<Spark> = [],
@@ -38,6 +40,7 @@ pub fn Scene.new(game: Game) -> Scene {
   at = game.position()
   Scene {
     focus: if game.beats == 0 { game.level.cool_water } else { at },
+    heights: crab_heights(0),
     opening: if game.beats == 0 { 1.0 } else { 0.0 },
     from: at,
     to: at,
@@ -48,7 +51,9 @@ pub fn Scene.new(game: Game) -> Scene {
 // Where the crab is drawn, on its way to where the last beat put it.
 pub fn Scene.crab(self) -> Point { @from.toward(@to, @beat_share()) }
 
-pub fn Scene.aim(self) -> Aim { Aim { focus: @focus, crab: @crab(), opening: @opening } }
+pub fn Scene.aim(self) -> Aim {
+  Aim { crab: @crab(), tilt: @tilt, focus: @focus, heights: @heights, opening: @opening }
+}
 
 // How much of the time between two beats has gone by.
 pub fn Scene.beat_share(self) -> F64 { min(1.0, (@seconds - @last_beat) * F64(beats_per_second)) }
@@ -119,6 +124,7 @@ pub fn Scene.advance(edit self, game: Game, plans: [Plan], seconds: F64) {
   if game.beats == 0 and @seconds < 0.7 { return }
   ease = min(1.0, 3.0 * seconds)
   @focus = @focus.toward(@interest(game, plans), ease)
+  @heights += (crab_heights(@tilt) - @heights) * ease
   @opening -= @opening * ease
 }
 

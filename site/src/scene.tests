@@ -1,4 +1,4 @@
-import ./camera { Camera }
+import ./camera { Camera, Margins }
 import ./rules/game { Verdict }
 import ./rules/level { Level }
 import ./rules/levels
@@ -22,9 +22,21 @@ test "the camera looks halfway along a fling that's being aimed" {
   expect settled(game).focus.distance_to(Point(648, 480)) < 1.0
 }
 
+test "the view makes room under a crab that hangs from a roof" {
+  // This is the underside of a curl, so all of the crab is below its feet.
+  game = route.played(Level { ..levels.all[2], route: [:right(6), :pace(8), :right(44)] })
+  expect settled(game).aim().heights.to > 60.0
+}
+
 // Whether a phone shows the crab and all of its ghost, once the camera has come to rest.
 fn phone_shows_ghost(game: Game) -> Bool {
-  camera = Camera(Point(390, 800), game.level.top(), settled(game).aim(), game.level.cool_water)
+  camera = Camera(
+    Point(390, 800),
+    Margins { above: 97, below: 138 },
+    game.level.top(),
+    settled(game).aim(),
+    game.level.cool_water,
+  )
   ghost = game.reef.shape(game.crab.hint(game.reef) else panic("there's no ghost"))
   ghost.points.all(point => 0.0 < camera.on_screen(point).x < 390.0)
     and 30.0 < camera.on_screen(game.position()).x < 360.0

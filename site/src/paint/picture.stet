@@ -1,6 +1,6 @@
 // Paints a whole frame, from back to front.
 import browser
-import ../camera { Camera }
+import ../camera { Camera, Margins }
 import ../rules/game { Game, Plan }
 import ../rules/point { Point }
 import ../scene { Scene }
@@ -12,11 +12,11 @@ import ./pen { Pen }
 import ./sea
 import ./stitches
 
-pub fn paint(canvas: HTMLCanvasElement, game: Game, scene: Scene, plans: [Plan]) {
+pub fn paint(canvas: HTMLCanvasElement, game: Game, scene: Scene, plans: [Plan], bars: Margins) {
   seconds = scene.seconds
   (width, height) = Window.size()
   camera =
-    Camera(Point(F64(width), F64(height)), game.level.top(), scene.aim(), game.level.cool_water)
+    Camera(Point(F64(width), F64(height)), bars, game.level.top(), scene.aim(), game.level.cool_water)
   pen = pen_for(canvas, camera) else return
   sea.backdrop(pen, camera, game.level.cool_water, seconds)
   for ledge in game.level.ledges { ledges.support(pen, ledge) }
