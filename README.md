@@ -84,8 +84,8 @@ The brief left these open, and this is what the game does:
   size, or the stitches would run together. At 844 × 390, that leaves room for about 25 stitches from
   the crab's feet to the top of the water. The start of Zigzag needs 29, so its water is behind the bars.
 - A level opens on its cool water, from as far back as it takes to show the crab as well.
-- **No tiles hide the ghost.** It's drawn in front of them all, with a dark edge. The crab, cords,
-  markers and paths are in front of it.
+- **No tiles hide the ghost.** It's drawn in front of them all, with a dark edge. Smaller things, such
+  as the crab, the markers and the paths, are in front of it.
 
 ## Stitch markers
 
@@ -172,9 +172,9 @@ The game runs in beats, twelve to a second, and the crab does one thing on each.
   switch gives it that ball, and that watching earns nothing, are only tested.
 - Adding a finish to the results keeps the better time, and any pearl or knot from either. It changes
   no other level's results, and adds nothing that wasn't earned.
-- **A press of left or right takes no second step until it has been down for more than 150 ms.** Its
-  first is taken as soon as its turn comes. That the first is taken only once, and that a hold goes on
-  walking, are only tested.
+- The controls give a step only for a press that's waiting its turn, or for a key that has been down for
+  more than 150 ms. A waiting step is given as soon as its turn comes. That each press waits just once,
+  and that a hold goes on walking, are only tested.
 
 The proofs stop at these points:
 
@@ -183,8 +183,8 @@ The proofs stop at these points:
 - They count a path's dots, and not its length.
 - Finding the pearl, an urchin or a jellyfish within range is only tested. It isn't proved that a
   fast flight meets whatever it passes partway through a beat.
-- They don't cover hearing or timing the keys, the clock that drives the beats, the drawing, or keeping results in the
-  browser. REVIEWS.md has a case where an older version of the page loses knots.
+- They don't cover hearing or timing the keys, the clock that drives the beats, the drawing, or
+  keeping results in the browser. REVIEWS.md has a case where an older version of the page loses knots.
 - It isn't proved that the game never stops with an error. Some things, such as looking up a fold's
   shape, are only checked as it runs.
 
@@ -234,6 +234,7 @@ These are only tested:
 - The switch works by Space and by touch, and counts from the next try. The list and the gauge fit a
   phone 390 wide, and results from before there were knots still open.
 - Of saved results with any number damaged, or cut short at any byte, just the whole ones are read.
+  Damage that leaves a result readable, such as a changed digit, can't be noticed.
 - Sunlight, stings, taking the pearl, touch, pausing, saving, and the figures on the page.
 
 Nothing checks how the sounds sound, or how the flourishes look.
@@ -242,7 +243,8 @@ Nothing checks how the sounds sound, or how the flourishes look.
 
 It's all in site/src. rules/ is the game, and knows nothing of the page: read yarn, ledge, crab and
 game, in that order. session.stet runs it at twelve beats a second, scene.stet smooths between the
-beats, and paint/ draws it. To add a level, put it in rules/levels.stet with a route, and
+beats, camera.stet frames it, and paint/ draws it.
+To add a level, put it in rules/levels.stet with a route, and
 `stet prove` will refuse it until the route works on both balls. If it takes too much yarn for the tight
 one, give the level a `tight_route`, or failing that a smaller `tight_cut`.
 
