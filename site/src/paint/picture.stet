@@ -15,8 +15,13 @@ import ./stitches
 pub fn paint(canvas: HTMLCanvasElement, game: Game, scene: Scene, plans: [Plan], bars: Margins) {
   seconds = scene.seconds
   (width, height) = Window.size()
-  camera =
-    Camera(Point(F64(width), F64(height)), bars, game.level.top(), scene.aim(), game.level.cool_water)
+  camera = Camera(
+    Point(F64(width), F64(height)),
+    bars,
+    game.level.top(),
+    scene.aim(),
+    game.level.cool_water,
+  )
   pen = pen_for(canvas, camera) else return
   sea.backdrop(pen, camera, game.level.cool_water, seconds)
   for ledge in game.level.ledges { ledges.support(pen, ledge) }
