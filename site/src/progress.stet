@@ -23,6 +23,10 @@ pub fn earned_by(game: Game) -> Best? {
 pub data Progress { finished: Map<Text, Best> = Map() }
 pub Progress is Json
 
+// A result is one pair of braces deep. This allows for a later version's, and keeps text that's
+// nested without end from being read again at every depth.
+const deepest_result = 4
+
 // Reads saved text, or just the levels' results that are whole if some of it is damaged. With none
 // of those, there's nothing to read.
 pub fn from_saved(text: Str) -> Progress? {
@@ -32,6 +36,7 @@ pub fn from_saved(text: Str) -> Progress? {
   var rescued = Progress {}, opened = List<Int>()
   for at, byte in text.bytes {
     if byte == '{' { opened.push(at) }
+    if opened.size > deepest_result { opened.remove(0) }
     if byte != '}' { continue }
     start = opened.pop() else continue
     name = name_at_end_of(text[..start]) else continue

@@ -79,3 +79,8 @@ test "saved text that's cut short anywhere keeps just the results that came befo
     expect from_saved(text[..end]) == if count == 0 { none } else { some(Progress { finished }) }
   }
 }
+
+test "a result is still found beside damage that's nested very deeply" {
+  damage = `"a":{`.repeat(200_000) + "}".repeat(200_000)
+  expect from_saved(damage + `"Zigzag":{"beats":300,"has_pearl":true}`)?.pearls() == 1
+}
