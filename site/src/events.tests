@@ -2,7 +2,7 @@ import ./rules/levels
 import ./rules/route
 
 test "the way through Frogging is four rows, a rip, the pearl and a landing" {
-  var game = Game(levels.all[3]), seen = List<Event>()
+  var game = Game(levels.frogging()), seen = List<Event>()
   for command in route.commands(game) {
     before = copy game
     game.beat(command)

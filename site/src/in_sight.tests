@@ -36,7 +36,7 @@ fn expect_whole_crab(tab: BrowserTab, side: Way, width: Int = 1280, height: Int 
 
 test "the view follows the crab to the far left of Zigzag, on a laptop and on a phone" {
   set_time_limit(120s)
-  tab = played_by_keys(levels.all[11], [:right(17), :left(29)])
+  tab = played_by_keys(levels.zigzag(), [:right(17), :left(29)])
   expect yarn_sum(tab) == "55 in reef + 165 on ball = 220"
   expect_whole_crab(tab, :left)
   expect_whole_crab(tab, :left, width: 390, height: 800)
@@ -44,14 +44,14 @@ test "the view follows the crab to the far left of Zigzag, on a laptop and on a 
 
 test "a gold tug past the left of Zigzag lands wholly in view" {
   set_time_limit(120s)
-  tab = played_by_keys(levels.all[11], [:right(17), :left(15), :make(:tug)])
+  tab = played_by_keys(levels.zigzag(), [:right(17), :left(15), :make(:tug)])
   expect yarn_sum(tab) == "24 in reef + 196 on ball = 220"
   expect_whole_crab(tab, :left)
 }
 
 test "the whole crab shows at the very start of Casting On's rock" {
   set_time_limit(120s)
-  tab = played_by_keys(levels.all[0], [:right(8), :pace(4), :left(28)])
+  tab = played_by_keys(levels.casting_on(), [:right(8), :pace(4), :left(28)])
   expect yarn_sum(tab) == "142 in reef + 78 on ball = 220"
   expect_whole_crab(tab, :left)
 }
@@ -62,7 +62,7 @@ test "the view follows the crab out along a fold that leans past the right of Bi
     :right(2), :pace(5), :left(13), :make(:hook), :right(24), :right(12), :mark, :right(2),
     :left(1), :mark, :left(16), :right(20), :mark, :right(1), :pace(8), :left(38),
   ]
-  tab = played_by_keys(levels.all[12], legs)
+  tab = played_by_keys(levels.binding_off(), legs)
   expect yarn_sum(tab) == "687 in reef + 73 on ball = 760"
   expect_whole_crab(tab, :right)
 }
@@ -93,7 +93,7 @@ test "on a phone held sideways, Casting On shows the crab and its goal between t
   }
 
   expect yarn_sum(tab) == "114 in reef + 106 on ball = 220"
-  game = route.played(Level { ..levels.all[0], route: [:right(8), :pace(4)] })
+  game = route.played(Level { ..levels.casting_on(), route: [:right(8), :pace(4)] })
   camera = view_at_rest(tab, game, width, height)
 
   // The ghost, the pearl and the shelf are between the cool water's top and the crab's feet.
@@ -106,14 +106,14 @@ test "at the start of Zigzag, a phone held sideways has no room for both, and th
   tab = open_game(has_touch: each(true, false))
   choose_level(tab, "Zigzag")
   wait(1s)
-  camera = view_at_rest(tab, Game(levels.all[11]), 844, 390)
+  camera = view_at_rest(tab, Game(levels.zigzag()), 844, 390)
   expect is_between_bars(tab, camera, Point(320, 590), 525, 591)
 }
 
 test "the view stays where it is when the advice gives way to the card" {
   set_time_limit(120s)
   tab = open_game()
-  camera = view_at_rest(tab, Game(levels.all[0]), 667, 375)
+  camera = view_at_rest(tab, Game(levels.casting_on()), 667, 375)
   before = height_seen(tab, camera, Point(672, 560))
   hold(tab, "right", 250ms)
   wait(25s)

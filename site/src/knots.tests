@@ -39,7 +39,7 @@ fn finish_frogging(tab: BrowserTab) {
 
 test "a tight finish earns a knot, which is kept with the pearl and the time" {
   set_time_limit(240s)
-  level = levels.all[0]
+  level = levels.casting_on()
   tab = played_by_keys(level, level.route, is_tight: true)
   wait(1s)
   expect yarn_sum(tab) == "183 in reef + 7 on ball = 190"
@@ -66,7 +66,7 @@ test "a knot needs no pearl" {
 
 test "turning the switch on partway through a try earns no knot" {
   set_time_limit(240s)
-  tab = played_by_keys(levels.all[3], [:right(4)])
+  tab = played_by_keys(levels.frogging(), [:right(4)])
   expect yarn_sum(tab) == "18 in reef + 182 on ball = 200"
   flip_tight_ball(tab)
   wait(250ms)
@@ -80,7 +80,7 @@ test "turning the switch on partway through a try earns no knot" {
 
 test "turning it off partway still earns the knot, and a usual try after that leaves it" {
   set_time_limit(240s)
-  tab = played_by_keys(levels.all[3], [:right(4)], is_tight: true)
+  tab = played_by_keys(levels.frogging(), [:right(4)], is_tight: true)
   flip_tight_ball(tab)
   wait(250ms)
   finish_frogging(tab)

@@ -76,7 +76,7 @@ test "no earlier row pokes out of a leaning fold, however late its markers go on
 }
 
 test "a leaning hump's tiles leave no hole wider than a thin tile" {
-  zigzag = levels.all[11]
+  zigzag = levels.zigzag()
   game = route.played(Level { ..zigzag, route: zigzag.route[..10] })
   top = zigzag.ledges[1].fold(6, lean: 3)
   outlines = tiles(game.reef, game.crab.yarn).map(tile => Curve {
@@ -130,7 +130,7 @@ test "each marker is on the tile of its stitch, and one that was left behind has
     :make(:hook),
   ]
   (played, last_pull) = each((10, some(Way.right)), (11, none))
-  game = route.played(Level { ..levels.all[0], route: legs[..played] })
+  game = route.played(Level { ..levels.casting_on(), route: legs[..played] })
 
   // The first, second and sixth rows begin after 28, 44 and 148 stitches.
   expect markers(game.crab.yarn) == [

@@ -12,7 +12,7 @@ fn advice_in(tab: BrowserTab) -> Text { tab.texts(css("footer p")).join("") }
 
 test "a crab that's left with nothing to do gets a card, and saves nothing" with test_tabs {
   set_time_limit(240s)
-  tab = played_by_keys(levels.all[2], [:right(6), :pace(10), :right(57), :make(:drop)])
+  tab = played_by_keys(levels.over_the_top(), [:right(6), :pace(10), :right(57), :make(:drop)])
   expect tab.is_visible(role(:img, "The crab is on a rock"))
   expect yarn_sum(tab) == "440 in reef + 0 on ball = 440"
   wait(1s)
@@ -23,7 +23,7 @@ test "a crab that's left with nothing to do gets a card, and saves nothing" with
 
 test "with an empty ball on a rock, the advice is to walk back, and not to tug" with test_tabs {
   set_time_limit(120s)
-  tab = played_by_keys(levels.all[4], [:right(1), :pace(6), :left(12), :wait(12)])
+  tab = played_by_keys(levels.short_ball(), [:right(1), :pace(6), :left(12), :wait(12)])
   expect yarn_sum(tab) == "150 in reef + 0 on ball = 150"
   expect advice_in(tab) == "You're out of yarn. Walk back to unpick some, or restart."
   tab.press("right")
@@ -33,7 +33,7 @@ test "with an empty ball on a rock, the advice is to walk back, and not to tug" 
 
 test "with an empty ball on the latest rows, the advice is to walk back or tug" with test_tabs {
   set_time_limit(120s)
-  tab = played_by_keys(levels.all[4], [:right(1), :pace(6), :right(12)])
+  tab = played_by_keys(levels.short_ball(), [:right(1), :pace(6), :right(12)])
   expect yarn_sum(tab) == "150 in reef + 0 on ball = 150"
   expect advice_in(tab)
     == "You're out of yarn. Walk back to unpick some, tug to rip out your rows, or restart."
@@ -85,13 +85,13 @@ test "wherever the ball runs out, the advice names just what works, or else the 
 }
 
 test "the button for a tug that would sink the crab is red" with test_tabs {
-  tab = played_by_keys(levels.all[0], [:right(8), :pace(1)])
+  tab = played_by_keys(levels.casting_on(), [:right(8), :pace(1)])
   expect move_buttons(tab) == ["unlit: Hook", "unlit: Drop", "red: Tug, not safe"]
   expect tab.is_visible(css(".unsafe .cross")) and tab.count(css(".pad svg")) == 1
 }
 
 test "a tug into the sun has a red button, and Space still makes it" with test_tabs {
-  tab = played_by_keys(levels.all[6], [:right(4), :pace(2), :right(20)])
+  tab = played_by_keys(levels.buying_time(), [:right(4), :pace(2), :right(20)])
   expect move_buttons(tab)[2] == "red: Tug, not safe"
   tab.press("space")
   wait(2s)
@@ -99,7 +99,7 @@ test "a tug into the sun has a red button, and Space still makes it" with test_t
 }
 
 test "a tug short of the sun has a gold button, and the crab plays on" with test_tabs {
-  tab = played_by_keys(levels.all[6], [:right(4), :pace(1)])
+  tab = played_by_keys(levels.buying_time(), [:right(4), :pace(1)])
   expect move_buttons(tab)[2] == "gold: Tug, safe"
   expect tab.is_visible(css(".ready .tick")) and tab.count(css(".pad svg")) == 1
   tab.press("space")

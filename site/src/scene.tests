@@ -11,20 +11,20 @@ fn settled(game: Game) -> Scene {
 }
 
 test "the camera opens on the cool water, and then finds the crab" {
-  game = Game(levels.all[0])
+  game = Game(levels.casting_on())
   expect Scene(game).focus == Point(920, 334)
   expect settled(game).focus.distance_to(Point(320, 560)) < 1.0
 }
 
 test "the camera looks halfway along a fling that's being aimed" {
   // Three rows fling the crab from the pin at 480 to the stitch at 816.
-  game = route.played(Level { ..levels.all[3], route: [:right(4), :pace(3)] })
+  game = route.played(Level { ..levels.frogging(), route: [:right(4), :pace(3)] })
   expect settled(game).focus.distance_to(Point(648, 480)) < 1.0
 }
 
 test "the view makes room under a crab that hangs from a roof" {
   // This is the underside of a curl, so all of the crab is below its feet.
-  game = route.played(Level { ..levels.all[2], route: [:right(6), :pace(8), :right(44)] })
+  game = route.played(Level { ..levels.over_the_top(), route: [:right(6), :pace(8), :right(44)] })
   expect settled(game).aim().heights.to > 60.0
 }
 
@@ -44,17 +44,17 @@ fn phone_shows_ghost(game: Game) -> Bool {
 
 test "at a pin, a phone keeps the ghost in view rather than follow a red or gray fling" {
   (level, steps, rows, verdict) = each(
-    (levels.all[0], 8, 3, Verdict.unsafe),
-    (levels.all[0], 8, 6, Verdict.unsafe),
-    (levels.all[2], 6, 8, Verdict.unsafe),
-    (Level { ..levels.all[0], yarn: 45 }, 8, 1, Verdict.refused),
+    (levels.casting_on(), 8, 3, Verdict.unsafe),
+    (levels.casting_on(), 8, 6, Verdict.unsafe),
+    (levels.over_the_top(), 6, 8, Verdict.unsafe),
+    (Level { ..levels.casting_on(), yarn: 45 }, 8, 1, Verdict.refused),
   )
   game = route.played(Level { ..level, route: [:right(steps), :pace(rows)] })
   expect game.plans().map(plan => plan.verdict) == [verdict] and phone_shows_ghost(game)
 }
 
 test "the scene's tiles keep up with the strand, through rows, unpicking and tugs" {
-  var game = Game(levels.all[5])
+  var game = Game(levels.pincushion())
   var scene = Scene(game)
   for command in route.commands(game) {
     before = copy game

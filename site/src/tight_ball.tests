@@ -27,7 +27,7 @@ test "a tight ball runs out a step after six rows, and the usual one doesn't" {
   set_time_limit(120s)
   (is_tight, sum) =
     each((true, "190 in reef + 0 on ball = 190"), (false, "191 in reef + 29 on ball = 220"))
-  tab = played_by_keys(levels.all[0], [:right(8), :pace(6), :right(2)], is_tight: is_tight)
+  tab = played_by_keys(levels.casting_on(), [:right(8), :pace(6), :right(2)], is_tight: is_tight)
   expect yarn_sum(tab) == sum and shows_tight(tab) == is_tight
   expect tab.has_text(css("footer p"), "out of yarn") == is_tight
 }

@@ -51,7 +51,7 @@ fn expect_ghost(tab: BrowserTab, ledge: Ledge, row: Int, made: Int, lean: Int = 
 
 test "on every frame of six passes, the ghost is the next fold, and its beads count the stitches" {
   set_time_limit(240s)
-  hump = levels.all[0].ledges[1]
+  hump = levels.casting_on().ledges[1]
   tab = open_game()
 
   // It's eight steps to the pin, so the first row gets a stitch ahead of the others.
@@ -70,7 +70,7 @@ test "on every frame of six passes, the ghost is the next fold, and its beads co
 
 test "each row of a curl has its ghost, even the one that the yarn runs out in" {
   set_time_limit(240s)
-  curl = levels.all[2].ledges[1]
+  curl = levels.over_the_top().ledges[1]
   tab = open_game()
   choose_level(tab, "Over the Top")
   hold(tab, "right", 1500ms)
@@ -88,7 +88,7 @@ test "each row of a curl has its ghost, even the one that the yarn runs out in" 
 
 test "the ghost leans as soon as a marker goes on, and straightens when that's unpicked" {
   set_time_limit(120s)
-  hump = levels.all[0].ledges[1]
+  hump = levels.casting_on().ledges[1]
   tab = open_game()
   for row in 1..=3 { hold(tab, key_for_row(row), 2s) }
   hold(tab, "left", 500ms)
@@ -158,7 +158,8 @@ test "every pattern's ghost is plain over bright tiles and white ones, with a ma
   set_time_limit(400s)
 
   // These begin with a hump, stairs, a curl and a frill.
-  level = levels.all[each(8, 1, 2, 5)]
+  level =
+    each(levels.jelly_tide(), levels.stair_stitch(), levels.over_the_top(), levels.pincushion())
   to_the_pin = Leg.right(Int(level.ledges[0].span) - level.head_start)
   legs = [to_the_pin, :pace(5), :left(12), each(Leg.mark, Leg.wait(1))]
   game = route.played(Level { ..level, route: legs })
@@ -174,7 +175,9 @@ test "every pattern's ghost is plain over bright tiles and white ones, with a ma
   expect plain_beads(tab, game) == bright and lead(tab) == "Bleach 12 behind"
 }
 
-fn binding_off_after(legs: [Leg]) -> Game { route.played(Level { ..levels.all[12], route: legs }) }
+fn binding_off_after(legs: [Leg]) -> Game {
+  route.played(Level { ..levels.binding_off(), route: legs })
+}
 
 test "the ghosts of a curl's first two rows show over the tiles of a hump that has grown past it" {
   set_time_limit(400s)
@@ -183,7 +186,7 @@ test "the ghosts of a curl's first two rows show over the tiles of a hump that h
     :left(16), :mark, :left(1), :right(1), :mark, :right(20), :pace(8), :left(47), :make(:drop),
     :right(2),
   ]
-  tab = played_by_keys(levels.all[12], to_the_curl)
+  tab = played_by_keys(levels.binding_off(), to_the_curl)
   expect yarn_sum(tab) == "710 in reef + 50 on ball = 760"
   expect plain_beads(tab, binding_off_after(to_the_curl)).size >= 5
   hold(tab, "left", 1s)
@@ -196,13 +199,13 @@ test "the ghosts of a curl's first two rows show over the tiles of a hump that h
 test "a curl's ghost shows over eleven rows of stairs, from pin to pin" {
   set_time_limit(400s)
   legs: List<Leg> = [:right(2), :pace(11), :left(35), :make(:hook), :left(5), :right(3)]
-  tab = played_by_keys(levels.all[12], legs)
+  tab = played_by_keys(levels.binding_off(), legs)
   expect yarn_sum(tab) == "545 in reef + 215 on ball = 760"
   expect plain_beads(tab, binding_off_after(legs)).size >= 3
 }
 
 test "a refused move's label gives its whole cost, and not what the ball is short by" {
-  game = route.played(Level { ..levels.all[7], route: [:right(4), :pace(10), :right(26)] })
+  game = route.played(Level { ..levels.parasol(), route: [:right(4), :pace(10), :right(26)] })
   refused = game.plans().filter(plan => plan.verdict == :refused)
   expect refused.map(plan => price(plan.flight)) == ["↓ Drop needs 12 stitches"]
 }

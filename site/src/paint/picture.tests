@@ -37,7 +37,7 @@ test "the bleach is drawn following the loops, to halfway along the third row" {
 
   // It takes 18 seconds to whiten a chain of 14, rows of 14 and 17, and 9 of the next 21.
   wait(13250ms)
-  game = route.played(Level { ..levels.all[8], route: [:right(2), :pace(3)] })
+  game = route.played(Level { ..levels.jelly_tide(), route: [:right(2), :pace(3)] })
   colors = mosaic.tiles(game.reef, game.crab.yarn)
     .map(tile => seen_at(tab, tile.center().x, tile.center().y))
 
@@ -107,7 +107,7 @@ test "a jellyfish is drawn where it stings" {
 
 test "a drop that the ball can't pay for has a gray path and a label, and its key does nothing" {
   set_time_limit(240s)
-  tab = played_by_keys(levels.all[7], [:right(4), :pace(10), :right(26)])
+  tab = played_by_keys(levels.parasol(), [:right(4), :pace(10), :right(26)])
   enlarge(tab)
 
   // The drop is from (536, 379) to (544, 570).
@@ -120,7 +120,7 @@ test "a drop that the ball can't pay for has a gray path and a label, and its ke
 
 test "a label is as large on a phone as on a laptop" {
   set_time_limit(240s)
-  tab = played_by_keys(levels.all[0], [:right(8), :pace(6), :right(30)])
+  tab = played_by_keys(levels.casting_on(), [:right(8), :pace(6), :right(30)])
   tab.resize(390, 800)
   wait(2s)
 
@@ -132,7 +132,7 @@ test "a label is as large on a phone as on a laptop" {
 
 test "a tug leaves a loose thread, from the end of the strand to where the crab took off" {
   set_time_limit(120s)
-  tab = played_by_keys(levels.all[3], [:right(4), :pace(4), :right(16), :make(:tug), :wait(12)])
+  tab = played_by_keys(levels.frogging(), [:right(4), :pace(4), :right(16), :make(:tug), :wait(12)])
   enlarge(tab)
 
   // It runs from the pin at (288, 480) to (381, 326), and the bleach has just passed it.
@@ -149,7 +149,7 @@ test "a marker is drawn on its stitch, and rises with it into the leaning fold" 
   // It's on the tenth of 16 stitches, which are crowded 14 apart from the pin at 448.
   expect is_marker(seen_at(tab, 581, 566)) and is_marker(seen_at(tab, 593, 560))
   hold(tab, "right", 2s)
-  game = route.played(Level { ..levels.all[0], route: [:right(18), :mark, :right(6)] })
+  game = route.played(Level { ..levels.casting_on(), route: [:right(18), :mark, :right(6)] })
   stitch = mosaic.tiles(game.reef, game.crab.yarn)[37].center()
   expect is_marker(seen_at(tab, stitch.x, stitch.y + 6.0)) and not is_marker(seen_at(tab, 581, 566))
 }

@@ -18,7 +18,7 @@ fn fabric(x: F64, y: F64, span: u8, pattern: Pattern, way: Way = :right) -> Ledg
 // Urchins that sit on a rock whose top is at `y`.
 fn urchins(y: F64, places: [F64]) -> List<Point> { places.map(x => Point(x, y - 14.0)) }
 
-fn casting_on() -> Level {
+pub fn casting_on() -> Level {
   Level {
     name: "Casting On",
     tip: "Pace from pin to pin until the floor humps up. Then hold ↑ as you cross the top, to hook the shelf.",
@@ -32,7 +32,7 @@ fn casting_on() -> Level {
   }
 }
 
-fn stair_stitch() -> Level {
+pub fn stair_stitch() -> Level {
   Level {
     name: "Stair Stitch",
     tip: "Each ledge folds its own way. The dotted ghost shows what your next row will make.",
@@ -55,7 +55,7 @@ fn stair_stitch() -> Level {
   }
 }
 
-fn over_the_top() -> Level {
+pub fn over_the_top() -> Level {
   Level {
     name: "Over the Top",
     tip: "You can't jump an urchin. Curl a bridge over it, walk out to the tip, and drop.",
@@ -76,7 +76,7 @@ fn over_the_top() -> Level {
   }
 }
 
-fn frogging() -> Level {
+pub fn frogging() -> Level {
   Level {
     name: "Frogging",
     tip: "Crochet a few rows, face the gap and tug. Each row that rips out flings you further.",
@@ -90,7 +90,7 @@ fn frogging() -> Level {
   }
 }
 
-fn short_ball() -> Level {
+pub fn short_ball() -> Level {
   Level {
     name: "Short Ball",
     tip: "There's too little yarn to leave any behind. Ripped rows wind back onto your ball.",
@@ -114,7 +114,7 @@ fn short_ball() -> Level {
   }
 }
 
-fn pincushion() -> Level {
+pub fn pincushion() -> Level {
   Level {
     name: "Pincushion",
     tip: "Aim with your feet: a tug from the top of a fold flies higher. Follow the dots.",
@@ -135,7 +135,7 @@ fn pincushion() -> Level {
   }
 }
 
-fn buying_time() -> Level {
+pub fn buying_time() -> Level {
   Level {
     name: "Buying Time",
     tip: "On sunlit rock the bleach races. It must follow every loop, so ruffle up a long lead.",
@@ -150,7 +150,7 @@ fn buying_time() -> Level {
   }
 }
 
-fn parasol() -> Level {
+pub fn parasol() -> Level {
   Level {
     name: "Parasol",
     tip: "This sun is too fierce to outrun. Crochet a roof, and walk under it in the shade.",
@@ -168,7 +168,7 @@ fn parasol() -> Level {
   }
 }
 
-fn jelly_tide() -> Level {
+pub fn jelly_tide() -> Level {
   Level {
     name: "Jelly Tide",
     tip: "Jellyfish keep to their own beat. Your rows have bought you time, so spend some waiting.",
@@ -191,7 +191,7 @@ fn jelly_tide() -> Level {
   }
 }
 
-fn place_marker() -> Level {
+pub fn place_marker() -> Level {
   Level {
     name: "Place Marker",
     tip: "Mark a stitch with E near the right pin, once in each row. That leans the hump to the low shelf.",
@@ -210,7 +210,7 @@ fn place_marker() -> Level {
   }
 }
 
-fn lean_to() -> Level {
+pub fn lean_to() -> Level {
   Level {
     name: "Lean-To",
     tip: "These stairs are too steep for shade. Lean them right into a long roof, and don't dawdle.",
@@ -228,7 +228,7 @@ fn lean_to() -> Level {
   }
 }
 
-fn zigzag() -> Level {
+pub fn zigzag() -> Level {
   Level {
     name: "Zigzag",
     tip: "Lean six rows right and tug from the top. That frees your markers, to lean the stairs left.",
@@ -258,7 +258,7 @@ fn zigzag() -> Level {
   }
 }
 
-fn binding_off() -> Level {
+pub fn binding_off() -> Level {
   Level {
     name: "Binding Off",
     tip: "The cool water is a long way up. You'll need every stitch that you know.",

@@ -5,13 +5,8 @@ import ./levels
 import ./reef { Fold }
 import ./route
 
-pub fn level_named(name: Str) -> Level {
-  levels.all.first_where(level => level.name == name) else panic("there's no such level")
-}
-
 // A new try that has walked to the first ledge that takes rows, and then gone on by these legs.
-fn after(legs: [Leg], name: Str = "Casting On") -> Game {
-  level = level_named(name)
+fn after(legs: [Leg], level: Level = levels.casting_on()) -> Game {
   to_the_pin = Leg.right(Int(level.ledges[0].span) - level.head_start)
   route.played(Level { ..level, route: [to_the_pin] + legs })
 }
@@ -74,10 +69,10 @@ test "a marker stays behind in a row that's left unfinished, and pulls nothing" 
 
 test "a tug gives the marker back, and is as strong as it is unmarked" {
   legs: List<Leg> = [:right(3), :mark, :right(13), :make(:tug)]
-  expect ground(after(legs[..3], name: "Buying Time")) == fold(1, -1)
-  flung = after(legs, name: "Buying Time")
+  expect ground(after(legs[..3], level: levels.buying_time())) == fold(1, -1)
+  flung = after(legs, level: levels.buying_time())
   expect gauge(flung) == (28, 372, 3) and ground(flung) == fold(0, 0)
-  expect flung.crab == after([:pace(1), :make(:tug)], name: "Buying Time").crab
+  expect flung.crab == after([:pace(1), :make(:tug)], level: levels.buying_time()).crab
 }
 
 test "a tug leaves the markers that are in another ledge" {
@@ -85,9 +80,9 @@ test "a tug leaves the markers that are in another ledge" {
     :right(1), :mark, :right(13), :left(1), :mark, :left(16), :pace(3), :left(13), :make(:hook),
     :right(16), :mark, :right(13), :left(17), :make(:tug),
   ]
-  expect after(legs[..11], name: "Stair Stitch").crab.yarn.spare_markers == 0
-  expect gauge(after(legs[..13], name: "Stair Stitch")) == (195, 255, 0)
-  expect gauge(after(legs, name: "Stair Stitch")) == (184, 266, 1)
+  expect after(legs[..11], level: levels.stair_stitch()).crab.yarn.spare_markers == 0
+  expect gauge(after(legs[..13], level: levels.stair_stitch())) == (195, 255, 0)
+  expect gauge(after(legs, level: levels.stair_stitch())) == (184, 266, 1)
 }
 
 test "a marker is refused in flight, and on a fold with no row in hand" {
@@ -101,12 +96,12 @@ test "a marker is refused in flight, and on a fold with no row in hand" {
 
 test "an empty ball can still mark, and spare markers don't save a stranded crab" {
   expect gauge(after([:pace(6), :right(31), :mark])) == (220, 0, 2)
-  stranded = after([:pace(10), :right(57), :make(:drop)], name: "Over the Top")
+  stranded = after([:pace(10), :right(57), :make(:drop)], level: levels.over_the_top())
   expect stranded.outcome == :stranded and gauge(stranded) == (440, 0, 3)
 }
 
 test "Lean-To's route walks in the leaning shade, and comes within four seconds of the bleach" {
-  var game = Game(level_named("Lean-To")), shaded_steps = 0, close_calls = 0
+  var game = Game(levels.lean_to()), shaded_steps = 0, close_calls = 0
   beam = game.level.sunbeams[0]
   for command in route.commands(game) {
     game.beat(command)
@@ -126,11 +121,11 @@ test "an eighth row gets a slow crab through Lean-To, even with only two markers
     :right(9), :mark, :right(5), :left(1), :mark, :left(16), :pace(6), :wait(240), :right(38),
     :make(:drop), :right(20),
   ]
-  expect after(legs, name: "Lean-To").outcome == :cooled
+  expect after(legs, level: levels.lean_to()).outcome == :cooled
 }
 
 test "Zigzag's route leans one ledge right, and then another left with the same three markers" {
-  var game = Game(level_named("Zigzag")), seen = List<(Int, Int, Int)>()
+  var game = Game(levels.zigzag()), seen = List<(Int, Int, Int)>()
   for command in route.commands(game) {
     yarn = game.crab.yarn
     if command is :launch(_) {

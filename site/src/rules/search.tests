@@ -6,7 +6,6 @@
 import ./game { Command, Game }
 import ./level { Level }
 import ./levels
-import ./markers { level_named }
 import ./point { Way }
 import ./reef { Spot }
 import ./yarn { buckled_ledge }
@@ -71,18 +70,19 @@ fn can_finish(level: Level, pulls: [Way], needs_pearl: Bool = false) -> Bool {
 
 test "the search finds unmarked ways by a hook, a tug, a long lead and a roof" {
   set_time_limit(300s)
-  expect can_finish(level_named(each("Casting On", "Frogging", "Buying Time", "Parasol")), [])
+  level = each(levels.casting_on(), levels.frogging(), levels.buying_time(), levels.parasol())
+  expect can_finish(level, [])
 }
 
 test "the search finds no way through a markers' level without them" {
   set_time_limit(300s)
-  expect not can_finish(level_named(each("Place Marker", "Lean-To", "Zigzag")), [])
+  expect not can_finish(each(levels.place_marker(), levels.lean_to(), levels.zigzag()), [])
 }
 
 test "the search only gets through Zigzag with markers that pull both ways" {
   set_time_limit(300s)
   pulls: List<Way> = each([Way.left], [Way.right], [Way.left, Way.right])
-  expect can_finish(level_named("Zigzag"), pulls) == (pulls.size == 2)
+  expect can_finish(levels.zigzag(), pulls) == (pulls.size == 2)
 }
 
 test "a tight ball is spared the full cut only where one stitch fewer leaves no way with the pearl" {
@@ -95,6 +95,6 @@ test "a tight ball is spared the full cut only where one stitch fewer leaves no 
 
 test "with 30 fewer stitches, Place Marker can be finished without its pearl, and Zigzag can't" {
   set_time_limit(300s)
-  expect can_finish(Level { ..level_named("Place Marker"), yarn: 170 }, Way.all)
-  expect not can_finish(Level { ..level_named("Zigzag"), yarn: 190 }, Way.all)
+  expect can_finish(Level { ..levels.place_marker(), yarn: 170 }, Way.all)
+  expect not can_finish(Level { ..levels.zigzag(), yarn: 190 }, Way.all)
 }

@@ -2,7 +2,6 @@
 import ./game { Game }
 import ./level { Leg, Level }
 import ./levels
-import ./markers { level_named }
 import ./route
 
 test "a tight ball is 30 stitches shorter, but for 23 in Place Marker and 25 in Zigzag" {
@@ -29,7 +28,7 @@ test "all along a tight route, a usual try that's told the same differs only in 
 
 // The stitches in the reef and on the ball, after these legs of Casting On.
 fn sum_after(legs: [Leg], is_tight: Bool) -> (Int, Int) {
-  level = Level { ..level_named("Casting On"), route: legs }
+  level = Level { ..levels.casting_on(), route: legs }
   yarn = route.played(level, is_tight: is_tight).crab.yarn
   (yarn.in_reef(), yarn.ball)
 }
