@@ -1,6 +1,6 @@
 // What the page makes of saved results that can't all be read.
 import test_tabs { BrowserTab, css }
-import ./playing { choose_level, finish_first_level, hold, open_game }
+import ./playing { finish_first_level, hold, open_game }
 
 with test_tabs
 

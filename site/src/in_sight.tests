@@ -1,12 +1,12 @@
 // What the view keeps in sight, as it's read back from the page.
 import test_tabs { BrowserTab, css, wait }
 import ./camera { Camera }
+import ./helpers/tries { played }
 import ./playing { choose_level, hold, open_game, played_by_keys, view_at_rest, yarn_sum }
 import ./rules/game { Game }
-import ./rules/level { Leg, Level }
+import ./rules/level { Leg }
 import ./rules/levels
 import ./rules/point { Point, Way }
-import ./rules/route
 
 with test_tabs
 
@@ -93,7 +93,7 @@ test "on a phone held sideways, Casting On shows the crab and its goal between t
   }
 
   expect yarn_sum(tab) == "114 in reef + 106 on ball = 220"
-  game = route.played(Level { ..levels.casting_on(), route: [:right(8), :pace(4)] })
+  game = played(levels.casting_on(), [:right(8), :pace(4)])
   camera = view_at_rest(tab, game, width, height)
 
   // The ghost, the pearl and the shelf are between the cool water's top and the crab's feet.

@@ -1,3 +1,4 @@
+import ./helpers/tries { played }
 import ./rules/crab { Crab }
 import ./rules/curve { Curve }
 import ./rules/game { Game }
@@ -77,7 +78,7 @@ test "no earlier row pokes out of a leaning fold, however late its markers go on
 
 test "a leaning hump's tiles leave no hole wider than a thin tile" {
   zigzag = levels.zigzag()
-  game = route.played(Level { ..zigzag, route: zigzag.route[..10] })
+  game = played(zigzag, zigzag.route[..10])
   top = zigzag.ledges[1].fold(6, lean: 3)
   outlines = tiles(game.reef, game.crab.yarn).map(tile => Curve {
     points: [tile.first.foot, tile.first.head, tile.second.head, tile.second.foot] + tile.hem,
@@ -129,8 +130,8 @@ test "each marker is on the tile of its stitch, and one that was left behind has
     :right(11), :mark, :right(13), :left(2), :mark, :left(17), :pace(3), :left(1), :mark, :left(14),
     :make(:hook),
   ]
-  (played, last_pull) = each((10, some(Way.right)), (11, none))
-  game = route.played(Level { ..levels.casting_on(), route: legs[..played] })
+  (legs_played, last_pull) = each((10, some(Way.right)), (11, none))
+  game = played(levels.casting_on(), legs[..legs_played])
 
   // The first, second and sixth rows begin after 28, 44 and 148 stitches.
   expect markers(game.crab.yarn) == [

@@ -1,6 +1,7 @@
 // Helpers for the page tests.
 import test_tabs { BrowserTab, TestColor, css, open_blank_tab, wait }
 import ./camera { Camera, Margins }
+import ./helpers/tries { rerouted }
 import ./rules/flight { Move }
 import ./rules/game { Command, Game }
 import ./rules/level { Leg, Level }
@@ -149,7 +150,7 @@ pub fn played_by_keys(level: Level, legs: [Leg], is_tight: Bool = false) -> Brow
   if is_tight { flip_tight_ball(tab) }
   choose_level(tab, level.name)
   go_beat_by_beat(tab)
-  start = Game(Level { ..level, route: legs, tight_route: none }, is_tight: is_tight)
+  start = Game(rerouted(level, legs), is_tight: is_tight)
   total = level.yarn_for(is_tight)
   var beats = 0
   for stroke in strokes(start) {

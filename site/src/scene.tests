@@ -1,4 +1,5 @@
 import ./camera { Camera, Margins }
+import ./helpers/tries { played }
 import ./rules/game { Verdict }
 import ./rules/level { Level }
 import ./rules/levels
@@ -18,13 +19,13 @@ test "the camera opens on the cool water, and then finds the crab" {
 
 test "the camera looks halfway along a fling that's being aimed" {
   // Three rows fling the crab from the pin at 480 to the stitch at 816.
-  game = route.played(Level { ..levels.frogging(), route: [:right(4), :pace(3)] })
+  game = played(levels.frogging(), [:right(4), :pace(3)])
   expect settled(game).focus.distance_to(Point(648, 480)) < 1.0
 }
 
 test "the view makes room under a crab that hangs from a roof" {
   // This is the underside of a curl, so all of the crab is below its feet.
-  game = route.played(Level { ..levels.over_the_top(), route: [:right(6), :pace(8), :right(44)] })
+  game = played(levels.over_the_top(), [:right(6), :pace(8), :right(44)])
   expect settled(game).aim().heights.to > 60.0
 }
 
@@ -49,7 +50,7 @@ test "at a pin, a phone keeps the ghost in view rather than follow a red or gray
     (levels.over_the_top(), 6, 8, Verdict.unsafe),
     (Level { ..levels.casting_on(), yarn: 45 }, 8, 1, Verdict.refused),
   )
-  game = route.played(Level { ..level, route: [:right(steps), :pace(rows)] })
+  game = played(level, [:right(steps), :pace(rows)])
   expect game.plans().map(plan => plan.verdict) == [verdict] and phone_shows_ghost(game)
 }
 

@@ -1,13 +1,13 @@
 import test_tabs { BrowserTab, TestColor, css, wait }
+import ../helpers/tries { played, to_first_pin }
 import ../mosaic
 import ../playing {
   choose_level, hold, lead, open_game, played_by_keys, seen_at, view_at_rest, yarn_sum,
 }
 import ../rules/curve { Curve }
 import ../rules/ledge { Ledge }
-import ../rules/level { Leg, Level }
+import ../rules/level { Leg }
 import ../rules/levels
-import ../rules/route
 
 with test_tabs
 
@@ -160,9 +160,8 @@ test "every pattern's ghost is plain over bright tiles and white ones, with a ma
   // These begin with a hump, stairs, a curl and a frill.
   level =
     each(levels.jelly_tide(), levels.stair_stitch(), levels.over_the_top(), levels.pincushion())
-  to_the_pin = Leg.right(Int(level.ledges[0].span) - level.head_start)
-  legs = [to_the_pin, :pace(5), :left(12), each(Leg.mark, Leg.wait(1))]
-  game = route.played(Level { ..level, route: legs })
+  legs = [to_first_pin(level), :pace(5), :left(12), each(Leg.mark, Leg.wait(1))]
+  game = played(level, legs)
   tiles = mosaic.tiles(game.reef, game.crab.yarn)
   expect crosses(game, tiles[game.bleached() + 12..]) and crosses(game, tiles[..tiles.size - 12])
   tab = played_by_keys(level, legs)
@@ -175,10 +174,6 @@ test "every pattern's ghost is plain over bright tiles and white ones, with a ma
   expect plain_beads(tab, game) == bright and lead(tab) == "Bleach 12 behind"
 }
 
-fn binding_off_after(legs: [Leg]) -> Game {
-  route.played(Level { ..levels.binding_off(), route: legs })
-}
-
 test "the ghosts of a curl's first two rows show over the tiles of a hump that has grown past it" {
   set_time_limit(400s)
   to_the_curl: List<Leg> = [
@@ -188,11 +183,11 @@ test "the ghosts of a curl's first two rows show over the tiles of a hump that h
   ]
   tab = played_by_keys(levels.binding_off(), to_the_curl)
   expect yarn_sum(tab) == "710 in reef + 50 on ball = 760"
-  expect plain_beads(tab, binding_off_after(to_the_curl)).size >= 5
+  expect plain_beads(tab, played(levels.binding_off(), to_the_curl)).size >= 5
   hold(tab, "left", 1s)
   hold(tab, "right", 500ms)
   expect yarn_sum(tab) == "726 in reef + 34 on ball = 760"
-  beads = plain_beads(tab, binding_off_after(to_the_curl + [Leg.left(10), :right(6)]))
+  beads = plain_beads(tab, played(levels.binding_off(), to_the_curl + [Leg.left(10), :right(6)]))
   expect beads.has(:lit) and beads.has(:waiting)
 }
 
@@ -201,11 +196,11 @@ test "a curl's ghost shows over eleven rows of stairs, from pin to pin" {
   legs: List<Leg> = [:right(2), :pace(11), :left(35), :make(:hook), :left(5), :right(3)]
   tab = played_by_keys(levels.binding_off(), legs)
   expect yarn_sum(tab) == "545 in reef + 215 on ball = 760"
-  expect plain_beads(tab, binding_off_after(legs)).size >= 3
+  expect plain_beads(tab, played(levels.binding_off(), legs)).size >= 3
 }
 
 test "a refused move's label gives its whole cost, and not what the ball is short by" {
-  game = route.played(Level { ..levels.parasol(), route: [:right(4), :pace(10), :right(26)] })
+  game = played(levels.parasol(), [:right(4), :pace(10), :right(26)])
   refused = game.plans().filter(plan => plan.verdict == :refused)
   expect refused.map(plan => price(plan.flight)) == ["↓ Drop needs 12 stitches"]
 }

@@ -1,12 +1,11 @@
 import test_tabs { BrowserTab, TestColor, css, role, wait }
+import ../helpers/tries { played }
+import ../mosaic
 import ../playing {
   choose_level, enlarge, hold, move_buttons, open_game, played_by_keys, seen_at, yarn_sum,
 }
-import ../mosaic
-import ../rules/level { Level }
 import ../rules/levels
 import ../rules/point { Point }
-import ../rules/route
 import ../scatter { heading }
 
 with test_tabs
@@ -37,7 +36,7 @@ test "the bleach is drawn following the loops, to halfway along the third row" {
 
   // It takes 18 seconds to whiten a chain of 14, rows of 14 and 17, and 9 of the next 21.
   wait(13250ms)
-  game = route.played(Level { ..levels.jelly_tide(), route: [:right(2), :pace(3)] })
+  game = played(levels.jelly_tide(), [:right(2), :pace(3)])
   colors = mosaic.tiles(game.reef, game.crab.yarn)
     .map(tile => seen_at(tab, tile.center().x, tile.center().y))
 
@@ -149,7 +148,7 @@ test "a marker is drawn on its stitch, and rises with it into the leaning fold" 
   // It's on the tenth of 16 stitches, which are crowded 14 apart from the pin at 448.
   expect is_marker(seen_at(tab, 581, 566)) and is_marker(seen_at(tab, 593, 560))
   hold(tab, "right", 2s)
-  game = route.played(Level { ..levels.casting_on(), route: [:right(18), :mark, :right(6)] })
+  game = played(levels.casting_on(), [:right(18), :mark, :right(6)])
   stitch = mosaic.tiles(game.reef, game.crab.yarn)[37].center()
   expect is_marker(seen_at(tab, stitch.x, stitch.y + 6.0)) and not is_marker(seen_at(tab, 581, 566))
 }

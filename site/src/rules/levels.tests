@@ -1,9 +1,10 @@
+import ../helpers/tries { from_first_pin, is_refused, played, rerouted }
+import ./flight { Move }
 import ./game { Command, Game, Verdict }
 import ./level { Leg }
 import ./reef { Fold, Reef }
 import ./route
 import ./yarn { row_size }
-import ./flight { Move }
 
 // Whether the ends of one segment are on opposite sides of the line through another.
 fn straddles(segment: [Point], line: [Point]) -> Bool {
@@ -52,7 +53,7 @@ test "no level can be finished just by walking ahead" {
 // Makes each move, and then stands still for a second, which is 12 beats.
 fn expect_true_plans(game: Game, in_flight: Command = :rest) {
   for plan in game.plans() {
-    expect (plan.verdict == :refused) == is_refused(game, plan.flight.move)
+    expect (plan.verdict == :refused) == is_refused(game, :launch(plan.flight.move))
     if plan.verdict == :refused { continue }
     var trial = copy game
     trial.beat(:launch(plan.flight.move))
@@ -105,7 +106,7 @@ test "all along each route, the crab stands on the fold that its ledge has" {
 
 // The ledge that a drop would land on, after these legs of a level.
 fn dropped_to(level: Level, legs: [Leg]) -> Int? {
-  game = route.played(Level { ..level, route: legs })
+  game = played(level, legs)
   game.crab.plan(game.reef, :drop)?.landing?.ledge
 }
 
@@ -122,43 +123,30 @@ test "a drop lands on the nearer of two ledges that are within a stitch of each 
 }
 
 test "a route that begins with a wait can be followed by the game's clock, as Show me does" {
-  var game = Game(Level { ..casting_on(), route: [Leg.wait(6)] + casting_on().route })
+  var game = Game(rerouted(casting_on(), [Leg.wait(6)] + casting_on().route))
   script = route.commands(game)
   for _ in script { game.beat(script.get(game.beats) else :rest) }
   expect game.outcome == :cooled
 }
 
-// A new try that has walked to the first ledge that takes rows, and then gone on by these legs.
-fn from_first_pin(level: Level, legs: [Leg]) -> Game {
-  to_the_pin = Leg.right(Int(level.ledges[0].span) - level.head_start)
-  route.played(Level { ..level, route: [to_the_pin] + legs })
-}
-
-fn is_refused(game: Game, move: Move) -> Bool {
-  var tried = copy game, rested = copy game
-  tried.beat(:launch(move))
-  rested.beat(:rest)
-  tried == rested
-}
-
 test "one stitch doesn't buy a drop of twelve, or a hook of two" {
   high_up = from_first_pin(parasol(), [:pace(10), :right(26)])
-  expect high_up.crab.yarn.ball == 1 and is_refused(high_up, :drop)
+  expect high_up.crab.yarn.ball == 1 and is_refused(high_up, :launch(:drop))
   under_the_shelf = from_first_pin(casting_on(), [:pace(6), :right(30)])
-  expect under_the_shelf.crab.yarn.ball == 1 and is_refused(under_the_shelf, :hook)
+  expect under_the_shelf.crab.yarn.ball == 1 and is_refused(under_the_shelf, :launch(:hook))
 }
 
 test "six stitches pay for a drop of six, and five don't" {
   (steps, ball) = each((57, 6), (58, 5))
   game = from_first_pin(over_the_top(), [:pace(10), :right(steps)])
-  expect game.crab.yarn.ball == ball and is_refused(game, :drop) == (ball == 5)
+  expect game.crab.yarn.ball == ball and is_refused(game, :launch(:drop)) == (ball == 5)
 }
 
 test "a tug is paid for by the ball and what it rips out, together" {
   // The row has 14 stitches, and the fling from its end takes 27.
   (steps, ball) = each((48, 13), (49, 10))
   game = from_first_pin(parasol(), [:pace(9), :left(steps), :make(:drop), :right(60)])
-  expect game.crab.yarn.ball == ball and is_refused(game, :tug) == (ball == 10)
+  expect game.crab.yarn.ball == ball and is_refused(game, :launch(:tug)) == (ball == 10)
 }
 
 fn verdict_of(game: Game, move: Move) -> Verdict? {

@@ -1,6 +1,7 @@
 // Tries on a tight ball, in the levels themselves.
+import ../helpers/tries { played }
 import ./game { Game }
-import ./level { Leg, Level }
+import ./level { Leg }
 import ./levels
 import ./route
 
@@ -28,8 +29,7 @@ test "all along a tight route, a usual try that's told the same differs only in 
 
 // The stitches in the reef and on the ball, after these legs of Casting On.
 fn sum_after(legs: [Leg], is_tight: Bool) -> (Int, Int) {
-  level = Level { ..levels.casting_on(), route: legs }
-  yarn = route.played(level, is_tight: is_tight).crab.yarn
+  yarn = played(levels.casting_on(), legs, is_tight: is_tight).crab.yarn
   (yarn.in_reef(), yarn.ball)
 }
 
