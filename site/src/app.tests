@@ -1,5 +1,6 @@
-import test_tabs { css, open_blank_tab, open_tab, role, wait }
-import ./playing { choose_level, finish_first_level, hold, lead, open_game, yarn_sum }
+import test_tabs { css, open_tab, role, wait }
+import ./helpers/keys { finish_first_level, hold }
+import ./helpers/tabs { all_listed, choose_level, lead, open_game, open_page, yarn_sum }
 
 with test_tabs
 
@@ -42,8 +43,8 @@ test "finishing a level leads to the next, and is remembered" {
   expect tab.texts(css("h1")) == ["2 Stair Stitch"] and not tab.is_visible("Cool water!")
   tab.reload()
   expect tab.is_visible("Continue at level 2")
+  expect all_listed(tab)[..2] == ["Best 11.8 s", "Not finished"]
   tab.click("Levels")
-  expect tab.texts(css(".levels small"))[..2] == ["Best 11.8 s", "Not finished"]
   expect tab.is_visible("0 of 13 pearls")
 }
 
@@ -95,8 +96,7 @@ test "after a click on Restart, Space tugs and gives the yarn back" {
 
 test "the crab on the title screen plays on, and earns the player nothing" {
   set_time_limit(120s)
-  tab = open_tab("/")
-  tab.set_frame_rate(4)
+  tab = open_page()
   expect tab.is_visible(role(:img, "The crab is on a ledge with 6 rows"))
   wait(20s)
   tab.press("space")
@@ -139,13 +139,7 @@ test "the pad lights up the moves that can be made" {
 }
 
 test "it fits a phone, where an interrupted touch stops the crab" {
-  tab = open_blank_tab()
-  tab.add_touch_screen()
-  tab.resize(360, 740)
-  tab.set_frame_rate(4)
-  tab.visit("/")
-  tab.tap("Play")
-  wait(500ms)
+  tab = open_game(size: (360, 740), has_touch: true)
   for box in tab.bounding_boxes(css("button, .sum")) {
     expect box.x >= 0.0 and box.x + box.width <= 360.0
   }
@@ -236,10 +230,9 @@ test "a menu that's opened just as a try ends holds back the card until it's clo
 test "the list counts the pearls that have been saved" {
   tab = open_game()
   tab.store(:local, "progress", `{"finished":{"Frogging":{"beats":90,"has_pearl":true}}}`)
+  expect all_listed(tab)[2..5] == ["Not finished", "Best 7.5 s, pearl", "Not finished"]
   tab.click("Levels")
   expect tab.is_visible("1 of 13 pearls")
-  expect tab.texts(css(".levels small"))[2..5]
-    == ["Not finished", "Best 7.5 s, pearl", "Not finished"]
 }
 
 test "a player who had finished the ten old levels keeps them, and has three new ones to play" {
@@ -253,11 +246,11 @@ test "a player who had finished the ten old levels keeps them, and has three new
   tab.store(:local, "progress", "\{\"finished\":\{{bests.join(",")}}}")
   tab.reload()
   expect tab.is_visible("Continue at level 10")
-  tab.click("Levels")
-  expect tab.is_visible("10 of 13 pearls")
-  results = tab.texts(css(".levels small"))
+  results = all_listed(tab)
   expect results[..9] == List.filled_by(9, i => "Best {i + 1}.0 s, pearl")
   expect results[9..] == ["Not finished", "Not finished", "Not finished", "Best 10.0 s, pearl"]
+  tab.click("Levels")
+  expect tab.is_visible("10 of 13 pearls")
   tab.click(css(".levels b", text: "Binding Off"))
   expect tab.texts(css("h1")) == ["13 Binding Off"]
 }

@@ -1,15 +1,13 @@
 // What the page makes of saved results that can't all be read.
 import test_tabs { BrowserTab, css }
-import ./playing { finish_first_level, hold, open_game }
+import ./helpers/keys { finish_first_level, hold }
+import ./helpers/tabs { choose_level, listed, open_game }
 
 with test_tabs
 
-// Opens the page again, and reads the list's Casting On, Frogging and Zigzag.
 fn listed_after_reload(tab: BrowserTab) -> List<Text> {
   tab.reload()
-  tab.click("Levels")
-  results = tab.texts(css(".levels small"))
-  [results[0], results[3], results[11]]
+  ["Casting On", "Frogging", "Zigzag"].map(name => listed(tab, name))
 }
 
 test "a damaged result costs no other level its own, now or after later finishes" {
@@ -19,13 +17,14 @@ test "a damaged result costs no other level its own, now or after later finishes
   zigzag = "Best 25.0 s, pearl, knot"
   tab.store(:local, "progress", damaged)
   expect listed_after_reload(tab) == ["Not finished", "Not finished", zigzag]
+  tab.click("Levels")
   expect tab.is_visible("1 of 13 pearls")
   tab.click(css(".levels b", text: "Casting On"))
   finish_first_level(tab)
   expect listed_after_reload(tab) == ["Best 11.8 s", "Not finished", zigzag]
 
   // This way through misses the pearl, so Frogging could only have one by a guess.
-  tab.click(css(".levels b", text: "Frogging"))
+  choose_level(tab, "Frogging")
   hold(tab, "right", 1500ms)
   hold(tab, "left", 1500ms)
   hold(tab, "right", 1750ms)

@@ -1,8 +1,10 @@
 // What the view keeps in sight, as it's read back from the page.
 import test_tabs { BrowserTab, css, wait }
 import ./camera { Camera }
+import ./helpers/keys { hold, make_four_rows, played_by_keys }
+import ./helpers/pixels { view_at_rest }
+import ./helpers/tabs { choose_level, open_game, yarn_sum }
 import ./helpers/tries { played }
-import ./playing { choose_level, hold, open_game, played_by_keys, view_at_rest, yarn_sum }
 import ./rules/game { Game }
 import ./rules/level { Leg }
 import ./rules/levels
@@ -88,10 +90,7 @@ test "on a phone held sideways, Casting On shows the crab and its goal between t
   set_time_limit(240s)
   (width, height) = each((667, 375), (844, 390))
   tab = open_game(has_touch: each(true, false))
-  for (key, time) in [("right", 2s), ("left", 1750ms), ("right", 2250ms), ("left", 2500ms)] {
-    hold(tab, key, time)
-  }
-
+  make_four_rows(tab)
   expect yarn_sum(tab) == "114 in reef + 106 on ball = 220"
   game = played(levels.casting_on(), [:right(8), :pace(4)])
   camera = view_at_rest(tab, game, width, height)

@@ -1,9 +1,7 @@
 // Earning a knot, and keeping it.
 import test_tabs { BrowserTab, css, role, wait }
-import ./playing {
-  choose_level, finish_first_level, flip_tight_ball, go_beat_by_beat, hold, open_game,
-  played_by_keys, time_for, yarn_sum,
-}
+import ./helpers/keys { finish_first_level, go_beat_by_beat, hold, played_by_keys, time_for }
+import ./helpers/tabs { choose_level, flip_tight_ball, listed, open_game, yarn_sum }
 import ./rules/levels
 
 with test_tabs
@@ -11,14 +9,6 @@ with test_tabs
 fn card_has_knot(tab: BrowserTab) -> Bool {
   expect tab.is_visible(css(".ending"))
   tab.has_text(css(".ending"), "you've earned a knot")
-}
-
-// Opens the list, and reads what it has under one level's name.
-fn listed(tab: BrowserTab, index: Int) -> Text {
-  tab.click("Levels")
-  summary = tab.texts(css(".levels small"))[index]
-  tab.click("Close")
-  summary
 }
 
 // Holds each key in turn for so many beats, in a tab that goes beat by beat.
@@ -48,7 +38,7 @@ test "a tight finish earns a knot, which is kept with the pearl and the time" {
   expect tab.is_visible("16.3 s, with the pearl.") and card_has_knot(tab)
   tab.click("Next level")
   expect yarn_sum(tab) == "18 in reef + 402 on ball = 420"
-  expect listed(tab, 0) == "Best 16.3 s, pearl, knot"
+  expect listed(tab, "Casting On") == "Best 16.3 s, pearl, knot"
   tab.reload()
   tab.click("Levels")
   expect not tab.is_checked(role(:switch, "Tight ball"))
@@ -61,7 +51,7 @@ test "a knot needs no pearl" {
   flip_tight_ball(tab)
   tab.click("Restart")
   finish_first_level(tab)
-  expect card_has_knot(tab) and listed(tab, 0) == "Best 11.8 s, knot"
+  expect card_has_knot(tab) and listed(tab, "Casting On") == "Best 11.8 s, knot"
 }
 
 test "turning the switch on partway through a try earns no knot" {
@@ -73,7 +63,7 @@ test "turning the switch on partway through a try earns no knot" {
   expect yarn_sum(tab) == "18 in reef + 182 on ball = 200"
   expect not tab.has_text(css(".gauge"), "Tight")
   finish_frogging(tab)
-  expect not card_has_knot(tab) and listed(tab, 3).ends_with(" s, pearl")
+  expect not card_has_knot(tab) and listed(tab, "Frogging").ends_with(" s, pearl")
   tab.click("Play again")
   expect yarn_sum(tab) == "14 in reef + 156 on ball = 170"
 }
@@ -90,7 +80,7 @@ test "turning it off partway still earns the knot, and a usual try after that le
   expect yarn_sum(tab) == "14 in reef + 186 on ball = 200"
   go(tab, [("right", 4)])
   finish_frogging(tab)
-  expect not card_has_knot(tab) and listed(tab, 3).ends_with(" s, pearl, knot")
+  expect not card_has_knot(tab) and listed(tab, "Frogging").ends_with(" s, pearl, knot")
 }
 
 test "a tight try that's lost earns nothing" {
@@ -129,14 +119,14 @@ test "a result from before there were knots has none, and keeps its time when it
   tab = open_game()
   tab.store(:local, "progress", `{"finished":{"Casting On":{"beats":95,"has_pearl":false}}}`)
   tab.reload()
-  expect listed(tab, 0) == "Best 7.9 s"
+  expect listed(tab, "Casting On") == "Best 7.9 s"
   flip_tight_ball(tab)
   choose_level(tab, "Casting On")
   go_beat_by_beat(tab)
   go(tab, [("right", 24), ("left", 19), ("right", 23), ("left", 28), ("right", 34), ("left", 31)])
   go(tab, [("right", 16), ("up", 2), ("right", 21)])
   expect yarn_sum(tab) == "183 in reef + 7 on ball = 190"
-  expect listed(tab, 0) == "Best 7.9 s, pearl, knot"
+  expect listed(tab, "Casting On") == "Best 7.9 s, pearl, knot"
 }
 
 test "a usual finish keeps a knot that another tab earned during the try" {
@@ -145,5 +135,5 @@ test "a usual finish keeps a knot that another tab earned during the try" {
   knotted = `{"finished":{"Casting On":{"beats":200,"has_pearl":false,"has_knot":true}}}`
   tab.store(:local, "progress", knotted, is_heard: false)
   finish_first_level(tab)
-  expect not card_has_knot(tab) and listed(tab, 0) == "Best 11.8 s, knot"
+  expect not card_has_knot(tab) and listed(tab, "Casting On") == "Best 11.8 s, knot"
 }

@@ -1,7 +1,6 @@
 import test_tabs { BrowserTab, css, role, wait }
-import ./playing {
-  hold, lead, move_buttons, open_game, played_by_keys, pull_shown, spare_markers, yarn_sum,
-}
+import ./helpers/keys { hold, played_by_keys }
+import ./helpers/tabs { lead, move_buttons, open_game, pull_shown, spare_markers, yarn_sum }
 import ./rules/level { Level }
 import ./rules/levels
 import ./rules/point { Way }

@@ -1,7 +1,7 @@
 // The routes are proved on the rules alone. These play them as a person would, so that a level
 // can't be made unfinishable by the keys, the session's clock or the browser's arithmetic.
 import test_tabs { css, wait }
-import ./playing { played_by_keys }
+import ./helpers/keys { played_by_keys }
 import ./rules/levels
 
 with test_tabs

@@ -1,17 +1,13 @@
 // How many steps a press of left or right takes, at a real screen's rate of frames.
-import test_tabs { BrowserTab, open_blank_tab, wait }
-import ./playing { hold, yarn_sum }
+import test_tabs { BrowserTab, wait }
+import ./helpers/keys { hold }
+import ./helpers/tabs { open_game, yarn_sum }
 
 with test_tabs
 
 // A small window is quicker to paint.
 fn open_at_full_rate() -> BrowserTab {
-  tab = open_blank_tab()
-  tab.add_touch_screen()
-  tab.resize(320, 240)
-  tab.visit("/")
-  tab.click("Play")
-  tab
+  open_game(size: (320, 240), frame_rate: 60, has_touch: true)
 }
 
 fn sum_after(steps: Int) -> Text { "{20 + steps} in reef + {200 - steps} on ball = 220" }

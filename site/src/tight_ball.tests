@@ -1,6 +1,7 @@
 // The tight ball, as a player meets it on the page.
-import test_tabs { BrowserTab, css, open_blank_tab, open_tab, role, wait }
-import ./playing { choose_level, flip_tight_ball, hold, open_game, played_by_keys, yarn_sum }
+import test_tabs { BrowserTab, css, open_tab, role, wait }
+import ./helpers/keys { hold, played_by_keys }
+import ./helpers/tabs { choose_level, flip_tight_ball, open_game, open_page, yarn_sum }
 import ./rules/levels
 
 with test_tabs
@@ -9,8 +10,7 @@ fn shows_tight(tab: BrowserTab) -> Bool { tab.has_text(css(".gauge"), "Tight") }
 fn is_switched_on(tab: BrowserTab) -> Bool { tab.is_checked(role(:switch, "Tight ball")) }
 
 test "with the switch on, a level starts with the usual stitches laid and 30 fewer on the ball" {
-  tab = open_tab("/")
-  tab.set_frame_rate(4)
+  tab = open_page()
   tab.click("Levels")
   expect not is_switched_on(tab)
   expect tab.texts(css(".tight-ball small")) == [
@@ -79,11 +79,7 @@ test "Play on the title screen goes by the switch, which is off again after a re
 }
 
 test "on a phone, a tap flips the switch, and the list and the gauge fit" {
-  tab = open_blank_tab()
-  tab.add_touch_screen()
-  tab.resize(390, 800)
-  tab.set_frame_rate(4)
-  tab.visit("/")
+  tab = open_page(size: (390, 800), has_touch: true)
   longest = `{"finished":{"Casting On":{"beats":1234,"has_pearl":true,"has_knot":true}}}`
   tab.store(:local, "progress", longest)
   tab.tap("Levels")

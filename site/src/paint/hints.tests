@@ -1,9 +1,9 @@
 import test_tabs { BrowserTab, TestColor, css, wait }
+import ../helpers/keys { hold, played_by_keys }
+import ../helpers/pixels { seen_at, view_at_rest }
+import ../helpers/tabs { choose_level, lead, open_game, yarn_sum }
 import ../helpers/tries { played, to_first_pin }
 import ../mosaic
-import ../playing {
-  choose_level, hold, lead, open_game, played_by_keys, seen_at, view_at_rest, yarn_sum,
-}
 import ../rules/curve { Curve }
 import ../rules/ledge { Ledge }
 import ../rules/level { Leg }

@@ -1,9 +1,9 @@
 import test_tabs { BrowserTab, TestColor, css, role, wait }
+import ../helpers/keys { hold, played_by_keys }
+import ../helpers/pixels { enlarge, seen_at }
+import ../helpers/tabs { choose_level, move_buttons, open_game, yarn_sum }
 import ../helpers/tries { played }
 import ../mosaic
-import ../playing {
-  choose_level, enlarge, hold, move_buttons, open_game, played_by_keys, seen_at, yarn_sum,
-}
 import ../rules/levels
 import ../rules/point { Point }
 import ../scatter { heading }
