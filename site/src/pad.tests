@@ -1,6 +1,8 @@
 import test_tabs { BrowserTab, css, role, wait }
 import ./helpers/keys { hold, played_by_keys }
-import ./helpers/tabs { lead, move_buttons, open_game, pull_shown, spare_markers, yarn_sum }
+import ./helpers/tabs {
+  choose_level, lead, move_buttons, open_game, pull_shown, spare_markers, yarn_sum,
+}
 import ./rules/level { Level }
 import ./rules/levels
 import ./rules/point { Way }
@@ -9,15 +11,23 @@ import ./rules/same_steps { after_command }
 
 fn advice_in(tab: BrowserTab) -> Text { tab.texts(css("footer p")).join("") }
 
-test "a crab that's left with nothing to do gets a card, and saves nothing" with test_tabs {
-  set_time_limit(240s)
-  tab = played_by_keys(levels.over_the_top(), [:right(6), :pace(10), :right(57), :make(:drop)])
-  expect tab.is_visible(role(:img, "The crab is on a rock"))
-  expect yarn_sum(tab) == "440 in reef + 0 on ball = 440"
-  wait(1s)
-  expect tab.texts(css(".ending h2")) == ["Out of yarn"]
-  expect tab.texts(css(".ending button")) == ["Try again", "Show me"]
-  expect tab.stored_keys(:local).is_empty()
+test "an empty ball is pointed out, and walking back unpicks some as the advice says"
+    with test_tabs {
+  set_time_limit(120s)
+  tab = open_game()
+  choose_level(tab, "Short Ball")
+  hold(tab, "right", 1s)
+  hold(tab, "left", 1250ms)
+  hold(tab, "right", 1750ms)
+  hold(tab, "left", 2s)
+  hold(tab, "right", 2500ms)
+  hold(tab, "left", 3s)
+  hold(tab, "right", 2s)
+  expect yarn_sum(tab) == "150 in reef + 0 on ball = 150"
+  expect tab.has_text(css("footer p"), "out of yarn")
+  hold(tab, "left", 250ms)
+  expect yarn_sum(tab) == "147 in reef + 3 on ball = 150"
+  expect not tab.has_text(css("footer p"), "out of yarn")
 }
 
 test "with an empty ball on a rock, the advice is to walk back, and not to tug" with test_tabs {
@@ -81,6 +91,31 @@ test "wherever the ball runs out, the advice names just what works, or else the 
       expect not said.contains("walk back") and not said.contains("tug")
     }
   }
+}
+
+test "the pad's buttons walk while they're held, and a click or Enter takes one step"
+    with test_tabs {
+  tab = open_game()
+  tab.point_at("Right", 10.0, 10.0)
+  tab.pointer_down()
+  wait(500ms)
+  tab.point_at(css("canvas"), 100.0, 200.0)
+  tab.pointer_up()
+  wait(500ms)
+  expect yarn_sum(tab) == "26 in reef + 194 on ball = 220"
+  tab.click("Left")
+  wait(500ms)
+  expect yarn_sum(tab) == "25 in reef + 195 on ball = 220"
+  tab.press_in("Left", "enter")
+  wait(500ms)
+  expect yarn_sum(tab) == "24 in reef + 196 on ball = 220"
+}
+
+test "the pad lights up the moves that can be made" with test_tabs {
+  tab = open_game()
+  expect tab.count(css(".ready")) == 0
+  hold(tab, "right", 2s)
+  expect tab.name_of(css(".ready")) == "Tug, not safe"
 }
 
 test "the button for a tug that would sink the crab is red" with test_tabs {

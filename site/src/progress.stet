@@ -97,12 +97,3 @@ pub fn Progress.first_unfinished(self) -> Int? {
 }
 
 pub fn time_taken(beats: Int) -> Text { "{(F64(beats) / F64(beats_per_second)).to_fixed(1)} s" }
-
-test "the best time and the pearl can come from different tries" {
-  var progress = Progress {}
-  progress.record("Casting On", Best { beats: 200, has_pearl: true })
-  progress.record("Casting On", Best { beats: 90, has_pearl: false })
-  progress.record("Frogging", Best { beats: 90, has_pearl: false })
-  expect progress.finished.get("Casting On") == Best { beats: 90, has_pearl: true }
-  expect progress.pearls() == 1 and progress.first_unfinished() == 1
-}

@@ -84,3 +84,12 @@ test "a result is still found beside damage that's nested very deeply" {
   damage = `"a":{`.repeat(200_000) + "}".repeat(200_000)
   expect from_saved(damage + `"Zigzag":{"beats":300,"has_pearl":true}`)?.pearls() == 1
 }
+
+test "the best time and the pearl can come from different tries" {
+  var progress = Progress {}
+  progress.record("Casting On", Best { beats: 200, has_pearl: true })
+  progress.record("Casting On", Best { beats: 90, has_pearl: false })
+  progress.record("Frogging", Best { beats: 90, has_pearl: false })
+  expect progress.finished.get("Casting On") == Best { beats: 90, has_pearl: true }
+  expect progress.pearls() == 1 and progress.first_unfinished() == 1
+}

@@ -41,7 +41,7 @@ pub fn go_beat_by_beat(tab: BrowserTab) {
 
 // How long some beats take, after those that have gone. A tab waits in whole milliseconds, so
 // rounding each wait by itself would let the keys drift from the beats.
-pub fn time_for(beats: Int, gone: Int) -> Duration {
+fn time_for(beats: Int, gone: Int) -> Duration {
   Duration.from_ms(1000 * (gone + beats) / 12 - 1000 * gone / 12)
 }
 
@@ -113,4 +113,13 @@ pub fn played_by_keys(level: Level, legs: [Leg], is_tight: Bool = false) -> Brow
   }
 
   tab
+}
+
+// Holds each key in turn for so many beats, in a tab that goes beat by beat.
+pub fn hold_for_beats(tab: BrowserTab, strokes: [(Str, Int)]) {
+  var gone = 0
+  for (key, beats) in strokes {
+    hold(tab, key, time_for(beats, gone))
+    gone += beats
+  }
 }

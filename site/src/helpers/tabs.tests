@@ -83,3 +83,8 @@ pub fn move_buttons(tab: BrowserTab) -> List<Text> {
     "{color}: {tab.name_of(css(button))}"
   })
 }
+
+pub fn card_has_knot(tab: BrowserTab) -> Bool {
+  expect tab.is_visible(css(".ending"))
+  tab.has_text(css(".ending"), "you've earned a knot")
+}

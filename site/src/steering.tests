@@ -1,11 +1,11 @@
-// How many steps a press of left or right takes, at a real screen's rate of frames.
-import test_tabs { BrowserTab, wait }
+// How the crab answers keys and fingers on the page. controls.tests has the same without a page.
+import test_tabs { BrowserTab, role, wait }
 import ./helpers/keys { hold }
-import ./helpers/tabs { open_game, yarn_sum }
+import ./helpers/tabs { choose_level, open_game, yarn_sum }
 
 with test_tabs
 
-// A small window is quicker to paint.
+// This has a real screen's rate of frames, in a small window that's quicker to paint.
 fn open_at_full_rate() -> BrowserTab {
   open_game(size: (320, 240), frame_rate: 60, has_touch: true)
 }
@@ -52,4 +52,23 @@ test "a hold steps at once, again in a quarter of a second, and then on to the e
   expect [10, 11, 12].map(sum_after).has(yarn_sum(tab))
   wait(2s)
   expect yarn_sum(tab) == "44 in reef + 176 on ball = 220"
+}
+
+test "holding an arrow walks the crab, and each pass adds a row" {
+  tab = open_game()
+  expect tab.is_visible(role(:img, "The crab is on a rock"))
+  tab.key_down("right")
+  wait(3s)
+  expect tab.is_visible(role(:img, "The crab is on a ledge with 1 row"))
+}
+
+test "the crab stops at the pin where it finishes a row, until the key is pressed again" {
+  tab = open_game()
+  choose_level(tab, "Over the Top")
+
+  // It starts with 16 stitches, and it's 6 more to the pin and 10 across. Urchins lie just beyond.
+  hold(tab, "right", 3s)
+  expect yarn_sum(tab) == "32 in reef + 408 on ball = 440"
+  hold(tab, "right", 1500ms)
+  expect tab.is_visible("Stung!")
 }
