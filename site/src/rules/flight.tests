@@ -1,10 +1,11 @@
-// These go through every fold that each level's yarn allows, since the routes only make a few.
+import ../helpers/tries { played }
 import ../scatter { heading }
-import ./level { Level }
-import ./levels
+import ./level { Leg, Level }
+import ./levels { binding_off, pincushion }
 import ./yarn { row_size }
 
-// A strand for each fold that has this lean, with the ledge that it's on.
+// A strand for each fold that has this lean, with the ledge that it's on. The routes only make a
+// few of those that a level's yarn allows.
 fn every_fold(level: Level, lean: Int) -> List<(Int, Yarn)> {
   var found = List<(Int, Yarn)>()
   for i, ledge in level.ledges {
@@ -53,6 +54,24 @@ test "from every spot, a drop goes to the first ledge below, unless that's the c
       }
     }
   }
+}
+
+// The ledge that a drop would land on, after these legs of a level.
+fn dropped_to(level: Level, legs: [Leg]) -> Int? {
+  game = played(level, legs)
+  game.crab.plan(game.reef, :drop)?.landing?.ledge
+}
+
+test "a drop lands on a ledge that's less than a pixel below" {
+  // Eleven rows of stairs reach through the curl's cord, which is 220 above the next rock down.
+  expect dropped_to(binding_off(), [:right(2), :pace(11), :left(39)]) == 5
+  expect dropped_to(pincushion(), [:right(2), :pace(8), :right(3)]) == 0
+}
+
+test "a drop lands on the nearer of two ledges that are within a stitch of each other" {
+  // The hump grows through a rock. The crab hangs 8 above that, and the hump goes on just below.
+  to_the_hump: List<Leg> = [:right(2), :pace(5), :left(12), :right(1), :make(:tug), :left(2)]
+  expect dropped_to(binding_off(), to_the_hump + [Leg.pace(12), :right(22)]) == 4
 }
 
 // This gives a point and not a spot, since a pin is a spot on both of the ledges that it joins.

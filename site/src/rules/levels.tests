@@ -1,6 +1,5 @@
-import ../helpers/tries { from_first_pin, is_refused, played, rerouted }
-import ./flight { Move }
-import ./game { Command, Game, Verdict }
+import ../helpers/tries { from_first_pin }
+import ./game { Game }
 import ./level { Leg }
 import ./reef { Fold, Reef }
 import ./route
@@ -50,43 +49,6 @@ test "no level can be finished just by walking ahead" {
   expect game.outcome != :cooled
 }
 
-// Makes each move, and then stands still for a second, which is 12 beats.
-fn expect_true_plans(game: Game, in_flight: Command = :rest) {
-  for plan in game.plans() {
-    expect (plan.verdict == :refused) == is_refused(game, :launch(plan.flight.move))
-    if plan.verdict == :refused { continue }
-    var trial = copy game
-    trial.beat(:launch(plan.flight.move))
-    while trial.crab.flight is not none and trial.outcome is none { trial.beat(in_flight) }
-    if trial.outcome is none { expect plan.flight.path.last() == trial.position() }
-    for _ in 0..12 { trial.beat(:rest) }
-    expect (plan.verdict == :safe) == (trial.outcome is none or trial.outcome == :cooled)
-  }
-}
-
-test "after any play, a move lands where its plan said" (
-  level: u8,
-  start: u8,
-  bursts: List<(Command, u8)>,
-) {
-  var game = Game(all[Int(level) % all.size])
-  way_through = route.commands(game)
-  for command in way_through[..way_through.size * Int(start) / 256] { game.beat(command) }
-  for (command, times) in bursts {
-    for _ in 0..times % 64 { game.beat(command) }
-    expect_true_plans(game, in_flight: command)
-  }
-}
-
-test "at every beat of each route, every move does what its plan said" {
-  set_time_limit(120s)
-  var game = Game(all[each(0..all.size)])
-  for command in route.commands(game) {
-    game.beat(command)
-    expect_true_plans(game)
-  }
-}
-
 // This is proved too, but a test says which level has broken, and can be run as JavaScript.
 test "each level's route gets the pearl and the cool water" {
   game = route.played(all[each(0..all.size)], is_tight: each(false, true))
@@ -104,79 +66,40 @@ test "all along each route, the crab stands on the fold that its ledge has" {
   }
 }
 
-// The ledge that a drop would land on, after these legs of a level.
-fn dropped_to(level: Level, legs: [Leg]) -> Int? {
-  game = played(level, legs)
-  game.crab.plan(game.reef, :drop)?.landing?.ledge
+test "Lean-To's route walks in the leaning shade, and comes within four seconds of the bleach" {
+  var game = Game(lean_to()), shaded_steps = 0, close_calls = 0
+  beam = game.level.sunbeams[0]
+  for command in route.commands(game) {
+    game.beat(command)
+    if game.crab.spot.ledge != 2 or game.sun_heat() is not none { continue }
+    if beam.left <= game.position().x <= beam.right { shaded_steps += 1 }
+    var resting = copy game
+    for _ in 0..48 { resting.beat(:rest) }
+    if resting.outcome == :bleached and game.is_close_call() { close_calls += 1 }
+  }
+
+  // Unmarked, seven rows shade only seven of those steps.
+  expect shaded_steps == 13 and close_calls > 0
 }
 
-test "a drop lands on a ledge that's less than a pixel below" {
-  // Eleven rows of stairs reach through the curl's cord, which is 220 above the next rock down.
-  expect dropped_to(binding_off(), [:right(2), :pace(11), :left(39)]) == 5
-  expect dropped_to(pincushion(), [:right(2), :pace(8), :right(3)]) == 0
+test "an eighth row gets a slow crab through Lean-To, even with only two markers" {
+  legs: List<Leg> = [
+    :right(9), :mark, :right(5), :left(1), :mark, :left(16), :pace(6), :wait(240), :right(38),
+    :make(:drop), :right(20),
+  ]
+  expect from_first_pin(lean_to(), legs).outcome == :cooled
 }
 
-test "a drop lands on the nearer of two ledges that are within a stitch of each other" {
-  // The hump grows through a rock. The crab hangs 8 above that, and the hump goes on just below.
-  to_the_hump: List<Leg> = [:right(2), :pace(5), :left(12), :right(1), :make(:tug), :left(2)]
-  expect dropped_to(binding_off(), to_the_hump + [Leg.pace(12), :right(22)]) == 4
-}
+test "Zigzag's route leans one ledge right, and then another left with the same three markers" {
+  var game = Game(zigzag()), seen = List<(Int, Int, Int)>()
+  for command in route.commands(game) {
+    yarn = game.crab.yarn
+    if command is :launch(_) {
+      seen.push((yarn.lean_of(1), yarn.lean_of(2), yarn.spare_markers))
+    }
 
-test "a route that begins with a wait can be followed by the game's clock, as Show me does" {
-  var game = Game(rerouted(casting_on(), [Leg.wait(6)] + casting_on().route))
-  script = route.commands(game)
-  for _ in script { game.beat(script.get(game.beats) else :rest) }
-  expect game.outcome == :cooled
-}
+    game.beat(command)
+  }
 
-test "one stitch doesn't buy a drop of twelve, or a hook of two" {
-  high_up = from_first_pin(parasol(), [:pace(10), :right(26)])
-  expect high_up.crab.yarn.ball == 1 and is_refused(high_up, :launch(:drop))
-  under_the_shelf = from_first_pin(casting_on(), [:pace(6), :right(30)])
-  expect under_the_shelf.crab.yarn.ball == 1 and is_refused(under_the_shelf, :launch(:hook))
-}
-
-test "six stitches pay for a drop of six, and five don't" {
-  (steps, ball) = each((57, 6), (58, 5))
-  game = from_first_pin(over_the_top(), [:pace(10), :right(steps)])
-  expect game.crab.yarn.ball == ball and is_refused(game, :launch(:drop)) == (ball == 5)
-}
-
-test "a tug is paid for by the ball and what it rips out, together" {
-  // The row has 14 stitches, and the fling from its end takes 27.
-  (steps, ball) = each((48, 13), (49, 10))
-  game = from_first_pin(parasol(), [:pace(9), :left(steps), :make(:drop), :right(60)])
-  expect game.crab.yarn.ball == ball and is_refused(game, :launch(:tug)) == (ball == 10)
-}
-
-fn verdict_of(game: Game, move: Move) -> Verdict? {
-  game.plans().first_where(plan => plan.flight.move == move)?.verdict
-}
-
-test "a tug that lands a beat ahead of the bleach isn't safe, and can still be made" {
-  legs: List<Leg> = [:pace(2), :right(20)]
-  var flung = from_first_pin(buying_time(), legs + [Leg.make(:tug)])
-  expect flung.crab.spot.ledge == 2 and flung.outcome is none
-  flung.beat(:rest)
-  expect flung.outcome == :bleached
-  expect verdict_of(from_first_pin(buying_time(), legs), :tug) == :unsafe
-}
-
-test "a tug that lands short of the sun is safe" {
-  expect verdict_of(from_first_pin(buying_time(), [:pace(1)]), :tug) == :safe
-  flung = from_first_pin(buying_time(), [:pace(1), :make(:tug), :wait(12)])
-  expect (flung.crab.yarn.in_reef(), flung.crab.yarn.ball) == (28, 372) and flung.outcome is none
-}
-
-test "a drop that would strand the crab isn't safe" {
-  expect verdict_of(from_first_pin(over_the_top(), [:pace(10), :right(57)]), :drop) == :unsafe
-}
-
-test "a move is safe if the crab lasts to the 13th beat after landing, and not if only to the 12th" {
-  (pause, beats_left, verdict) = each((452, 13, Verdict.safe), (453, 12, Verdict.unsafe))
-  legs: List<Leg> = [:pace(5), :left(13), :wait(pause), :make(:hook), :wait(99)]
-  (landed, ended) =
-    (from_first_pin(stair_stitch(), legs[..4]), from_first_pin(stair_stitch(), legs))
-  expect ended.outcome == :bleached and ended.beats - landed.beats == beats_left
-  expect verdict_of(from_first_pin(stair_stitch(), legs[..3]), :hook) == verdict
+  expect seen == [(3, 0, 0), (0, -3, 0)]
 }

@@ -2,9 +2,8 @@
 import ../helpers/tries { from_first_pin, is_refused }
 import ./game { Game }
 import ./level { Leg }
-import ./levels { buying_time, casting_on, lean_to, over_the_top, stair_stitch, zigzag }
+import ./levels { buying_time, casting_on, over_the_top, stair_stitch }
 import ./reef { Fold }
-import ./route
 
 // The stitches in the reef, those on the ball, and the spare markers.
 fn gauge(game: Game) -> (Int, Int, Int) {
@@ -93,42 +92,4 @@ test "an empty ball can still mark, and spare markers don't save a stranded crab
   expect gauge(from_first_pin(casting_on(), [:pace(6), :right(31), :mark])) == (220, 0, 2)
   stranded = from_first_pin(over_the_top(), [:pace(10), :right(57), :make(:drop)])
   expect stranded.outcome == :stranded and gauge(stranded) == (440, 0, 3)
-}
-
-test "Lean-To's route walks in the leaning shade, and comes within four seconds of the bleach" {
-  var game = Game(lean_to()), shaded_steps = 0, close_calls = 0
-  beam = game.level.sunbeams[0]
-  for command in route.commands(game) {
-    game.beat(command)
-    if game.crab.spot.ledge != 2 or game.sun_heat() is not none { continue }
-    if beam.left <= game.position().x <= beam.right { shaded_steps += 1 }
-    var resting = copy game
-    for _ in 0..48 { resting.beat(:rest) }
-    if resting.outcome == :bleached and game.is_close_call() { close_calls += 1 }
-  }
-
-  // Unmarked, seven rows shade only seven of those steps.
-  expect shaded_steps == 13 and close_calls > 0
-}
-
-test "an eighth row gets a slow crab through Lean-To, even with only two markers" {
-  legs: List<Leg> = [
-    :right(9), :mark, :right(5), :left(1), :mark, :left(16), :pace(6), :wait(240), :right(38),
-    :make(:drop), :right(20),
-  ]
-  expect from_first_pin(lean_to(), legs).outcome == :cooled
-}
-
-test "Zigzag's route leans one ledge right, and then another left with the same three markers" {
-  var game = Game(zigzag()), seen = List<(Int, Int, Int)>()
-  for command in route.commands(game) {
-    yarn = game.crab.yarn
-    if command is :launch(_) {
-      seen.push((yarn.lean_of(1), yarn.lean_of(2), yarn.spare_markers))
-    }
-
-    game.beat(command)
-  }
-
-  expect seen == [(3, 0, 0), (0, -3, 0)]
 }
