@@ -31,6 +31,17 @@ test "a fling through the pearl is counted at the end" {
   expect tab.is_visible("1 of 13 pearls")
 }
 
+test "the last level's card counts the pearls, and leads to the list of levels" {
+  set_time_limit(300s)
+  level = levels.binding_off()
+  tab = played_by_keys(level, level.route)
+  wait(1s)
+  expect tab.is_visible("That's the top of the reef. You have 1 of its 13 pearls.")
+  expect tab.texts(css(".ending button")) == ["Choose a level", "Play again"]
+  tab.press("enter")
+  expect tab.is_visible(role(:dialog, "The levels"))
+}
+
 test "a crab that's left with nothing to do gets a card, and saves nothing" {
   set_time_limit(240s)
   tab = played_by_keys(levels.over_the_top(), [:right(6), :pace(10), :right(57), :make(:drop)])

@@ -148,6 +148,20 @@ fn tap_keys(tab: BrowserTab, key: Str, times: Int = 1) {
   }
 }
 
+test "a crab that comes back to a pin along a rock can't tug until it steps off" with test_tabs {
+  tab = played_by_keys(levels.over_the_top(), [:right(6), :pace(3)])
+  expect yarn_sum(tab) == "62 in reef + 378 on ball = 440"
+  expect move_buttons(tab)[2] == "gold: Tug, safe"
+  tap_keys(tab, "right")
+  tap_keys(tab, "left")
+  expect yarn_sum(tab) == "62 in reef + 378 on ball = 440"
+  expect move_buttons(tab)[2] == "unlit: Tug"
+    and tab.is_visible(role(:img, "The crab is on a rock"))
+  tap_keys(tab, "left")
+  expect yarn_sum(tab) == "63 in reef + 377 on ball = 440"
+  expect move_buttons(tab)[2] == "gold: Tug, safe"
+}
+
 test "E is refused on the pin and halfway, and a step later it leans the fold" with test_tabs {
   set_time_limit(120s)
   tab = open_game()

@@ -1,9 +1,11 @@
 // What the page keeps in the browser, and what it makes of results that are old or damaged.
+import json
 import test_tabs { BrowserTab, css }
 import ./helpers/keys { finish_first_level, go_beat_by_beat, hold, hold_for_beats }
 import ./helpers/tabs {
-  all_listed, card_has_knot, choose_level, flip_tight_ball, listed, open_game, yarn_sum,
+  all_listed, card_has_knot, choose_level, flip_tight_ball, listed, open_game, open_page, yarn_sum,
 }
+import ./progress { Best, Progress }
 
 with test_tabs
 
@@ -49,6 +51,24 @@ test "a player who had finished the ten old levels keeps them, and has three new
   expect tab.is_visible("10 of 13 pearls")
   tab.click(css(".levels b", text: "Binding Off"))
   expect tab.texts(css("h1")) == ["13 Binding Off"]
+}
+
+test "a result for a level that the game doesn't have counts for nothing, and is kept" {
+  set_time_limit(120s)
+  saved = `{"finished":{"Seam":{"beats":60,"has_pearl":true},"Casting On":{"beats":600,"has_pearl":true},"Over the Top":{"beats":300,"has_pearl":false}}}`
+  tab = open_page()
+  tab.store(:local, "progress", saved)
+  tab.reload()
+  expect tab.is_visible("Continue at level 2")
+  tab.click("Levels")
+  expect tab.is_visible("1 of 13 pearls")
+  tab.click(css(".levels b", text: "Casting On"))
+  finish_first_level(tab)
+  expect tab.is_visible("11.8 s, without the pearl.")
+  expect listed(tab, "Casting On") == "Best 11.8 s, pearl"
+  kept = json.decode<Progress>(tab.stored(:local, "progress") else panic("nothing is saved"))
+  expect kept.finished.get("Seam") == Best { beats: 60, has_pearl: true }
+  expect tab.stored_keys(:local) == ["progress"]
 }
 
 test "a result from before there were knots has none, and keeps its time when it gets one" {

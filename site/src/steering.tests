@@ -1,7 +1,8 @@
 // How the crab answers keys and fingers on the page. controls.tests has the same without a page.
-import test_tabs { BrowserTab, role, wait }
-import ./helpers/keys { hold }
-import ./helpers/tabs { choose_level, open_game, yarn_sum }
+import test_tabs { BrowserTab, css, role, wait }
+import ./helpers/keys { hold, played_by_keys }
+import ./helpers/tabs { choose_level, lead, move_buttons, open_game, yarn_sum }
+import ./rules/levels
 
 with test_tabs
 
@@ -71,4 +72,58 @@ test "the crab stops at the pin where it finishes a row, until the key is presse
   expect yarn_sum(tab) == "32 in reef + 408 on ball = 440"
   hold(tab, "right", 1500ms)
   expect tab.is_visible("Stung!")
+}
+
+// README.md gives this as the way through the first level.
+test "four holds and a hook finish Casting On, by the letters or by the arrows" {
+  set_time_limit(120s)
+  (left, right, up) = each(("a", "d", "w"), ("left", "right", "up"))
+  tab = open_game()
+  expect yarn_sum(tab) == "20 in reef + 200 on ball = 220"
+  for (key, sum) in [
+    (right, "44 in reef + 176 on ball = 220"),
+    (left, "63 in reef + 157 on ball = 220"),
+    (right, "86 in reef + 134 on ball = 220"),
+    (left, "114 in reef + 106 on ball = 220"),
+  ] {
+    hold(tab, key, 3s)
+    expect yarn_sum(tab) == sum
+  }
+
+  tab.key_down(up)
+  hold(tab, right, 5s)
+  expect yarn_sum(tab) == "153 in reef + 67 on ball = 220"
+  expect tab.is_visible("Cool water!") and tab.has_text(css(".ending"), "s, without the pearl.")
+}
+
+test "S drops the crab from the shelf back onto its rows" {
+  set_time_limit(120s)
+  tab = played_by_keys(levels.casting_on(), [:right(8), :pace(4), :right(16), :make(:hook)])
+  expect yarn_sum(tab) == "132 in reef + 88 on ball = 220"
+  expect move_buttons(tab) == ["unlit: Hook", "gold: Drop, safe", "unlit: Tug"]
+  hold(tab, "s", 500ms)
+  expect yarn_sum(tab) == "134 in reef + 86 on ball = 220"
+  expect tab.is_visible(role(:img, "The crab is on a ledge with 4 rows"))
+}
+
+test "an arrow with Ctrl or Alt takes no step, and five presses within a beat take three" {
+  tab = open_game()
+  tab.press("ctrl+right")
+  tab.press("alt+right")
+  wait(1s)
+  expect yarn_sum(tab) == sum_after(0) and lead(tab) == "Bleach 20 behind"
+  for _ in 0..5 { tab.press("right") }
+  wait(1s)
+  expect yarn_sum(tab) == "23 in reef + 197 on ball = 220"
+}
+
+test "the crab stops when the window loses the focus, though its key is never let go" {
+  tab = open_game()
+  tab.key_down("right")
+  wait(500ms)
+  expect yarn_sum(tab) == sum_after(6)
+  tab.hide()
+  tab.show()
+  wait(1s)
+  expect yarn_sum(tab) == sum_after(6)
 }
