@@ -1,7 +1,5 @@
 // Too Much Floor: a platform game about a crab who can't jump.
 import browser
-import page
-import ./camera { Margins }
 import ./controls { command_for_key }
 import ./ending { Ending }
 import ./gauge { Gauge }
@@ -12,25 +10,16 @@ import ./paint/picture
 import ./session
 import ./title { Title }
 import ./toolbar { Toolbar }
+import ./view/bars { Margins }
 
 fn animate(canvas: HTMLCanvasElement) {
   var bars = Margins {}, last_frame = await Window.next_frame()
   loop {
     now = await Window.next_frame()
-
-    // The view mustn't jump when the advice gains or loses a line, or gives way to the card.
-    bars += ((measure_bars() else bars) - bars) * min(1.0, (now - last_frame) / 125.0)
+    bars.follow_page(now - last_frame)
     last_frame = now
     plans = if session.mode == :title { [] } else { session.plans }
     picture.paint(canvas, session.game, session.scene, plans, bars)
-  }
-}
-
-fn measure_bars() -> Margins? {
-  (gauge, tools) = (try page.rect(".gauge"), try page.rect(".toolbar"))
-  Margins {
-    above: max(gauge.y + gauge.height, tools.y + tools.height),
-    below: F64(Window.size().1) - (try page.rect("main > footer")).y,
   }
 }
 

@@ -1,6 +1,5 @@
 // What the view keeps in sight, as it's read back from the page.
 import test_tabs { BrowserTab, css, wait }
-import ./camera { Camera }
 import ./helpers/keys { hold, make_four_rows, played_by_keys }
 import ./helpers/pixels { view_at_rest }
 import ./helpers/tabs { choose_level, open_game, yarn_sum }
@@ -9,6 +8,7 @@ import ./rules/game { Game }
 import ./rules/level { Leg }
 import ./rules/levels
 import ./rules/point { Point, Way }
+import ./view/camera { Camera }
 
 with test_tabs
 

@@ -1,18 +1,17 @@
 // What moves smoothly between the game's beats. Nothing here has any effect on the rules.
 import math { pi, tau }
-import ./camera { Aim, Span, crab_heights }
 import ./events { Event }
 import ./mosaic { Tile }
-import ./rules/curve { Curve }
 import ./rules/game { Game, Plan, beats_per_second }
+import ./rules/level { Level }
 import ./rules/point { Point }
 import ./rules/reef { Fold }
 import ./scatter { heading, scatter }
+import ./view/aim { Aim }
+import ./view/bars { Margins }
+import ./view/camera { Camera, Pose }
 
 pub const spark_seconds = 1.1
-
-// Whatever is this near the focus, to either side, is well inside even a phone's window.
-const sure_sight = 220.0
 
 // A loose fleck, in the color of a row. It flies off, or with no velocity it's drawn to the crab.
 pub data Spark { start: Point, velocity: Point?, row: Int, born: F64 }
@@ -21,11 +20,7 @@ pub type Scene {
   pub readonly seconds: F64 = 0.0,
   // The angle of the ground under the crab.
   pub readonly tilt: F64 = 0.0,
-  // What the camera follows, how far above and below that the crab goes, and how much is left of
-  // the level's opening view.
-  pub readonly focus: Point,
-  heights: Span,
-  opening: F64,
+  pub readonly aim: Aim,
   pub readonly tiles: List<Tile>,
   pub readonly sparks: List<Spark> = [],
   // The latest fold to form and the latest ledge to snap straight, each with its time.
@@ -38,21 +33,16 @@ pub type Scene {
 
 pub fn Scene.new(game: Game) -> Scene {
   at = game.position()
-  Scene {
-    focus: if game.beats == 0 { game.level.cool_water } else { at },
-    heights: crab_heights(0),
-    opening: if game.beats == 0 { 1.0 } else { 0.0 },
-    from: at,
-    to: at,
-    tiles: mosaic.tiles(game.reef, game.crab.yarn),
-  }
+  Scene { aim: Aim(game), from: at, to: at, tiles: mosaic.tiles(game.reef, game.crab.yarn) }
 }
 
 // Where the crab is drawn, on its way to where the last beat put it.
 pub fn Scene.crab(self) -> Point { @from.toward(@to, @beat_share()) }
 
-pub fn Scene.aim(self) -> Aim {
-  Aim { crab: @crab(), tilt: @tilt, focus: @focus, heights: @heights, opening: @opening }
+fn Scene.pose(self) -> Pose { Pose { feet: @crab(), tilt: @tilt, is_moving: @is_moving() } }
+
+pub fn Scene.camera(self, level: Level, window: Point, bars: Margins) -> Camera {
+  Camera(window, bars, level.top(), level.cool_water, @pose(), @aim)
 }
 
 // How much of the time between two beats has gone by.
@@ -120,36 +110,7 @@ pub fn Scene.advance(edit self, game: Game, plans: [Plan], seconds: F64) {
     turn * min(1.0, 14.0 * seconds)
   }
 
-  // A level opens on its cool water.
-  if game.beats == 0 and @seconds < 0.7 { return }
-  ease = min(1.0, 3.0 * seconds)
-  @focus = @focus.toward(@interest(game, plans), ease)
-  @heights += (crab_heights(@tilt) - @heights) * ease
-  @opening -= @opening * ease
-}
-
-// A crab that stops to aim is shown with its target.
-fn Scene.interest(self, game: Game, plans: [Plan]) -> Point {
-  if @is_moving() { return @crab() }
-  tug: read Plan? = plans.first_where(plan => plan.flight.move == :tug)
-  end = tug?.flight.path.last() else @to
-  var x = @to.toward(end, 0.5).x
-
-  // At a pin, the ghost comes before any fling but a gold one.
-  is_pacing = tug?.verdict != :safe and game.crab.is_at_an_end(game.reef)
-  if is_pacing and game.crab.hint(game.reef) is some(hint) {
-    x = in_sight_of(game.reef.shape(hint), x)
-  }
-
-  Point(x.clamp(@to.x - sure_sight, @to.x + sure_sight), @to.y)
-}
-
-// The nearest focus to `x` that shows all of a ghost, or its middle if it's too wide to be sure.
-fn in_sight_of(ghost: Curve, x: F64) -> F64 {
-  across = ghost.points.map(point => point.x).sorted()
-  (left, right) = (across[0], across[across.size - 1])
-  (middle, slack) = ((left + right) / 2.0, max(0.0, sure_sight - (right - left) / 2.0))
-  x.clamp(middle - slack, middle + slack)
+  @aim.follow(@pose(), game, plans, @seconds, seconds)
 }
 
 fn slope(game: Game) -> F64 {

@@ -1,9 +1,10 @@
 // Reading the canvas.
 import test_tabs { BrowserTab, TestColor, css, wait }
-import ../camera { Camera, Margins }
 import ../rules/game { Game }
 import ../rules/point { Point }
 import ../scene { Scene }
+import ../view/bars { Margins }
+import ../view/camera { Camera }
 
 // The color at a point in the sea, which the camera shows 30 pixels higher.
 pub fn seen_at(tab: BrowserTab, x: F64, y: F64) -> TestColor {
@@ -25,5 +26,5 @@ pub fn view_at_rest(tab: BrowserTab, game: Game, width: Int, height: Int) -> Cam
   for _ in 0..3 { scene.advance(game, game.plans(), 1) }
   above = tab.bounding_boxes(css(".gauge, .toolbar")).map(box => box.y + box.height).sorted()[1]
   bars = Margins { above, below: F64(height) - tab.bounding_box(css("footer p")).y }
-  Camera(Point(F64(width), F64(height)), bars, game.level.top(), scene.aim(), game.level.cool_water)
+  scene.camera(game.level, Point(F64(width), F64(height)), bars)
 }

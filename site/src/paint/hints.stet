@@ -1,10 +1,10 @@
 // What's about to happen: the fold that the next row will make, and where each move would lead.
 import browser
-import ../camera { Camera }
 import ../rules/flight { Flight, Move }
 import ../rules/game { Game, Plan, Verdict }
 import ../rules/point { Point }
 import ../scene { Scene }
+import ../view/camera { Camera }
 import ./pen { Pen }
 import ./stitches
 

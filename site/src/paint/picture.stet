@@ -1,9 +1,10 @@
 // Paints a whole frame, from back to front.
 import browser
-import ../camera { Camera, Margins }
 import ../rules/game { Game, Plan }
 import ../rules/point { Point }
 import ../scene { Scene }
+import ../view/bars { Margins }
+import ../view/camera { Camera }
 import ./crab
 import ./hazards
 import ./hints
@@ -15,13 +16,7 @@ import ./stitches
 pub fn paint(canvas: HTMLCanvasElement, game: Game, scene: Scene, plans: [Plan], bars: Margins) {
   seconds = scene.seconds
   (width, height) = Window.size()
-  camera = Camera(
-    Point(F64(width), F64(height)),
-    bars,
-    game.level.top(),
-    scene.aim(),
-    game.level.cool_water,
-  )
+  camera = scene.camera(game.level, Point(F64(width), F64(height)), bars)
   pen = pen_for(canvas, camera) else return
   sea.backdrop(pen, camera, game.level.cool_water, seconds)
   for ledge in game.level.ledges { ledges.support(pen, ledge) }

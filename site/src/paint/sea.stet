@@ -1,9 +1,9 @@
 // The water and the far-off reef, none of which the crab can touch, and the cool water that it can.
 import browser
-import ../camera { Camera }
 import ../rules/game { cool_water_radius }
 import ../rules/point { Point }
 import ../scatter { heading, scatter }
+import ../view/camera { Camera }
 import ./pen { Pen }
 
 // The water is hot and red at the bottom, and turns blue toward the cool.

@@ -1,11 +1,11 @@
-import ./events
-import ./rules/game { Command, Game }
-import ./rules/level { Level }
-import ./rules/levels
-import ./rules/reef { Fold, Reef }
-import ./rules/route
-import ./rules/yarn { row_size }
-import ./scene { Scene }
+import ../events
+import ../rules/game { Command, Game }
+import ../rules/level { Level }
+import ../rules/levels
+import ../rules/reef { Fold, Reef }
+import ../rules/route
+import ../rules/yarn { row_size }
+import ../scene { Scene }
 
 // A window's size, and the heights at which the page's gauge ends and its advice begins.
 data Screen { window: Point, gauge: F64, advice: F64 }
@@ -24,15 +24,17 @@ const screens: List<Screen> = [
   screen_of(1920, 950, 49, 869),
 ]
 
-fn Screen.view_for(self, sea_top: F64, aim: Aim, cool_water: Point) -> Camera {
-  Camera(@window, Margins { above: @gauge, below: @window.y - @advice }, sea_top, aim, cool_water)
+fn Screen.bars(self) -> Margins { Margins { above: @gauge, below: @window.y - @advice } }
+
+fn Screen.view_for(self, sea_top: F64, cool_water: Point, crab: Pose, aim: Aim) -> Camera {
+  Camera(@window, @bars(), sea_top, cool_water, crab, aim)
 }
 
 const upright = crab_heights(0)
 
 // The view once its focus has caught up with an upright crab.
 fn settled(screen: Screen, sea_top: F64, crab: Point, cool_water: Point) -> Camera {
-  screen.view_for(sea_top, Aim { crab, tilt: 0, focus: crab, heights: upright }, cool_water)
+  screen.view_for(sea_top, cool_water, Pose { feet: crab }, Aim { focus: crab, heights: upright })
 }
 
 test "a point near either side of the window slides in, and any other stays" {
@@ -119,8 +121,9 @@ test "on any ledge or fold, the whole crab is in the window, wherever the focus 
     tilt = F64(i)
     for screen in screens {
       for focus in [feet, feet + Point(220, 200), feet - Point(220, 200), level.cool_water] {
-        aim = Aim { crab: feet, tilt, focus, heights: upright }
-        expect shows_whole_crab(screen.view_for(level.top(), aim, level.cool_water), feet, tilt)
+        aim = Aim { focus, heights: upright }
+        camera = screen.view_for(level.top(), level.cool_water, Pose { feet, tilt }, aim)
+        expect shows_whole_crab(camera, feet, tilt)
       }
     }
   }
@@ -130,8 +133,9 @@ test "a crab that has come to rest is between the bars, whichever way up it is" 
   (screen, tilt) = (each(screens), F64(each(0..63)) / 10.0)
   for y in -450..=590 by 10 {
     feet = Point(600, F64(y))
-    aim = Aim { crab: feet, tilt, focus: feet, heights: crab_heights(tilt) }
-    (low, high) = crab_seen(screen.view_for(-321, aim, Point(1190, -201)), feet, tilt)
+    aim = Aim { focus: feet, heights: crab_heights(tilt) }
+    camera = screen.view_for(-321, Point(1190, -201), Pose { feet, tilt }, aim)
+    (low, high) = crab_seen(camera, feet, tilt)
     expect screen.gauge <= low.y and high.y <= screen.advice
   }
 }
@@ -155,7 +159,7 @@ test "on any ledge or fold, the crab is between the bars, and so is the cool wat
 }
 
 fn camera_on(game: Game, scene: Scene, screen: Screen) -> Camera {
-  screen.view_for(game.level.top(), scene.aim(), game.level.cool_water)
+  scene.camera(game.level, screen.window, screen.bars())
 }
 
 test "a level opens with its cool water in the window, as well as the crab" {

@@ -1,6 +1,8 @@
 // Fits the sea into the window. A small window, or a tall level, shows the part round the crab.
-import ./rules/game { cool_water_radius }
-import ./rules/point { Point }
+import ../rules/game { cool_water_radius }
+import ../rules/point { Point }
+import ./aim { Aim }
+import ./bars { Margins }
 
 const sea_width = 1280.0
 const sea_floor = 630.0
@@ -48,13 +50,8 @@ pub fn crab_heights(tilt: F64) -> Span {
 // Where those heights are for a crab with its feet here.
 fn Span.at(self, feet: Point) -> Span { self + Span.around(min(feet.y, sinking_depth), 0) }
 
-// What the view goes by. `crab` and `tilt` are as it's drawn, and `focus` and `heights` ease after
-// them. `opening` is 1 while a level opens on its cool water, and then fades to 0.
-pub data Aim { crab: Point, tilt: F64, focus: Point, heights: Span, opening: F64 = 0.0 }
-
-// How many pixels of the window the bars take, down to the gauge's foot and up to the advice's top.
-pub data Margins { above: F64 = 0.0, below: F64 = 0.0 }
-pub Margins is vector
+// The crab as it's drawn on this frame.
+pub data Pose { feet: Point, tilt: F64 = 0.0, is_moving: Bool = false }
 
 // `corner` is the point in the sea that's at the top left of the window.
 pub data Camera { corner: Point, scale: F64, window: Point }
@@ -63,8 +60,9 @@ pub fn Camera.new(
   window: Point,
   bars: Margins,
   sea_top: F64,
-  aim: Aim,
   cool_water: Point,
+  crab: Pose,
+  aim: Aim,
 ) -> Camera {
   // The usual view leaves about enough room for the bars, so its scale doesn't go by their words.
   (above, below) = if window.x <= 720.0 {
@@ -75,7 +73,7 @@ pub fn Camera.new(
 
   height = window.y - above - below
   usual_scale = max(least_scale, min(window.x / sea_width, height / usual_depth))
-  scale = opened(usual_scale, window - Point(0, bars.above + bars.below), aim, cool_water)
+  scale = opened(usual_scale, window - Point(0, bars.above + bars.below), crab, aim, cool_water)
   (across, down) = (window.x / scale, height / scale)
   spare = sea_width - across
   left = if spare <= 0.0 { spare / 2.0 } else { (aim.focus.x - across / 2.0).clamp(0.0, spare) }
@@ -88,18 +86,18 @@ pub fn Camera.new(
 
   // The view rises with a crab that crochets its way out of the top of the level.
   corner = Point(left, min(top, aim.focus.y - 60.0) - above / scale)
-  Camera { corner, scale, window }.between(bars, aim, cool_water).with_whole_crab(aim)
+  Camera { corner, scale, window }.between(bars, crab, aim, cool_water).with_whole_crab(crab)
 }
 
 // A level opens on its cool water, from as far back as it takes to show the crab too.
-fn opened(scale: F64, room: Point, aim: Aim, cool_water: Point) -> F64 {
-  (apart, ends) = (cool_water - aim.crab, crab_reach + whirl_radius)
+fn opened(scale: F64, room: Point, crab: Pose, aim: Aim, cool_water: Point) -> F64 {
+  (apart, ends) = (cool_water - crab.feet, crab_reach + whirl_radius)
   for_both = min(room.x / (apart.x.abs() + ends), room.y / (apart.y.abs() + ends))
   scale * (for_both.clamp(least_opening_scale, scale) / scale).pow(aim.opening)
 }
 
 // Moves the view up or down, to have the crab between the bars, and the cool water too if it fits.
-fn Camera.between(self, bars: Margins, aim: Aim, cool_water: Point) -> Camera {
+fn Camera.between(self, bars: Margins, crab: Pose, aim: Aim, cool_water: Point) -> Camera {
   (above, down) = (bars.above / @scale, (@window.y - bars.above - bars.below) / @scale)
   body = aim.heights.at(aim.focus)
   usual = body.kept_in(@corner.y + above, down)
@@ -108,14 +106,14 @@ fn Camera.between(self, bars: Margins, aim: Aim, cool_water: Point) -> Camera {
 
   // The more of the water that's still hidden, the further the view goes back, so it never jumps.
   back = (Span.around(cool_water.y, whirl_radius).kept_in(best, down) - best).abs() * 0.9
-  top = aim.heights.at(aim.crab).kept_in(best - (best - usual).clamp(-back, back), down)
+  top = aim.heights.at(crab.feet).kept_in(best - (best - usual).clamp(-back, back), down)
   Camera { ..self, corner: Point(@corner.x, top - above) }
 }
 
 // Moves the view just far enough to have the whole crab in the window, even past the sea's sides.
-fn Camera.with_whole_crab(self, aim: Aim) -> Camera {
-  left = Span.around(aim.crab.x, crab_reach).kept_in(@corner.x, @size().x)
-  top = crab_heights(aim.tilt).at(aim.crab).kept_in(@corner.y, @size().y)
+fn Camera.with_whole_crab(self, crab: Pose) -> Camera {
+  left = Span.around(crab.feet.x, crab_reach).kept_in(@corner.x, @size().x)
+  top = crab_heights(crab.tilt).at(crab.feet).kept_in(@corner.y, @size().y)
   Camera { ..self, corner: Point(left, top) }
 }
 
