@@ -9,7 +9,8 @@ import ./rules/reef { Fold }
 import ./scatter { heading, scatter }
 import ./view/aim { Aim }
 import ./view/bars { Margins }
-import ./view/camera { Camera, Pose }
+import ./view/camera { Camera }
+import ./view/outline { Pose }
 
 pub const spark_seconds = 1.1
 

@@ -1,5 +1,5 @@
 // The crab, which is drawn facing right with its feet at the origin, and its ball of yarn.
-// view/camera.stet has its outline, to keep it in sight.
+// view/outline.stet has its outline, to keep it in sight.
 import ../rules/game { Game }
 import ../rules/point { Point }
 import ../scatter { heading }

@@ -2,7 +2,7 @@
 import ../rules/curve { Curve }
 import ../rules/game { Game, Plan }
 import ../rules/point { Point }
-import ./camera { Pose, Span, crab_heights }
+import ./outline { Pose, Span, crab_heights }
 
 // A level's opening is held for this long, unless the crab moves first.
 const opening_seconds = 0.7
