@@ -6,6 +6,10 @@ import ../scene { Scene }
 import ../view/bars { Margins }
 import ../view/camera { Camera }
 
+pub fn is_white(color: TestColor) -> Bool { min(color.r, min(color.g, color.b)) > 225 }
+pub fn is_warm(color: TestColor) -> Bool { color.r > 220 and color.g < 200 }
+pub fn is_gray(color: TestColor) -> Bool { color.r == color.g == color.b and 100 < color.r < 200 }
+
 // The color at a point in the sea, which the camera shows 30 pixels higher.
 pub fn seen_at(tab: BrowserTab, x: F64, y: F64) -> TestColor {
   tab.color_at(css("canvas"), x, y - 30.0)

@@ -1,7 +1,7 @@
-import test_tabs { BrowserTab, TestColor, css, wait }
+import test_tabs { BrowserTab, TestColor, css, role, wait }
 import ../helpers/keys { hold, played_by_keys }
-import ../helpers/pixels { seen_at, view_at_rest }
-import ../helpers/tabs { choose_level, lead, open_game, yarn_sum }
+import ../helpers/pixels { enlarge, is_gray, is_warm, seen_at, view_at_rest }
+import ../helpers/tabs { choose_level, lead, move_buttons, open_game, yarn_sum }
 import ../helpers/tries { played, to_first_pin }
 import ../mosaic
 import ../rules/curve { Curve }
@@ -47,6 +47,17 @@ fn expect_ghost(tab: BrowserTab, ledge: Ledge, row: Int, made: Int, lean: Int = 
 
   // So are the pearl and a move's dots, which can hide a bead or two.
   expect found >= 3 and missed <= 2
+}
+
+test "a ghost shows where the fold will be, and then the tiles fill it" {
+  tab = open_game()
+  water = seen_at(tab, 554, 520)
+  hold(tab, "right", 1500ms)
+  expect water.r + 15 < seen_at(tab, 554, 520).r < 120
+  expect seen_at(tab, 554, 490).r < water.r + 5
+  hold(tab, "right", 2s)
+  expect is_warm(seen_at(tab, 554, 520))
+  expect water.r + 15 < seen_at(tab, 554, 490).r < 120
 }
 
 test "on every frame of six passes, the ghost is the next fold, and its beads count the stitches" {
@@ -197,6 +208,36 @@ test "a curl's ghost shows over eleven rows of stairs, from pin to pin" {
   tab = played_by_keys(levels.binding_off(), legs)
   expect yarn_sum(tab) == "545 in reef + 215 on ball = 760"
   expect plain_beads(tab, played(levels.binding_off(), legs)).size >= 3
+}
+
+// Looks over a patch that's large enough to hold one of a path's dots.
+fn any_seen(tab: BrowserTab, x: F64, y: F64, is_wanted: fn(TestColor) -> Bool) -> Bool {
+  36.any_below(i => is_wanted(seen_at(tab, x + F64(i % 6) * 3.0, y + F64(i / 6) * 3.0)))
+}
+
+test "a fling's dots are red while it would fall short, and gold once it would land" {
+  tab = open_game()
+  choose_level(tab, "Frogging")
+
+  // From the pin at (480, 480), one row throws the crab 48 up and three rows 72 up.
+  hold(tab, "right", 2s)
+  expect any_seen(tab, 550, 426, color => color.r > 230 and color.g < 120)
+  hold(tab, "left", 1500ms)
+  hold(tab, "right", 2500ms)
+  expect any_seen(tab, 650, 402, color => color.r > 230 and color.g > 200)
+}
+
+test "a drop that the ball can't pay for has a gray path and a label, and its key does nothing" {
+  set_time_limit(240s)
+  tab = played_by_keys(levels.parasol(), [:right(4), :pace(10), :right(26)])
+  enlarge(tab)
+
+  // The drop is from (536, 379) to (544, 570).
+  expect any_seen(tab, 530, 520, is_gray) and is_gray(seen_at(tab, 438, 449))
+  expect move_buttons(tab)[1] == "unlit: Drop, needs 12 stitches"
+  hold(tab, "down", 1s)
+  expect tab.is_visible(role(:img, "The crab is on a ledge with 10 rows"))
+  expect yarn_sum(tab) == "399 in reef + 1 on ball = 400"
 }
 
 test "a refused move's label gives its whole cost, and not what the ball is short by" {

@@ -1,14 +1,15 @@
 // What the view keeps in sight, as it's read back from the page.
 import test_tabs { BrowserTab, css, wait }
-import ./helpers/keys { hold, make_four_rows, played_by_keys }
-import ./helpers/pixels { view_at_rest }
-import ./helpers/tabs { choose_level, open_game, yarn_sum }
-import ./helpers/tries { played }
-import ./rules/game { Game }
-import ./rules/level { Leg }
-import ./rules/levels
-import ./rules/point { Point, Way }
-import ./view/camera { Camera }
+import ../helpers/keys { hold, make_four_rows, played_by_keys }
+import ../helpers/pixels { is_gray, is_white, view_at_rest }
+import ../helpers/tabs { choose_level, open_game, yarn_sum }
+import ../helpers/tries { played }
+import ../rules/game { Game }
+import ../rules/level { Leg }
+import ../rules/levels
+import ../rules/point { Point, Way }
+import ../scatter { heading }
+import ./camera { Camera }
 
 with test_tabs
 
@@ -118,4 +119,36 @@ test "the view stays where it is when the advice gives way to the card" {
   wait(25s)
   expect tab.is_visible("Bleached!")
   expect before is not none and height_seen(tab, camera, Point(672, 560)) == before
+}
+
+test "50 seconds into watching Binding Off, the cool water is clear of the toolbar" {
+  set_time_limit(240s)
+  tab = open_game()
+  choose_level(tab, "Binding Off")
+
+  // A small window is quicker to paint.
+  tab.resize(320, 240)
+  tab.press("v")
+  wait(49750ms)
+  tab.resize(1280, 710)
+  wait(250ms)
+
+  // The whirl's inmost ring is white, and its edge is 44 from its middle.
+  ring = List.filled_by(10, i => Point(1190, 104) + heading(F64(i) / 10.0) * 9.0)
+  expect ring.count(at => is_white(tab.color_at(css("canvas"), at.x, at.y))) >= 5
+  for button in tab.bounding_boxes(css(".toolbar button")) {
+    expect button.y + button.height < 104.0 - 44.0
+  }
+}
+
+test "a label is as large on a phone as on a laptop" {
+  set_time_limit(240s)
+  tab = played_by_keys(levels.casting_on(), [:right(8), :pace(6), :right(30)])
+  tab.resize(390, 800)
+  wait(2s)
+
+  // The hook's gray price is 22 high when its words are 13. This column crosses it near its end.
+  gray =
+    List.filled_by(90, i => 330.0 + F64(i)).filter(y => is_gray(tab.color_at(css("canvas"), 14, y)))
+  expect 21.0 <= gray[gray.size - 1] - gray[0] + 1.0 <= 22.0
 }
