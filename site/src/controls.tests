@@ -7,6 +7,8 @@ import ./rules/route
 // By now, a key that went down at 0 and is still down is being held.
 const later = 200.0
 
+const everything: List<Command> = [:launch(:hook), :launch(:drop), :launch(:tug), :mark]
+
 test "a tap between two beats is one step" {
   var controls = Controls()
   controls.press("KeyD", :walk(:right), 0)
@@ -40,7 +42,7 @@ test "a hook that has only just been pressed goes at its first chance" {
   var controls = Controls()
   controls.press("KeyW", :launch(:hook), 0)
   expect controls.next([], 10) == :rest
-  expect controls.next([:hook], 93) == :launch(:hook)
+  expect controls.next([:launch(:hook)], 93) == :launch(:hook)
 }
 
 test "a held hook lets the crab walk until there's something to hook, and then happens once" {
@@ -48,34 +50,34 @@ test "a held hook lets the crab walk until there's something to hook, and then h
   controls.press("KeyW", :launch(:hook), 0)
   controls.press("KeyD", :walk(:right), 0)
   expect controls.next([], later) == :walk(:right)
-  expect controls.next([:hook], later) == :launch(:hook)
-  expect controls.next([:hook], later) == :walk(:right)
+  expect controls.next([:launch(:hook)], later) == :launch(:hook)
+  expect controls.next([:launch(:hook)], later) == :walk(:right)
 }
 
 test "a tug that's pressed too early doesn't go off later" {
   var controls = Controls()
   controls.press("Space", :launch(:tug), 0)
   expect controls.next([], later) == :rest
-  expect controls.next([:tug], later) == :rest
+  expect controls.next([:launch(:tug)], later) == :rest
 }
 
 test "a marker takes one beat from a held walk, and a refused one takes none and isn't tried again" {
   can_mark = each(true, false)
+  allowed: List<Command> = if can_mark { [:mark] } else { [] }
   var controls = Controls()
   controls.press("KeyD", :walk(:right), 0)
   expect controls.next([], later) == :walk(:right)
   controls.press("KeyE", :mark, 0)
-  expect controls.next([], later, can_mark: can_mark)
-    == if can_mark { :mark } else { :walk(:right) }
-  expect controls.next([], later, can_mark: true) == :walk(:right)
+  expect controls.next(allowed, later) == if can_mark { :mark } else { :walk(:right) }
+  expect controls.next([:mark], later) == :walk(:right)
 }
 
-test "a step off a pin and a marker, tapped within one beat, mark that step's stitch" {
+test "a step off a pin and a marker, pressed within one beat, mark that step's stitch" {
   var controls = Controls()
   controls.press("KeyD", :walk(:right), 0)
   controls.press("KeyE", :mark, 0)
-  expect controls.next([], later, can_mark: false) == :walk(:right)
-  expect controls.next([], later, can_mark: true) == :mark
+  expect controls.next([], later) == :walk(:right)
+  expect controls.next([:mark], later) == :mark
 }
 
 type TapTime = Int where 0 <= it <= 150
@@ -145,7 +147,7 @@ test "every route gets the pearl and the cool water, even with each key pressed 
 
     while game.outcome is none {
       before = copy game
-      given = controls.next(Move.all, F64(game.beats) * 1000.0 / 12.0, can_mark: true)
+      given = controls.next(everything, F64(game.beats) * 1000.0 / 12.0)
       game.beat(given)
 
       // After each row, the key is let go and has to be pressed again.

@@ -24,14 +24,14 @@ fn detail(outcome: Outcome) -> Text {
 }
 
 // The card takes the focus, so a key that's still down from the try would press its button.
-fn ignore_held(event: KeyEvent) {
+fn ignore_key_left_down(event: KeyEvent) {
   if event.repeat and event.key is " " | "Enter" { event.prevent_default() }
 }
 
 pub view Ending(outcome: Outcome) {
   is_last = session.level_index == levels.all.size - 1
 
-  <section class="panel ending" role="status" on.keydown={ignore_held(event)}>
+  <section class="panel ending" role="status" on.keydown={ignore_key_left_down(event)}>
     <h2>{headline(outcome)}</h2>
     <p>{detail(outcome)}</p>
     if outcome == :cooled and session.game.is_tight {

@@ -1,6 +1,7 @@
 // How to play, which doubles as the pause screen.
 import widgets/dialog { Dialog }
 import widgets/shortcuts
+import ./rules/level { full_cut }
 import ./session
 import ./toolbar
 
@@ -41,7 +42,7 @@ pub view Help() {
     </p>
     <p>
       <b>"Earn a knot. "</b>
-      "Turn on Tight ball in the list of levels, and from your next try your ball is 30 stitches shorter, or nearly 30 where a level can't spare them all. Then reach the cool water, with or without the pearl."
+      "Turn on Tight ball in the list of levels, and from your next try your ball is {full_cut} stitches shorter, or nearly {full_cut} where a level can't spare them all. Then reach the cool water, with or without the pearl."
     </p>
     <shortcuts.Sheet commands={toolbar.tools}/>
   </Dialog>

@@ -1,5 +1,6 @@
 // A line of advice, and buttons that show the keys and work by touch.
 import icons { Icon }
+import ./paint/hints { needs_stitches }
 import ./rules/game { Command, Game, Plan }
 import ./rules/point { Way }
 import ./session
@@ -42,7 +43,7 @@ fn spoken(label: Str, plan: Plan?, pull: Way?) -> Text {
   match shown.verdict {
     :safe => "{label}, safe"
     :unsafe => "{label}, not safe"
-    :refused => "{label}, needs {shown.flight.cost().with_noun("stitch", "stitches")}"
+    :refused => "{label}, {needs_stitches(shown.flight)}"
   }
 }
 
@@ -53,14 +54,14 @@ view PadButton(label: Str, cap: Str, command: Command) {
   live pull = if command == :mark { session.pull } else { none }
 
   // A click that has no count came from a keyboard or a screen reader, with no press before it.
-  fn tap(event: PointerEvent) {
+  fn click_without_pointer(event: PointerEvent) {
     if event.click_count > 0 { return }
     session.press(label, command)
     session.release(label)
   }
 
   // Enter clicks again and again while it's held, and one press is one attempt at a marker.
-  fn ignore_held(event: KeyEvent) {
+  fn mark_once_per_press(event: KeyEvent) {
     if command == :mark and event.repeat and event.key == "Enter" { event.prevent_default() }
   }
 
@@ -76,8 +77,8 @@ view PadButton(label: Str, cap: Str, command: Command) {
     on.pointerup={session.release(label)}
     on.pointercancel={session.release(label)}
     on.contextmenu.prevent={}
-    on.click={tap(event)}
-    on.keydown={ignore_held(event)}
+    on.click={click_without_pointer(event)}
+    on.keydown={mark_once_per_press(event)}
   >
     <b>{cap}</b>
     {label}

@@ -155,8 +155,10 @@ fn beat(now: F64) {
 
 fn next_command(now: F64) -> Command {
   if @mode != :playing { return @script.get(@game.beats) else :rest }
-  possible = @plans.filter(plan => plan.verdict != :refused).map(plan => plan.flight.move)
-  @controls.next(possible, now, can_mark: @pull is not none)
+  paid_for = @plans.filter(plan => plan.verdict != :refused)
+  var allowed = paid_for.map(plan => Command.launch(plan.flight.move))
+  if @pull is not none { allowed.push(:mark) }
+  @controls.next(allowed, now)
 }
 
 fn record_finish() {

@@ -68,9 +68,12 @@ pub fn flight(pen: Pen, plan: Plan, scene: Scene, camera: Camera) {
   pen.context.global_alpha = 1
 }
 
-fn price(refused: Flight) -> Text {
-  "{key_name(refused.move)} needs {refused.cost().with_noun("stitch", "stitches")}"
+// What a refused move's label says, and its button's name too.
+pub fn needs_stitches(refused: Flight) -> Text {
+  "needs {refused.cost().with_noun("stitch", "stitches")}"
 }
+
+fn price(refused: Flight) -> Text { "{key_name(refused.move)} {needs_stitches(refused)}" }
 
 // A path may end far out of sight, so its price goes just clear of the crab, whichever way up that
 // is.
