@@ -271,12 +271,13 @@ pub fn Crab.launch(edit self, reef: Reef, move: Move) {
   @flown = 0
 }
 
-// Carries a flight on by a stitch.
+// Carries a flight on to the next dot of its path.
 pub fn Crab.fly(edit self) {
   claim @yarn.length == old @yarn.length
   claim every ledge: Int { Fold(@yarn, ledge) == Fold(old @yarn, ledge) }
 
-  // Every stitch of the way comes off the ball, so yarn never stretches.
+  // Each dot takes a stitch off the ball, however far off it is. So a hook always costs two,
+  // though it can reach nearly three stitches' length.
   claim old @flown <= @flown <= old @flown + 1
   claim @yarn.ball == old @yarn.ball - (@flown - old @flown)
 

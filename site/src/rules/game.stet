@@ -8,6 +8,8 @@ import ./point { Point, Way }
 import ./reef { Fold, Reef }
 import ./same_steps { after_command, after_flying }
 
+part beat_claims
+
 pub const beats_per_second = 12
 pub const cool_water_radius = 44.0
 const pearl_reach = 36.0
@@ -88,95 +90,35 @@ fn Game.bleach_speed(self) -> Size {
 // Whether the bleach would catch a crab that stood still for four seconds.
 pub fn Game.is_close_call(self) -> Bool { @beats > 0 and @lead() <= 4 * @bleach_speed() }
 
+// Does the command, carries on any flight, moves the bleach, and sees whether the try has ended.
+// The longer of its claims are spelled out in beat_claims.stet, in the same order.
 pub fn Game.beat(edit self, command: Command) {
+  // The try keeps its level, the ball that it began with, and any pearl that has been taken.
   claim identical(@level, old @level) and identical(@reef, old @reef)
-
-  // A try keeps the ball that it began with.
   claim @is_tight == old @is_tight and @crab.yarn.length == old @crab.yarn.length
-
-  // No fold forms but the one that was hinted at before the beat, lean included.
-  claim every ledge: Int {
-    (before, after) = (Fold((old @crab).yarn, ledge), Fold(@crab.yarn, ledge))
-    after == before or after.rows < before.rows or old @crab.hint(@reef) == after
-  }
-
-  // Only a tug takes rows away. It always does, and only from the ledge underfoot.
-  spec tugs = command == :launch(:tug) and old @outcome is none and old @crab.can_make(@reef, :tug)
-  claim every ledge: Int {
-    has_fewer = @crab.yarn.rows_on(ledge) < (old @crab).yarn.rows_on(ledge)
-    has_fewer == (tugs and ledge == old @crab.spot.ledge)
-  }
-
-  // With an empty ball, the crab stays where it is unless it unpicks a stitch or tugs.
-  claim if old @crab.yarn.ball == 0 and old @crab.flight is none and not tugs {
-    only_marks = command == :mark and @crab.yarn.ball == 0
-    stays = @crab.spot == old @crab.spot and (only_marks or identical(@crab.yarn, old @crab.yarn))
-    @crab.flight is none and (stays or (command is :walk(_) and @crab.yarn.ball == 1))
-  }
-
-  // Until the try ends, the crab does just what it would in a sea with no clock, bleach or hazards.
-  spec commanded = after_command(old @crab, old @reef, command)
-  claim if @outcome is none {
-    identical(@crab, after_flying(commanded, commanded.flight?.move.pace else 1))
-  }
-
-  claim if old @outcome is none {
-    every ledge: Int { Fold(@crab.yarn, ledge) == Fold(commanded.yarn, ledge) }
-  }
-
-  // Time alone changes nothing about a crab that's on the ground, or the folds that it has made.
-  claim if command == :rest and old @crab.flight is none { identical(@crab, old @crab) }
-
-  // The strand only changes at its end, so a stitch that's still in the reef keeps its place.
-  claim if old @outcome is none {
-    every i in 0..min(old @crab.yarn.strand.size, commanded.yarn.strand.size) - 1 {
-      identical(@crab.yarn.strand.get(i), (old @crab).yarn.strand.get(i))
-    }
-  }
-
-  // The bleach keeps its place too, unless that's ripped out or unpicked. It goes on from there at
-  // its speed, if the try has begun and nothing else has ended it.
-  spec kept = min(old @bleach, (commanded.yarn.length - commanded.yarn.ball) * beats_per_second)
-  claim if old @outcome is none {
-    if @beats > 0 and @outcome is none | some(:bleached) | some(:stranded) {
-      @bleach == min(kept + @bleach_speed(), @crab.yarn.in_reef() * beats_per_second)
-    } else {
-      @bleach == kept
-    }
-  }
-
-  // Nothing but a tug sets the bleach back and lets the try go on.
-  claim tugs or @bleach >= old @bleach or @outcome is not none
-
-  // No try goes on once the bleach has reached the crab.
-  claim if @outcome is none and @beats > 0 { @lead() > 0 }
-
-  // The clock starts with the first move, and then never misses a beat.
-  claim if old @outcome is none {
-    @beats == if old @beats == 0 and command == :rest { 0 } else { old @beats + 1 }
-  }
-
-  // A level is finished just when the crab gets to the cool water.
-  claim if old @outcome is none and @beats > 0 {
-    (@outcome == :cooled) == (@position().distance_to(@level.cool_water) < cool_water_radius)
-  }
-
-  // Short of the cool water, the crab is stung just when it's at an urchin or a jellyfish.
-  claim if old @outcome is none and @beats > 0 and @outcome != :cooled {
-    (@outcome == :stung) == @is_at_a_stinger()
-  }
-
-  // A stranded crab's try ends on that very beat, and for lack of yarn if nothing else has ended
-  // it.
-  claim if old @outcome is none and @beats > 0 {
-    (@outcome is not none or not @crab.is_stranded(@reef))
-      and (@outcome != :stranded or (@crab.is_stranded(@reef) and @lead() > 0))
-  }
-
-  // A pearl that has been taken is kept for the rest of the try.
   claim @has_pearl or not old @has_pearl
+  claim clock_misses_no_beat(old self, command, self)
 
-  // A try that has ended stays as it ended.
+  // The crab does as it's told. Time alone changes nothing about one that's on the ground.
+  claim crab_does_as_told(old self, command, self)
+  claim if command == :rest and old @crab.flight is none { identical(@crab, old @crab) }
+  claim empty_ball_gets_nowhere(old self, command, self)
+
+  // The folds come only from the crab's commands.
+  claim folds_follow_the_command(old self, command, self)
+  claim new_fold_was_hinted_at(old self, self)
+  claim only_a_tug_takes_rows(old self, command, self)
+
+  // The bleach creeps along the strand. Nothing but a tug sets it back and lets the try go on.
+  claim stitches_keep_their_places(old self, command, self)
+  claim bleach_creeps_at_its_speed(old self, command, self)
+  claim tugs(old self, command) or @bleach >= old @bleach or @outcome is not none
+
+  // The endings. No try goes on once the bleach has reached the crab, or changes once it has ended.
+  claim cooled_just_at_the_water(old self, self)
+  claim stung_just_at_a_stinger(old self, self)
+  claim stranded_crab_ends_the_try(old self, self)
+  claim if @outcome is none and @beats > 0 { @lead() > 0 }
   claim if old @outcome is not none { identical(self, old self) }
 
   // The bleach waits for the crab's first move, so there's time to look at the level.

@@ -5,17 +5,15 @@ import ./levels
 import ./route
 
 // The compiler works this out, by playing each level's route through the game's own rules.
-const routes_finish: Bool = levels.all.all(route_finishes)
-const tight_routes_finish: Bool = levels.all.all(tight_route_finishes)
+const routes_finish: Bool = levels.all.all(level => route_finishes(level, false))
+const tight_routes_finish: Bool = levels.all.all(level => route_finishes(level, true))
 
-fn route_finishes(level: Level) -> Bool {
-  game = route.played(level)
-  game.outcome == :cooled and game.has_pearl and game.crab.yarn.ball > 0
-}
-
-fn tight_route_finishes(level: Level) -> Bool {
-  game = route.played(level, is_tight: true)
-  game.is_tight and game.outcome == :cooled and game.has_pearl
+// A usual ball has to have yarn left over. A tight one may be cut to the very stitch, as Place
+// Marker's is.
+fn route_finishes(level: Level, is_tight: Bool) -> Bool {
+  game = route.played(level, is_tight: is_tight)
+  has_enough = is_tight or game.crab.yarn.ball > 0
+  game.is_tight == is_tight and game.outcome == :cooled and game.has_pearl and has_enough
 }
 
 pub proof fn every_level_can_be_finished_with_its_yarn() { claim routes_finish }
