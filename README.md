@@ -214,13 +214,14 @@ storage. Nor is it proved that the game never stops with an error.
 - **Endings.** The tests cover sunlight, stings, taking the pearl, the advice on an empty ball, and that a
   stranded crab's try always ends.
 - **Levels.** A search finds no way through levels 10 to 12 without markers, through Zigzag with markers
-  that pull one way, or to the pearl and the water of Place Marker or Zigzag on less than a tight ball.
-  It skips positions that look no better than one it has seen, so that doesn't prove that there's none.
+  that pull one way, or with the pearl through Place Marker or Zigzag on one stitch less than a tight
+  ball. It skips positions that look no better than one it has seen, so that isn't a proof.
 - **Keys.** The example above runs as shown. A short press takes one step wherever it falls, and a hold
   goes on walking. All thirteen routes finish through the keys in Chromium, as do four on a tight ball.
 - **The view.** Its first three rules are tried at every corner of every fold, in eight sizes of window,
-  and it doesn't jump along the routes or in random play. The tests read the ghost's beads from the
-  canvas, and a few pixels each of the tiles, markers, bleach, paths, shade and jellyfish.
+  the last two with an upright crab. It doesn't jump along the routes or in random play.
+- **The picture.** The tests read the ghost's beads from the canvas, and a few pixels each of the tiles,
+  markers, bleach, paths, shade and jellyfish.
 - **The page.** The tests cover the tight ball's switch and lengths, watching, touch, pausing, saving,
   damaged results, the figures that are shown, and fitting a phone.
 
